@@ -1,0 +1,58 @@
+// These tests run the real main on a simulated network, disk and clock.
+import time { Date }
+import server/scenarios { move_clock, power_loss, set_disk_fault, start, write_bytes }
+
+with scenarios
+
+// Runs `scenario` against a new server, on Thursday, January 7, 2027.
+fn with_server(scenario: fn()) {
+  scenarios.run(main, settings: ["--listen", "127.0.0.1:8090"], () => {
+    move_clock(Date { year: 2027, month: 1, day: 7 }.start_of_day() - Clock.now())
+    scenario()
+  })
+}
+
+// Sends a request on the named connection, which stays open. Returns the reply, which is empty if
+// there wasn't one.
+fn send(connection: Str, request: Str) -> Text {
+  write_bytes(connection, "{request}\n", 10s).bytes().utf8_lossy().trim_end()
+}
+
+test "a confirmed report survives a power failure" {
+  with_server(() => {
+    expect send("before", "REPORT hola amina maize 130 KES tin") == "OK saved"
+
+    power_loss()
+    start([])
+    expect send("after", "REPORT hola amina maize 120 KES tin 2027-01-06") == "OK superseded"
+  })
+}
+
+test "a report that can't be saved isn't confirmed" {
+  with_server(() => {
+    set_disk_fault(:full)
+    expect send("first", "REPORT hola amina maize 130 KES tin").starts_with("ERR down ")
+
+    set_disk_fault(:ok)
+    expect send("second", "REPORT hola amina maize 120 KES tin 2027-01-06") == "OK saved"
+  })
+}
+
+test "a blank line or a bad report doesn't stop the lines after it" {
+  with_server(() => {
+    expect send("ann", "\r\nREPORT hola\r\nREPORT hola amina maize 130 KES tin\r")
+      == "ERR usage the command has too few or too many words\nOK saved"
+  })
+}
+
+test "a line that isn't a command, or is too long, closes the connection" {
+  with_server(() => {
+    stranger = write_bytes("stranger", "HELLO\nREPORT hola amina maize 130 KES tin\n", 1s)
+    expect stranger.bytes() == "ERR command there's no such command\n"
+    expect stranger.is_closed()
+
+    rambler = write_bytes("rambler", "x".repeat(2_000), 1s)
+    expect rambler.bytes() == "ERR long a line has up to 1024 bytes\n"
+    expect rambler.is_closed()
+  })
+}

@@ -1,0 +1,53 @@
+// Parses a line into a request. README.md lists the commands.
+import time { Date }
+import ./amounts { AskedPrice, Money }
+import ./names { Name }
+import ./rejection { Rejection }
+import ./state { Quote, Stall }
+import ./weeks
+
+pub type Request = report(stall: Stall, quote: Quote)
+
+pub fn parse(line: [u8], now: Moment) -> Request {
+  text = line.utf8_lossy()
+  words = text.words().list()
+  command = words.first() else fail Rejection.command
+  match (command.upper_ascii()[..], words[1..]) {
+    ("REPORT", [market, vendor, item, price, currency, measure, ..]) => :report(
+      parse_stall(market, vendor, item),
+      Quote {
+        price: parse_price(price),
+        currency: parse_name(currency),
+        measure: parse_name(measure),
+        day: parse_day(words[7..], now),
+      },
+    )
+    ("REPORT", _) => fail Rejection.usage
+    else => fail Rejection.command
+  }
+}
+
+fn parse_stall(market: Str, vendor: Str, item: Str) -> Stall {
+  Stall { market: parse_name(market), vendor: parse_name(vendor), item: parse_name(item) }
+}
+
+fn parse_name(word: Str) -> Name { names.read(word) else fail Rejection.name }
+
+fn parse_price(word: Str) -> AskedPrice {
+  // Money.read would take the mistyped 1e3 for 1000.
+  if not word.bytes.all(c => c is '0'..='9' | '.') { fail Rejection.price }
+  AskedPrice.of(Money.read(word) else fail Rejection.price) else fail Rejection.price
+}
+
+// Reads the date that may end a command. Without one, it's today in UTC.
+fn parse_day(rest: [Str], now: Moment) -> Date {
+  match rest {
+    [] => time.date(now)
+    [word] => {
+      day = Date.read(word) else fail Rejection.date
+      if not weeks.has_begun_somewhere(day, now) { fail Rejection.future }
+      day
+    }
+    else => fail Rejection.usage
+  }
+}

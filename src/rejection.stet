@@ -1,0 +1,10 @@
+// Why a request was rejected. The client gets "ERR", the case's name and its hint.
+pub table Rejection | hint: Str {
+  command           | "there's no such command"
+  usage             | "the command has too few or too many words"
+  name              | "a name has up to 64 letters, digits and hyphens"
+  price             | "a price is like 1250.50, above 0 and up to 1000000000, with up to 4 decimals"
+  date              | "a date is like 2027-01-07"
+  future            | "that day hasn't begun"
+  quota             | "there's no room for another vendor in that week"
+}

@@ -1,0 +1,71 @@
+// The stored quotes. A quote is kept as it was sent, in the vendor's own currency and measure.
+import time { Date }
+import server/saved_state
+import server/store
+import ./amounts { AskedPrice }
+import ./names { Name }
+import ./rejection { Rejection }
+import ./weeks { Week }
+
+// These quotas bound the work of one query.
+const max_vendors = 200  // for one item in one market in one week
+const max_quotes_per_week = 200_000
+
+pub data Quote { day: Date, price: AskedPrice, currency: Name, measure: Name }
+
+// One vendor's offer of one item.
+pub data Stall { market: Name, vendor: Name, item: Name }
+
+// The week's Monday, the item, the market and the vendor. So a vendor has room for only one quote
+// for an item in a week.
+type QuoteKey = (Date, Name, Name, Name)
+
+pub type State { quotes: store.Table<QuoteKey, Quote> = store.Table() }
+
+pub State is store.Tables
+
+pub const database = saved_state.Database<State>.new()
+
+pub State is saved_state.Stored {
+  // This runs after every change, and nothing is saved if a rule is broken.
+  fn rules(before: State, after: State, edit tx: saved_state.Tx) {
+    is_in_its_week = after.quotes.all_changes(
+      before.quotes,
+      (key, _, new_quote) => if new_quote is some(quote) {
+        quote.day.monday() == key.0
+      } else {
+        true
+      },
+    )
+    tx.guard_rule("a quote is filed under the week of its day", is_in_its_week)
+  }
+}
+
+fn key_of(stall: Stall, week: Week) -> QuoteKey {
+  (week.value, stall.item, stall.market, stall.vendor)
+}
+
+// Keeps the vendor's latest quote of the week. Of two on the same day, that's the one that arrived
+// last. Returns false if the vendor already has a quote from a later day.
+pub fn State.record(edit self, stall: Stall, quote: Quote) -> Bool fails Rejection {
+  key = key_of(stall, weeks.of(quote.day))
+  if @quotes.get(key) is some(known) {
+    if known.day > quote.day { return false }
+  } else if not @has_room_for(key) {
+    fail Rejection.quota
+  }
+
+  @quotes.put(key, quote)
+  true
+}
+
+fn State.has_room_for(self, key: QuoteKey) -> Bool {
+  (monday, item, market, _) = key
+  @quotes.count_under((monday, item, market)) < max_vendors
+    and @quotes.count_under(monday) < max_quotes_per_week
+}
+
+// Returns each vendor's quote, in the order of their names.
+pub fn State.quotes_for(self, week: Week, market: Name, item: Name) -> List<(Name, Quote)> {
+  @quotes.all().under((week.value, item, market)).map(row => (row.key().3, row.value()))
+}

@@ -1,0 +1,49 @@
+const stall = Stall { market: "hola", vendor: "amina", item: "maize" }
+
+// January 4, 2027 is a Monday.
+fn january(day: Int) -> Date { Date.of(2027, 1, day) else panic("that's a date") }
+
+fn quote(day: Int, price: AskedPrice) -> Quote {
+  Quote { day: january(day), price, currency: "kes", measure: "kg" }
+}
+
+fn State.prices(self, day: Int) -> List<AskedPrice> {
+  @quotes_for(weeks.of(january(day)), "hola", "maize").map(((_, found)) => found.price)
+}
+
+test "a vendor has one quote in a week, which is the latest" {
+  var state = State {}
+  expect state.record(stall, quote(5, 50))
+  expect state.record(stall, quote(7, 70))
+  expect state.record(stall, quote(7, 71))
+  expect not state.record(stall, quote(6, 60))
+  expect state.prices(4) == [71]
+}
+
+test "other weeks, markets, items and vendors keep their own quotes" {
+  var state = State {}
+  expect state.record(stall, quote(10, 1))
+  expect state.record(stall, quote(11, 2))
+  expect state.record(Stall { ..stall, market: "hola-east" }, quote(10, 3))
+  expect state.record(Stall { ..stall, item: "maize-flour" }, quote(10, 4))
+  expect state.record(Stall { ..stall, vendor: "baraka" }, quote(10, 5))
+  expect state.prices(4) == [1, 5]
+  expect state.prices(11) == [2]
+}
+
+test "a full market refuses a new vendor, and still takes corrections" {
+  var state = State {}
+  for n in 0..200 {
+    expect state.record(Stall { ..stall, vendor: "v{n}" }, quote(4, 1))
+  }
+
+  expect state.record(stall, quote(4, 1)) fails :quota
+  expect state.record(Stall { ..stall, vendor: "v0" }, quote(4, 2))
+}
+
+test "the store refuses a quote that's filed under another week" {
+  var after = State {}, tx = saved_state.fake_tx("", Moment.epoch())
+  after.quotes.put(key_of(stall, weeks.of(january(11))), quote(4, 1))
+  saved_state.run_rules(State {}, after, edit tx)
+  expect tx.broken_rule is not none
+}

@@ -1,0 +1,25 @@
+// Weeks run from Monday to Sunday, and go by the date of their Monday.
+import time { Date }
+
+const furthest_ahead_of_utc = 14h
+
+pub type Week = distinct Date
+
+pub fn of(day: Date) -> Week { Week(day.monday()) }
+
+// Staff write their local date, which may already be tomorrow in UTC.
+pub fn has_begun_somewhere(day: Date, now: Moment) -> Bool {
+  day <= time.date(now + furthest_ahead_of_utc)
+}
+
+test "a week runs from Monday to Sunday, even over a new year" {
+  monday = Date { year: 2026, month: 12, day: 28 }
+  expect of(each(monday, Date { year: 2027, month: 1, day: 3 })) == Week(monday)
+  expect of(Date { year: 2027, month: 1, day: 4 }) != Week(monday)
+}
+
+test "a day begins 14 hours before it does in UTC" {
+  day = Date { year: 2027, month: 1, day: 4 }
+  expect has_begun_somewhere(day, day.start_of_day() - 14h)
+  expect not has_begun_somewhere(day, day.start_of_day() - 14h - 1s)
+}
