@@ -1,15 +1,27 @@
 // These tests run the real main on a simulated network, disk and clock.
-import time { Date }
 import server/scenarios { move_clock, power_loss, set_disk_fault, start, write_bytes }
+import ./fixtures { january, sample_sources }
 
 with scenarios
 
 // Runs `scenario` against a new server, on Thursday, January 7, 2027.
 fn with_server(scenario: fn()) {
-  scenarios.run(main, settings: ["--listen", "127.0.0.1:8090"], () => {
-    move_clock(Date { year: 2027, month: 1, day: 7 }.start_of_day() - Clock.now())
-    scenario()
-  })
+  sources = sample_sources()
+  files: [(Str, [u8])] = [
+    ("tables/markets.csv", sources.markets),
+    ("tables/basket.csv", sources.basket),
+    ("tables/measures.csv", sources.measures),
+    ("tables/rates.csv", sources.rates),
+  ]
+  scenarios.run(
+    main,
+    settings: ["--listen", "127.0.0.1:8090", "--tables", "tables"],
+    files: files,
+    () => {
+      move_clock(january(7).start_of_day() - Clock.now())
+      scenario()
+    },
+  )
 }
 
 // Sends a request on the named connection, which stays open. Returns the reply, which is empty if
@@ -20,11 +32,12 @@ fn send(connection: Str, request: Str) -> Text {
 
 test "a confirmed report survives a power failure" {
   with_server(() => {
-    expect send("before", "REPORT hola amina maize 130 KES tin") == "OK saved"
+    expect send("before", "REPORT hola amina maize 130 KES tin") == "OK saved price=0.5 unit=USD/kg"
 
     power_loss()
     start([])
-    expect send("after", "REPORT hola amina maize 120 KES tin 2027-01-06") == "OK superseded"
+    expect send("after", "REPORT hola amina maize 130 KES tin 2027-01-06")
+      == "OK superseded price=0.5 unit=USD/kg"
   })
 }
 
@@ -34,14 +47,15 @@ test "a report that can't be saved isn't confirmed" {
     expect send("first", "REPORT hola amina maize 130 KES tin").starts_with("ERR down ")
 
     set_disk_fault(:ok)
-    expect send("second", "REPORT hola amina maize 120 KES tin 2027-01-06") == "OK saved"
+    expect send("second", "REPORT hola amina maize 130 KES tin 2027-01-06")
+      == "OK saved price=0.5 unit=USD/kg"
   })
 }
 
 test "a blank line or a bad report doesn't stop the lines after it" {
   with_server(() => {
     expect send("ann", "\r\nREPORT hola\r\nREPORT hola amina maize 130 KES tin\r")
-      == "ERR usage the command has too few or too many words\nOK saved"
+      == "ERR usage the command has too few or too many words\nOK saved price=0.5 unit=USD/kg"
   })
 }
 
@@ -54,5 +68,14 @@ test "a line that isn't a command, or is too long, closes the connection" {
     rambler = write_bytes("rambler", "x".repeat(2_000), 1s)
     expect rambler.bytes() == "ERR long a line has up to 1024 bytes\n"
     expect rambler.is_closed()
+  })
+}
+
+test "a report that the tables don't cover is refused, and replaces nothing" {
+  with_server(() => {
+    expect send("ann", "REPORT lamu amina maize 130 KES tin").starts_with("ERR market ")
+    expect send("ann", "REPORT hola amina rice 130 KES tin").starts_with("ERR item ")
+    expect send("ann", "REPORT hola amina maize 130 KES heap").starts_with("ERR measure ")
+    expect send("ann", "REPORT hola amina maize 130 KES tin 2027-01-06").starts_with("OK saved ")
   })
 }

@@ -6,5 +6,11 @@ pub table Rejection | hint: Str {
   price             | "a price is like 1250.50, above 0 and up to 1000000000, with up to 4 decimals"
   date              | "a date is like 2027-01-07"
   future            | "that day hasn't begun"
+  market            | "that market isn't in the tables"
+  item              | "that item isn't in the basket"
+  measure           | "the tables have no such measure of that item in that market"
+  currency          | "that currency isn't in the tables"
+  rate              | "that currency has no rate for that day"
+  range             | "the price of one unit would be too small or too large"
   quota             | "there's no room for another vendor in that week"
 }

@@ -1,7 +1,6 @@
-const stall = Stall { market: "hola", vendor: "amina", item: "maize" }
+import ./fixtures { january }
 
-// January 4, 2027 is a Monday.
-fn january(day: Int) -> Date { Date.of(2027, 1, day) else panic("that's a date") }
+const stall = Stall { market: "hola", vendor: "amina", item: "maize" }
 
 fn quote(day: Int, price: AskedPrice) -> Quote {
   Quote { day: january(day), price, currency: "kes", measure: "kg" }

@@ -3,9 +3,11 @@ import error
 import net
 import server/listener
 import server/rules
+import ./amounts
 import ./protocol
 import ./rejection { Rejection }
 import ./state { database, Quote, Stall }
+import ./tables { Tables }
 
 const max_line_size = 1_024
 
@@ -15,13 +17,13 @@ pub const options: listener.Options = listener.Options {
   shutdown_timeout: 4s,
 }
 
-pub fn handle_connection(edit connection: listener.Connection) {
+pub fn handle_connection(edit connection: listener.Connection, tables: Tables) {
   loop {
     connection.mark_idle()  // A shutdown doesn't wait for a connection that is between requests.
     line = connection.read_line(max_line_size)
     if line.trim().is_empty() { continue }
 
-    reply = respond(line) catch e {
+    reply = respond(tables, line) catch e {
       match e {
         // The client may be speaking another protocol, so its later lines mustn't run as commands.
         Rejection(:command) => return connection.send("{error_line(:command)}\n")
@@ -47,13 +49,18 @@ pub fn send_goodbye(socket: net.Conn, reason: listener.EndReason) {
   }
 }
 
-fn respond(line: [u8]) -> Text {
+fn respond(tables: Tables, line: [u8]) -> Text {
   match protocol.parse(line, Clock.now()) {
-    :report(stall, quote) => report(stall, quote)
+    :report(stall, quote) => report(tables, stall, quote)
   }
 }
 
-fn report(stall: Stall, quote: Quote) -> Text {
+fn report(tables: Tables, stall: Stall, quote: Quote) -> Text {
+  tables.check_market(stall.market)
+  item = tables.item(stall.item)
+  price = tables.unit_price(stall.market, stall.item, quote)
   is_latest = database.change(rules.no_caller(), (state, _) => state.record(stall, quote))
-  if is_latest { "OK saved" } else { "OK superseded" }
+
+  status = if is_latest { "saved" } else { "superseded" }
+  "OK {status} price={amounts.unit_price_text(price)} unit={tables.base_currency.upper_ascii()}/{item.unit}"
 }

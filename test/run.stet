@@ -1,5 +1,6 @@
 // Runs the built server on real sockets, with many clients at once.
 import exec
+import io
 import net
 import settings
 import unix
@@ -7,7 +8,11 @@ import unix
 fn main() {
   program = Env.get("PROGRAM") else panic("PROGRAM isn't set")
   port = settings.port("PORT") else panic("PORT isn't set")
-  command = exec.any_program(program, ["--listen", "127.0.0.1:{port}"])
+  io.save("markets.csv", "market\nhola\n")
+  io.save("basket.csv", "item,quantity,unit\nmaize,50,kg\n")
+  io.save("measures.csv", "item,measure,market,size\nmaize,tin,,2\n")
+  io.save("rates.csv", "currency,from,rate\nUSD,2020-01-01,1\nKES,2020-01-01,130\n")
+  command = exec.any_program(program, ["--listen", "127.0.0.1:{port}", "--tables", "."])
   :started(server) = exec.start(command, exec.Start { output: :pipe, error: :inherit })
     else panic("the server didn't start")
   if Exec.stream(server, :output)?.next() is none { panic("the server didn't start") }
@@ -16,7 +21,9 @@ fn main() {
   for _ in 0..100 { clients.push(net.connect("127.0.0.1", port)) }
   for i, client in clients { client.add("REPORT hola v{i} maize 130 KES tin\n".bytes) }
   for client in clients {
-    if (client.next() else []) != "OK saved\n" { panic("a report wasn't saved") }
+    if (client.next() else []) != "OK saved price=0.5 unit=USD/kg\n" {
+      panic("a report wasn't saved")
+    }
   }
 
   // On Windows, :term is a kill.

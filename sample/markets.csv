@@ -1,0 +1,4 @@
+market
+garissa
+garsen
+hola
