@@ -1,0 +1,172 @@
+// Sets aside likely slips, and takes the median of the prices that are left.
+must not panic
+
+import ./amounts { UnitPrice }
+
+// How many times dearer or cheaper than the rest a price may be. Both are well under the factor of
+// 10 that a misplaced digit makes. Markets differ more than the vendors in one market do.
+type Tolerance = Int where 1 <= it <= 9
+const vendor_tolerance: Tolerance = 3
+const market_tolerance: Tolerance = 5
+
+// The two middle prices of a list, which are the same one if its size is odd.
+pub data Middle { low: UnitPrice, high: UnitPrice }
+
+pub fn middle_of(prices: [UnitPrice]) -> Middle? {
+  claim (result is none) == prices.is_empty()
+  claim if result is some(middle) { is_middle_of(middle, prices) }
+
+  if prices.is_empty() { return none }
+  ascending = prices.sorted()
+  Middle { low: ascending[(prices.size - 1) / 2], high: ascending[prices.size / 2] }
+}
+
+spec fn is_middle_of(middle: Middle, prices: [UnitPrice]) -> Bool {
+  middle.low <= middle.high
+    and 2 * prices.count(price => price < middle.low) < prices.size
+    and 2 * prices.count(price => price <= middle.low) >= prices.size
+    and 2 * prices.count(price => price > middle.high) < prices.size
+    and 2 * prices.count(price => price >= middle.high) >= prices.size
+}
+
+// Halfway between the two middles, where half of a millionth is rounded up.
+fn median_of(prices: [UnitPrice]) -> UnitPrice? {
+  claim (result is none) == prices.is_empty()
+  claim if result is some(median) { is_median_of(median, prices) }
+
+  middle = try middle_of(prices)
+  median = (middle.low + middle.high + 1) / 2
+  proof between_middles(prices, middle, median)
+  median
+}
+
+spec fn is_median_of(median: Int, prices: [UnitPrice]) -> Bool {
+  2 * prices.count(price => price < median) <= prices.size
+    and 2 * prices.count(price => price > median) <= prices.size
+}
+
+// A price has to be near both middles. Being near their average wouldn't do, since of 100 and a
+// mistyped 1000, that would keep the slip and set aside the true price.
+fn Middle.is_near(self, price: UnitPrice, tolerance: Tolerance) -> Bool {
+  price <= tolerance * @low and tolerance * price >= @high
+}
+
+// What came of the prices that a market's vendors ask for one item.
+pub data Screened {
+  is_counted: List<Bool>,  // for each of those prices
+  median: UnitPrice?,      // of the counted ones
+}
+
+// `asked` has one price for each vendor. A lone vendor has no neighbors to be compared with, and is
+// compared with the middle of all the markets' prices instead, if that's given.
+pub fn screen(asked: [UnitPrice], across_markets: Middle? = none) -> Screened {
+  claim result.is_counted.size == asked.size
+
+  // Among vendors, a slip is over three times what half of them ask, or under a third of it.
+  claim if asked.size > 1 {
+    every i, price in asked { result.is_counted[i] == not is_slip(price, asked) }
+  }
+
+  // The market's price is a median of the others, if there are any.
+  spec others = asked.filter(price => not is_slip(price, asked))
+  claim if asked.size > 1 {
+    if result.median is some(median) { is_median_of(median, others) } else { others.size == 0 }
+  }
+
+  // If most vendors roughly agree, the market has a price, and the rest can't drag it outside
+  // what those ask.
+  claim every least: Int, most: Int {
+    if asked.size > 1 and most_agree(asked, least, most) {
+      result.median is some(median) and least <= median <= most
+    }
+  }
+
+  among_vendors = middle_of(asked) else return Screened { is_counted: [], median: none }
+  if asked.size == 1 and across_markets is some(middle) {
+    is_counted = middle.is_near(asked[0], market_tolerance)
+    return Screened { is_counted: [is_counted], median: if is_counted { asked[0] } else { none } }
+  }
+
+  is_counted = asked.map(price => among_vendors.is_near(price, vendor_tolerance))
+  counted = asked.filter(price => among_vendors.is_near(price, vendor_tolerance))
+  median = median_of(counted)
+
+  prove every price in asked {
+    among_vendors.is_near(price, vendor_tolerance) == not is_slip(price, asked)
+  } by {
+    slips_are_far(asked, among_vendors, price)
+  }
+
+  prove identical(counted, others)
+  prove every least: Int, most: Int {
+    if most_agree(asked, least, most) { median is some(found) and least <= found <= most }
+  } by {
+    majority_is_counted(asked, among_vendors, least, most)
+    if median is some(found) { majority_holds_median(counted, found, least, most) }
+  }
+
+  Screened { is_counted, median }
+}
+
+spec fn is_slip(price: Int, asked: [UnitPrice]) -> Bool {
+  2 * asked.count(other => price > 3 * other) >= asked.size
+    or 2 * asked.count(other => 3 * price < other) >= asked.size
+}
+
+// More than half of the vendors ask from `least` to `most`, which is no more than three times that.
+spec fn most_agree(asked: [UnitPrice], least: Int, most: Int) -> Bool {
+  most <= 3 * least and 2 * asked.count(price => least <= price <= most) > asked.size
+}
+
+// ## Lemmas
+
+proof fn count_grows(
+  prices: [UnitPrice],
+  narrow: fn(UnitPrice) -> Bool,
+  wide: fn(UnitPrice) -> Bool,
+) {
+  claim if every price in prices {
+    if narrow(price) { wide(price) }
+  } {
+    prices.count(narrow) <= prices.count(wide)
+  }
+
+  if prices.size > 0 { count_grows(prices[..prices.size - 1], narrow, wide) }
+}
+
+proof fn between_middles(prices: [UnitPrice], middle: Middle, median: Int) {
+  require is_middle_of(middle, prices), middle.low <= median <= middle.high
+  claim is_median_of(median, prices)
+
+  counts_overlap(prices, price => price < median, price => price >= middle.high)
+  counts_overlap(prices, price => price > median, price => price <= middle.low)
+}
+
+proof fn slips_are_far(asked: [UnitPrice], middle: Middle, price: UnitPrice) {
+  require is_middle_of(middle, asked)
+  claim middle.is_near(price, vendor_tolerance) == not is_slip(price, asked)
+
+  count_grows(asked, other => price > 3 * other, other => other < middle.low)
+  count_grows(asked, other => other <= middle.low, other => price > 3 * other)
+  count_grows(asked, other => 3 * price < other, other => other > middle.high)
+  count_grows(asked, other => other >= middle.high, other => 3 * price < other)
+}
+
+// Both middles are among the majority's prices, so none of those is set aside.
+proof fn majority_is_counted(asked: [UnitPrice], middle: Middle, least: Int, most: Int) {
+  require is_middle_of(middle, asked)
+  claim if most_agree(asked, least, most) {
+    most_agree(asked.filter(price => middle.is_near(price, vendor_tolerance)), least, most)
+  }
+
+  counts_overlap(asked, price => least <= price <= most, price => price <= middle.low)
+  counts_overlap(asked, price => least <= price <= most, price => price >= middle.high)
+}
+
+proof fn majority_holds_median(prices: [UnitPrice], median: Int, least: Int, most: Int) {
+  require is_median_of(median, prices)
+  claim if most_agree(prices, least, most) { least <= median <= most }
+
+  count_grows(prices, price => least <= price <= most, price => price > median)
+  count_grows(prices, price => least <= price <= most, price => price < median)
+}
