@@ -1,4 +1,5 @@
 // These tests run the real main on a simulated network, disk and clock.
+import tasks
 import server/scenarios { move_clock, power_loss, set_disk_fault, start, write_bytes }
 import ./fixtures { january, sample_sources }
 
@@ -32,12 +33,13 @@ fn send(connection: Str, request: Str) -> Text {
 
 test "a confirmed report survives a power failure" {
   with_server(() => {
-    expect send("before", "REPORT hola amina maize 130 KES tin") == "OK saved price=0.5 unit=USD/kg"
+    expect send("before", "REPORT hola amina maize 130 KES tin")
+      == "OK counted week=2027-01-04 price=0.5 unit=USD/kg"
 
     power_loss()
     start([])
     expect send("after", "REPORT hola amina maize 130 KES tin 2027-01-06")
-      == "OK superseded price=0.5 unit=USD/kg"
+      == "OK superseded week=2027-01-04 price=0.5 unit=USD/kg"
   })
 }
 
@@ -48,14 +50,14 @@ test "a report that can't be saved isn't confirmed" {
 
     set_disk_fault(:ok)
     expect send("second", "REPORT hola amina maize 130 KES tin 2027-01-06")
-      == "OK saved price=0.5 unit=USD/kg"
+      == "OK counted week=2027-01-04 price=0.5 unit=USD/kg"
   })
 }
 
 test "a blank line or a bad report doesn't stop the lines after it" {
   with_server(() => {
     expect send("ann", "\r\nREPORT hola\r\nREPORT hola amina maize 130 KES tin\r")
-      == "ERR usage the command has too few or too many words\nOK saved price=0.5 unit=USD/kg"
+      == "ERR usage the command has too few or too many words\nOK counted week=2027-01-04 price=0.5 unit=USD/kg"
   })
 }
 
@@ -76,6 +78,35 @@ test "a report that the tables don't cover is refused, and replaces nothing" {
     expect send("ann", "REPORT lamu amina maize 130 KES tin").starts_with("ERR market ")
     expect send("ann", "REPORT hola amina rice 130 KES tin").starts_with("ERR item ")
     expect send("ann", "REPORT hola amina maize 130 KES heap").starts_with("ERR measure ")
-    expect send("ann", "REPORT hola amina maize 130 KES tin 2027-01-06").starts_with("OK saved ")
+    expect send("ann", "REPORT hola amina maize 130 KES tin 2027-01-06").starts_with("OK counted ")
+  })
+}
+
+test "staff who quote one vendor at once leave one quote, which is the latest" {
+  with_server(() => {
+    simulate(only: [], () => {
+      _ = tasks.map(
+        [5, 7, 6],
+        day => send("staff-{day}", "REPORT hola amina maize {day} USD kg {january(day)}"),
+      )
+    })
+
+    expect send("buyer", "PRICES hola").contains("maize price=7 unit=USD/kg vendors=1 aside=0")
+  })
+}
+
+// This runs many times, each with a different fault: a crash, a power loss, a full disk or a failed
+// sync, at each write and sync in turn.
+test "whatever fails, a confirmed report is kept, and sending it again counts it once" {
+  with_server(() => {
+    report = "REPORT hola amina maize 1 USD kg"
+    kept = "maize price=1 unit=USD/kg vendors=1 aside=0"
+    reply = simulate(() => send("first", report))
+    if reply.starts_with("OK ") { expect send("buyer", "PRICES hola").contains(kept) }
+
+    expect send("second", report).starts_with("OK counted ")
+    power_loss()
+    start([])
+    expect send("later-buyer", "PRICES hola").contains(kept)
   })
 }

@@ -4,28 +4,39 @@ import ./amounts { AskedPrice, Money }
 import ./names { Name }
 import ./rejection { Rejection }
 import ./state { Quote, Stall }
-import ./weeks
+import ./weeks { Week }
 
-pub type Request = report(stall: Stall, quote: Quote)
+pub type Request = command(Command) | query(Query)
+
+pub type Command = report(stall: Stall, quote: Quote)
+
+pub type Query = prices(market: Name, week: Week) | quotes(market: Name, item: Name, week: Week)
 
 pub fn parse(line: [u8], now: Moment) -> Request {
   text = line.utf8_lossy()
   words = text.words().list()
   command = words.first() else fail Rejection.command
   match (command.upper_ascii()[..], words[1..]) {
-    ("REPORT", [market, vendor, item, price, currency, measure, ..]) => :report(
-      parse_stall(market, vendor, item),
-      Quote {
+    ("REPORT", [market, vendor, item, price, currency, measure, ..]) => {
+      stall = parse_stall(market, vendor, item)
+      quote = Quote {
         price: parse_price(price),
         currency: parse_name(currency),
         measure: parse_name(measure),
         day: parse_day(words[7..], now),
-      },
-    )
-    ("REPORT", _) => fail Rejection.usage
+      }
+
+      :command(:report(stall, quote))
+    }
+    ("PRICES", [market, ..]) => :query(:prices(parse_name(market), parse_week(words[2..], now)))
+    ("QUOTES", [market, item, ..]) =>
+      :query(:quotes(parse_name(market), parse_name(item), parse_week(words[3..], now)))
+    ("REPORT" | "PRICES" | "QUOTES", _) => fail Rejection.usage
     else => fail Rejection.command
   }
 }
+
+fn parse_week(rest: [Str], now: Moment) -> Week { weeks.of(parse_day(rest, now)) }
 
 fn parse_stall(market: Str, vendor: Str, item: Str) -> Stall {
   Stall { market: parse_name(market), vendor: parse_name(vendor), item: parse_name(item) }

@@ -9,9 +9,11 @@ test "a report may have any case and spacing, and is for today unless it has a d
       " report\tHola  AMINA Maize 120.50 KES Tin ",
     )
   )
-    == :report(
-      Stall { market: "hola", vendor: "amina", item: "maize" },
-      Quote { day: today, price: 120.5, currency: "kes", measure: "tin" },
+    == :command(
+      :report(
+        Stall { market: "hola", vendor: "amina", item: "maize" },
+        Quote { day: today, price: 120.5, currency: "kes", measure: "tin" },
+      )
     )
 }
 

@@ -13,4 +13,5 @@ pub table Rejection | hint: Str {
   rate              | "that currency has no rate for that day"
   range             | "the price of one unit would be too small or too large"
   quota             | "there's no room for another vendor in that week"
+  busy              | "try again later"
 }

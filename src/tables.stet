@@ -33,6 +33,9 @@ pub fn Tables.item(self, name: Name) -> read Item fails Rejection {
   @basket.get(name) else fail Rejection.item
 }
 
+// What an item's prices are given in, such as USD/kg.
+pub fn Tables.price_unit(self, item: Item) -> Text { "{@base_currency.upper_ascii()}/{item.unit}" }
+
 // What the quote comes to for one of the item's standard units, in the base currency.
 pub fn Tables.unit_price(self, market: Name, item: Name, quote: Quote) -> UnitPrice {
   size = @size_of(market, item, quote.measure) else fail Rejection.measure

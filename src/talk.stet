@@ -1,12 +1,14 @@
 // Handles one connection. A report gets its reply only once it's safely on disk.
+import cores
 import error
 import net
 import server/listener
 import server/rules
-import ./amounts
+import ./commands
 import ./protocol
+import ./queries
 import ./rejection { Rejection }
-import ./state { database, Quote, Stall }
+import ./state { database }
 import ./tables { Tables }
 
 const max_line_size = 1_024
@@ -43,7 +45,7 @@ fn error_line(reason: Rejection) -> Text { "ERR {reason.name} {reason.hint}" }
 
 pub fn send_goodbye(socket: net.Conn, reason: listener.EndReason) {
   match reason {
-    :full => _ = Net.write(socket, "ERR busy try again later\n")
+    :full => _ = Net.write(socket, "{error_line(:busy)}\n")
     :too_long => _ = Net.write(socket, "ERR long a line has up to {max_line_size} bytes\n")
     :draining | :idle | :stopped(_) | :closed | :aborted => {}
   }
@@ -51,16 +53,12 @@ pub fn send_goodbye(socket: net.Conn, reason: listener.EndReason) {
 
 fn respond(tables: Tables, line: [u8]) -> Text {
   match protocol.parse(line, Clock.now()) {
-    :report(stall, quote) => report(tables, stall, quote)
+    :command(command) =>
+      database.change(rules.no_caller(), (state, _) => commands.run(edit state, tables, command))
+    :query(query) => {
+      // A large query takes turns with the other connections, and sees one moment's quotes.
+      saved = database.state()
+      cores.compute(() => queries.run(saved, tables, query)) else fail Rejection.busy
+    }
   }
-}
-
-fn report(tables: Tables, stall: Stall, quote: Quote) -> Text {
-  tables.check_market(stall.market)
-  item = tables.item(stall.item)
-  price = tables.unit_price(stall.market, stall.item, quote)
-  is_latest = database.change(rules.no_caller(), (state, _) => state.record(stall, quote))
-
-  status = if is_latest { "saved" } else { "superseded" }
-  "OK {status} price={amounts.unit_price_text(price)} unit={tables.base_currency.upper_ascii()}/{item.unit}"
 }

@@ -21,9 +21,7 @@ fn main() {
   for _ in 0..100 { clients.push(net.connect("127.0.0.1", port)) }
   for i, client in clients { client.add("REPORT hola v{i} maize 130 KES tin\n".bytes) }
   for client in clients {
-    if (client.next() else []) != "OK saved price=0.5 unit=USD/kg\n" {
-      panic("a report wasn't saved")
-    }
+    if not (client.next() else []).starts_with("OK counted ") { panic("a report wasn't saved") }
   }
 
   // On Windows, :term is a kill.

@@ -1,0 +1,84 @@
+import ./commands
+import ./fixtures { january, sample_sources, sample_tables }
+import ./protocol
+import ./tables { Sources }
+
+// Handles requests as talk.stet does, but without a disk, on Thursday, January 7, 2027.
+type Desk { state: State = State(), tables: Tables }
+
+fn Desk.send(edit self, line: Str) -> Text {
+  match protocol.parse(line, january(7).start_of_day()) {
+    :query(query) => run(@state, @tables, query)
+    :command(command) => commands.run(edit @state, @tables, command)
+  }
+}
+
+fn Desk.lines(edit self, line: Str) -> List<Text> { @send(line).lines().map(part => Text(part)) }
+
+fn desk_after(reports: [Str]) -> Desk {
+  var desk = Desk { tables: sample_tables() }
+  for report in reports { _ = desk.send("REPORT {report}") }
+  desk
+}
+
+test "a market's price is the median of its converted quotes, without the slips" {
+  var desk = desk_after(["hola amina maize 130 KES tin", "hola baraka maize 30 USD sack"])
+  expect desk.send("REPORT hola chege maize 1300 KES tin")
+    == "OK slip week=2027-01-04 price=5 unit=USD/kg"
+  expect desk.lines("PRICES hola") == [
+    "OK 3 week=2027-01-04",
+    "maize price=0.55 unit=USD/kg vendors=2 aside=1",
+    "beans price=none unit=USD/kg vendors=0 aside=0",
+    "oil price=none unit=USD/litre vendors=0 aside=0",
+  ]
+  expect desk.lines("QUOTES hola maize") == [
+    "OK 3 week=2027-01-04 unit=USD/kg",
+    "amina counted price=0.5 asked=130 per=KES/tin date=2027-01-07",
+    "baraka counted price=0.6 asked=30 per=USD/sack date=2027-01-07",
+    "chege slip price=5 asked=1300 per=KES/tin date=2027-01-07",
+  ]
+}
+
+test "a vendor who's quoted many times, in any measure, counts once" {
+  var desk = desk_after(["hola baraka maize 1 USD kg", "hola chege maize 1.2 USD kg"])
+  for report in [
+    "amina maize 2 USD kg 2027-01-04",
+    "Amina maize 4 USD tin",
+    "AMINA maize 260 KES kg",
+  ] {
+    expect desk.send("REPORT hola {report}").starts_with("OK counted ")
+  }
+
+  expect desk.lines("PRICES hola")[1] == "maize price=1.2 unit=USD/kg vendors=3 aside=0"
+}
+
+test "sending a report again corrects a slip" {
+  var desk = desk_after(["hola amina maize 1 USD kg", "hola baraka maize 12 USD kg"])
+  expect desk.lines("PRICES hola")[1] == "maize price=none unit=USD/kg vendors=0 aside=2"
+  expect desk.send("REPORT hola baraka maize 1.2 USD kg").starts_with("OK counted ")
+  expect desk.lines("PRICES hola")[1] == "maize price=1.1 unit=USD/kg vendors=2 aside=0"
+}
+
+test "a lone price far from the other markets' is set aside until a second vendor backs it" {
+  var desk = desk_after(["garissa amina maize 1 USD kg", "garsen amina maize 1.2 USD kg"])
+  expect desk.send("REPORT hola amina maize 10 USD kg").starts_with("OK slip ")
+  expect desk.lines("PRICES garsen")[1] == "maize price=1.2 unit=USD/kg vendors=1 aside=0"
+  expect desk.send("REPORT hola baraka maize 11 USD kg").starts_with("OK counted ")
+  expect desk.lines("PRICES hola")[1] == "maize price=10.5 unit=USD/kg vendors=2 aside=0"
+}
+
+test "a corrected table corrects old quotes, and leaves out those that it no longer covers" {
+  var desk = desk_after(["hola amina maize 25 USD sack", "hola baraka maize 1 USD tin"])
+  measures = "item,measure,market,size\nmaize,tin,,2.5"
+  desk.tables = tables.read(Sources { ..sample_sources(), measures })
+  expect desk.lines("QUOTES hola maize")[1..] == [
+    "amina unconverted price=none asked=25 per=USD/sack date=2027-01-07",
+    "baraka counted price=0.4 asked=1 per=USD/tin date=2027-01-07",
+  ]
+}
+
+test "a query about an unknown market or item is refused" {
+  var desk = desk_after([])
+  expect desk.send(each("PRICES lamu", "QUOTES lamu maize")) fails :market
+  expect desk.send("QUOTES hola rice") fails :item
+}
