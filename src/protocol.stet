@@ -10,7 +10,10 @@ pub type Request = command(Command) | query(Query)
 
 pub type Command = report(stall: Stall, quote: Quote)
 
-pub type Query = prices(market: Name, week: Week) | quotes(market: Name, item: Name, week: Week)
+pub type Query =
+  | baskets(week: Week)
+  | prices(market: Name, week: Week)
+  | quotes(market: Name, item: Name, week: Week)
 
 pub fn parse(line: [u8], now: Moment) -> Request {
   text = line.utf8_lossy()
@@ -28,6 +31,7 @@ pub fn parse(line: [u8], now: Moment) -> Request {
 
       :command(:report(stall, quote))
     }
+    ("BASKETS", rest) => :query(:baskets(parse_week(rest, now)))
     ("PRICES", [market, ..]) => :query(:prices(parse_name(market), parse_week(words[2..], now)))
     ("QUOTES", [market, item, ..]) =>
       :query(:quotes(parse_name(market), parse_name(item), parse_week(words[3..], now)))

@@ -1,5 +1,6 @@
 // The commands that only read. Each returns the reply.
 import ./amounts { UnitPrice }
+import ./baskets { Basket, Line }
 import ./names { Name }
 import ./protocol { Query }
 import ./state { State }
@@ -9,9 +10,36 @@ import ./weeks { Week }
 
 pub fn run(state: State, tables: Tables, query: Query) -> Text {
   match query {
+    :baskets(week) => ranking(state, tables, week)
     :prices(market, week) => prices(state, tables, market, week)
     :quotes(market, item, week) => quotes(state, tables, market, item, week)
   }
+}
+
+fn ranking(state: State, tables: Tables, week: Week) -> Text {
+  var this_week = Survey(state, tables, week), all = List<Basket>()
+  for market in tables.markets {
+    lines = tables.basket.map((name, item) => Line {
+      item: name,
+      quantity: item.quantity,
+      price: this_week.price(market, name).median,
+    })
+
+    all.push(Basket(market, lines))
+  }
+
+  listing(
+    "week={week} currency={tables.base_currency.upper_ascii()}",
+    baskets.in_order(all).map(basket => basket_line(basket, all)),
+  )
+}
+
+// What an incomplete basket comes to is never called its cost, so that it can't be taken for one.
+fn basket_line(basket: Basket, all: [Basket]) -> Text {
+  cost = baskets.cost_text(basket.cost)
+  if basket.rank_among(all) is some(rank) { return "{basket.market} rank={rank} cost={cost}" }
+
+  "{basket.market} rank=none cost=none partial={cost} missing={basket.missing_items().join(",")}"
 }
 
 fn prices(state: State, tables: Tables, market: Name, week: Week) -> Text {

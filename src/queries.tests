@@ -82,3 +82,24 @@ test "a query about an unknown market or item is refused" {
   expect desk.send(each("PRICES lamu", "QUOTES lamu maize")) fails :market
   expect desk.send("QUOTES hola rice") fails :item
 }
+
+test "a market that lacks an item, or has only slips for it, comes after every complete one" {
+  var desk = desk_after([
+    "garissa amina maize 0.5 USD kg",
+    "garissa amina beans 1 USD kg",
+    "garissa amina oil 2 USD litre",
+    "garissa baraka oil 2 USD jerrycan",
+    "hola chege maize 260 KES tin",
+    "hola chege beans 520 KES tin",
+    "hola chege oil 195 KES bottle",
+  ])
+  expect desk.lines("BASKETS") == [
+    "OK 3 week=2027-01-04 currency=USD",
+    "hola rank=1 cost=82.00",
+    "garissa rank=none cost=none partial=35.00 missing=oil",
+    "garsen rank=none cost=none partial=0.00 missing=maize,beans,oil",
+  ]
+
+  _ = desk.send("REPORT garissa baraka oil 40 USD jerrycan")
+  expect desk.lines("BASKETS")[1..3] == ["garissa rank=1 cost=43.00", "hola rank=2 cost=82.00"]
+}

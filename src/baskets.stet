@@ -1,0 +1,70 @@
+// The cost of a household's basket, and the ranking of markets by it.
+import ./amounts { Quantity, UnitPrice }
+import ./names { Name }
+
+// A cost is exact, so it has the ten decimal places of a unit price times a quantity.
+const cost_per_hundredth = 100_000_000
+
+// Rounds to two decimal places, with a half going up.
+pub fn cost_text(cost: i128) -> Text {
+  hundredths = (cost + cost_per_hundredth / 2) / cost_per_hundredth
+  "{hundredths / 100}.{Int(hundredths % 100).zero_pad(2)}"
+}
+
+// One item of the basket, with its price in one market.
+pub data Line { item: Name, quantity: Quantity, price: UnitPrice? }
+
+fn Line.cost(self) -> i128 {
+  if @price is some(price) { i128(price) * @quantity.units } else { 0 }
+}
+
+pub type Basket {
+  pub readonly market: Name,
+  pub readonly lines: List<Line>,
+  pub readonly cost: i128,  // of the items that have a price
+  pub readonly is_complete: Bool,
+}
+  claim @cost == @lines.sum(line => (line.price else 0) * line.quantity.units)
+  claim @is_complete == every line in @lines { line.price is not none }
+
+pub fn Basket.new(market: Name, take lines: List<Line>) -> Basket {
+  cost = lines.sum(line => line.cost())
+  is_complete = lines.all(line => line.price is not none)
+  Basket { market, lines, cost, is_complete }
+}
+
+pub fn Basket.missing_items(self) -> List<Name> {
+  @lines.filter(line => line.price is none).map(line => line.item)
+}
+
+// Puts the complete baskets first, from the cheapest. The others aren't ordered by cost, since they
+// hold different things.
+pub fn in_order(baskets: [Basket]) -> List<Basket> {
+  claim is_permutation(result, baskets)
+  claim every later, basket in result {
+    every earlier in 0..later {
+      if basket.is_complete {
+        result[earlier].is_complete and result[earlier].cost <= basket.cost
+      }
+    }
+  }
+
+  baskets.sorted_by(
+    basket => (not basket.is_complete, if basket.is_complete { basket.cost } else { 0 })
+  )
+}
+
+// The cheapest complete basket has rank 1, and those that cost the same share a rank.
+pub fn Basket.rank_among(self, all: [Basket]) -> Int? {
+  claim (result is none) == any line in @lines { line.price is none }
+
+  if not @is_complete { return none }
+  1 + all.count(other => other.is_complete and other.cost < @cost)
+}
+
+pub proof fn cheaper_ranks_higher(cheap: Basket, dear: Basket, all: [Basket]) {
+  require all.has(cheap), cheap.cost < dear.cost
+  claim if cheap.rank_among(all) is some(first) and dear.rank_among(all) is some(second) {
+    first < second
+  }
+}
