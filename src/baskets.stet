@@ -11,8 +11,8 @@ pub fn cost_text(cost: i128) -> Text {
   "{hundredths / 100}.{Int(hundredths % 100).zero_pad(2)}"
 }
 
-// One item of the basket, with its price in one market.
-pub data Line { item: Name, quantity: Quantity, price: UnitPrice? }
+// One item of the basket, with its price in one market this week and last.
+pub data Line { item: Name, quantity: Quantity, price: UnitPrice?, last_price: UnitPrice? = none }
 
 fn Line.cost(self) -> i128 {
   if @price is some(price) { i128(price) * @quantity.units } else { 0 }

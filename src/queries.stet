@@ -1,11 +1,13 @@
 // The commands that only read. Each returns the reply.
 import ./amounts { UnitPrice }
 import ./baskets { Basket, Line }
+import ./changes
 import ./names { Name }
 import ./protocol { Query }
+import ./rejection { Rejection }
 import ./state { State }
 import ./survey { Finding, Survey }
-import ./tables { Tables }
+import ./tables { Item, Tables }
 import ./weeks { Week }
 
 pub fn run(state: State, tables: Tables, query: Query) -> Text {
@@ -16,20 +18,31 @@ pub fn run(state: State, tables: Tables, query: Query) -> Text {
   }
 }
 
-fn ranking(state: State, tables: Tables, week: Week) -> Text {
-  var this_week = Survey(state, tables, week), all = List<Basket>()
-  for market in tables.markets {
-    lines = tables.basket.map((name, item) => Line {
-      item: name,
-      quantity: item.quantity,
-      price: this_week.price(market, name).median,
-    })
+type TwoWeeks { this_week: Survey, last_week: Survey }
 
-    all.push(Basket(market, lines))
+fn TwoWeeks.new(state: State, tables: Tables, week: Week) -> TwoWeeks {
+  previous = week.previous() else fail Rejection.date
+  TwoWeeks { this_week: Survey(state, tables, week), last_week: Survey(state, tables, previous) }
+}
+
+fn TwoWeeks.line(edit self, market: Name, item: Item) -> Line {
+  Line {
+    item: item.name,
+    quantity: item.quantity,
+    price: @this_week.price(market, item.name).median,
+    last_price: @last_week.price(market, item.name).median,
+  }
+}
+
+fn ranking(state: State, tables: Tables, week: Week) -> Text {
+  var surveys = TwoWeeks(state, tables, week), all = List<Basket>()
+  for market in tables.markets {
+    all.push(Basket(market, tables.basket.map((_, item) => surveys.line(market, item))))
   }
 
+  overall = change_text(all.flat_map(basket => basket.lines))
   listing(
-    "week={week} currency={tables.base_currency.upper_ascii()}",
+    "week={week} currency={tables.base_currency.upper_ascii()} {overall}",
     baskets.in_order(all).map(basket => basket_line(basket, all)),
   )
 }
@@ -37,19 +50,31 @@ fn ranking(state: State, tables: Tables, week: Week) -> Text {
 // What an incomplete basket comes to is never called its cost, so that it can't be taken for one.
 fn basket_line(basket: Basket, all: [Basket]) -> Text {
   cost = baskets.cost_text(basket.cost)
-  if basket.rank_among(all) is some(rank) { return "{basket.market} rank={rank} cost={cost}" }
+  change = change_text(basket.lines)
+  if basket.rank_among(all) is some(rank) {
+    return "{basket.market} rank={rank} cost={cost} {change}"
+  }
 
-  "{basket.market} rank=none cost=none partial={cost} missing={basket.missing_items().join(",")}"
+  missing = basket.missing_items().join(",")
+  "{basket.market} rank=none cost=none {change} partial={cost} missing={missing}"
+}
+
+fn change_text(lines: [Line]) -> Text {
+  change = changes.over(lines)
+  "change={change.percent_text()} compared={change.compared}"
 }
 
 fn prices(state: State, tables: Tables, market: Name, week: Week) -> Text {
   tables.check_market(market)
-  var this_week = Survey(state, tables, week), lines = List<Text>()
+  var surveys = TwoWeeks(state, tables, week), lines = List<Text>()
   for name, item in tables.basket {
-    found = this_week.price(market, name)
-    vendors = found.findings.count(finding => finding.verdict is :counted(_))
-    price = "price={price_text(found.median)} unit={tables.price_unit(item)}"
-    lines.push("{name} {price} vendors={vendors} aside={found.findings.size - vendors}")
+    line = surveys.line(market, item)
+    price = "price={price_text(line.price)} unit={tables.price_unit(item)}"
+    change = changes.over([line]).percent_text()
+
+    findings = surveys.this_week.price(market, name).findings
+    vendors = findings.count(finding => finding.verdict is :counted(_))
+    lines.push("{name} {price} vendors={vendors} aside={findings.size - vendors} change={change}")
   }
 
   listing("week={week}", lines)

@@ -27,9 +27,9 @@ test "a market's price is the median of its converted quotes, without the slips"
     == "OK slip week=2027-01-04 price=5 unit=USD/kg"
   expect desk.lines("PRICES hola") == [
     "OK 3 week=2027-01-04",
-    "maize price=0.55 unit=USD/kg vendors=2 aside=1",
-    "beans price=none unit=USD/kg vendors=0 aside=0",
-    "oil price=none unit=USD/litre vendors=0 aside=0",
+    "maize price=0.55 unit=USD/kg vendors=2 aside=1 change=none",
+    "beans price=none unit=USD/kg vendors=0 aside=0 change=none",
+    "oil price=none unit=USD/litre vendors=0 aside=0 change=none",
   ]
   expect desk.lines("QUOTES hola maize") == [
     "OK 3 week=2027-01-04 unit=USD/kg",
@@ -49,22 +49,25 @@ test "a vendor who's quoted many times, in any measure, counts once" {
     expect desk.send("REPORT hola {report}").starts_with("OK counted ")
   }
 
-  expect desk.lines("PRICES hola")[1] == "maize price=1.2 unit=USD/kg vendors=3 aside=0"
+  expect desk.lines("PRICES hola")[1] == "maize price=1.2 unit=USD/kg vendors=3 aside=0 change=none"
 }
 
 test "sending a report again corrects a slip" {
   var desk = desk_after(["hola amina maize 1 USD kg", "hola baraka maize 12 USD kg"])
-  expect desk.lines("PRICES hola")[1] == "maize price=none unit=USD/kg vendors=0 aside=2"
+  expect desk.lines("PRICES hola")[1]
+    == "maize price=none unit=USD/kg vendors=0 aside=2 change=none"
   expect desk.send("REPORT hola baraka maize 1.2 USD kg").starts_with("OK counted ")
-  expect desk.lines("PRICES hola")[1] == "maize price=1.1 unit=USD/kg vendors=2 aside=0"
+  expect desk.lines("PRICES hola")[1] == "maize price=1.1 unit=USD/kg vendors=2 aside=0 change=none"
 }
 
 test "a lone price far from the other markets' is set aside until a second vendor backs it" {
   var desk = desk_after(["garissa amina maize 1 USD kg", "garsen amina maize 1.2 USD kg"])
   expect desk.send("REPORT hola amina maize 10 USD kg").starts_with("OK slip ")
-  expect desk.lines("PRICES garsen")[1] == "maize price=1.2 unit=USD/kg vendors=1 aside=0"
+  expect desk.lines("PRICES garsen")[1]
+    == "maize price=1.2 unit=USD/kg vendors=1 aside=0 change=none"
   expect desk.send("REPORT hola baraka maize 11 USD kg").starts_with("OK counted ")
-  expect desk.lines("PRICES hola")[1] == "maize price=10.5 unit=USD/kg vendors=2 aside=0"
+  expect desk.lines("PRICES hola")[1]
+    == "maize price=10.5 unit=USD/kg vendors=2 aside=0 change=none"
 }
 
 test "a corrected table corrects old quotes, and leaves out those that it no longer covers" {
@@ -94,12 +97,47 @@ test "a market that lacks an item, or has only slips for it, comes after every c
     "hola chege oil 195 KES bottle",
   ])
   expect desk.lines("BASKETS") == [
-    "OK 3 week=2027-01-04 currency=USD",
-    "hola rank=1 cost=82.00",
-    "garissa rank=none cost=none partial=35.00 missing=oil",
-    "garsen rank=none cost=none partial=0.00 missing=maize,beans,oil",
+    "OK 3 week=2027-01-04 currency=USD change=none compared=0",
+    "hola rank=1 cost=82.00 change=none compared=0",
+    "garissa rank=none cost=none change=none compared=0 partial=35.00 missing=oil",
+    "garsen rank=none cost=none change=none compared=0 partial=0.00 missing=maize,beans,oil",
   ]
 
   _ = desk.send("REPORT garissa baraka oil 40 USD jerrycan")
-  expect desk.lines("BASKETS")[1..3] == ["garissa rank=1 cost=43.00", "hola rank=2 cost=82.00"]
+  expect desk.lines("BASKETS")[1..3] == [
+    "garissa rank=1 cost=43.00 change=none compared=0",
+    "hola rank=2 cost=82.00 change=none compared=0",
+  ]
+}
+
+test "markets and items that drop in or out don't move the weekly change" {
+  var desk = desk_after([
+    "garissa amina maize 1 USD kg 2027-01-03",
+    "garissa amina beans 2 USD kg 2026-12-28",
+    "garissa amina maize 1.1 USD kg",
+    "garissa amina oil 3 USD litre",
+    "garsen baraka maize 0.5 USD kg 2027-01-03",
+    "hola chege maize 3 USD kg",
+    "hola chege beans 2 USD kg 2027-01-03",
+    "hola chege beans 3 USD kg",
+  ])
+  expect desk.lines("BASKETS") == [
+    "OK 3 week=2027-01-04 currency=USD change=+21.4% compared=2",
+    "garissa rank=none cost=none change=+10.0% compared=1 partial=67.00 missing=beans",
+    "garsen rank=none cost=none change=none compared=0 partial=0.00 missing=maize,beans,oil",
+    "hola rank=none cost=none change=+50.0% compared=1 partial=180.00 missing=oil",
+  ]
+  expect desk.lines("PRICES hola")[2] == "beans price=3 unit=USD/kg vendors=1 aside=0 change=+50.0%"
+}
+
+test "a real jump since last week isn't taken for a slip" {
+  var desk = desk_after(["hola amina maize 1 USD kg 2027-01-03", "hola amina maize 20 USD kg"])
+  expect desk.lines("PRICES hola")[1].ends_with(" change=+1900.0%")
+}
+
+test "a market that missed last week isn't compared with an older one" {
+  var desk = desk_after(["hola amina maize 1 USD kg 2026-12-27", "hola amina maize 2 USD kg"])
+  expect desk.lines("BASKETS")[0].ends_with(" change=none compared=0")
+  expect desk.lines("PRICES hola 2026-12-21")[1].starts_with("maize price=1 ")
+  expect desk.send("BASKETS 0000-01-01") fails :date
 }

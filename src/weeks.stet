@@ -7,6 +7,9 @@ pub type Week = distinct Date
 
 pub fn of(day: Date) -> Week { Week(day.monday()) }
 
+// The calendar's first week, in the year 0, has none before it.
+pub fn Week.previous(self) -> Week? { Week(try @value.plus_days(-7)) }
+
 // Staff write their local date, which may already be tomorrow in UTC.
 pub fn has_begun_somewhere(day: Date, now: Moment) -> Bool {
   day <= time.date(now + furthest_ahead_of_utc)
