@@ -1,4 +1,4 @@
-// pricewatch --listen HOST:PORT --tables DIR [--data DIR]
+// STAFF_TOKENS=name:token,… pricewatch --listen HOST:PORT --tables DIR [--data DIR]
 //
 // Collects field reports of market prices over TCP. README.md lists the commands.
 import cli
@@ -32,13 +32,13 @@ fn load_tables(folder: Path) -> Tables {
   tables.read(sources) catch e { fail config.exit_error(2, "{e.file}: {e.problem}") }
 }
 
-fn run_listener(address: net.Address, supplied: Tables) {
+fn run_listener(address: net.Address, supplied: Tables, tokens: config.Tokens) {
   has_listened = listener.serve(
     address.host,
     address.port,
     talk.options,
     port => Console.line("listening on {address.line_with_port(port)}"),
-    connection => talk.handle_connection(edit connection, supplied),
+    connection => talk.handle_connection(edit connection, supplied, tokens),
     talk.send_goodbye,
   )
   if not has_listened { tasks.quit(1) }
@@ -49,9 +49,10 @@ fn run_listener(address: net.Address, supplied: Tables) {
 fn main() {
   system.private_file_modes()  // so that this machine's other users can't read what it saves
   options = cli.read<Options>("pricewatch")
+  tokens = config.tokens_from_env("STAFF_TOKENS")
   supplied = load_tables(options.tables.path())
   data: Path = options.data?.path() else "data"
   with saved_state.Store = database.open_in(data, saved_state.Options {}) {
-    database.upkeep().run(() => run_listener(options.listen, supplied))
+    database.upkeep().run(() => run_listener(options.listen, supplied, tokens))
   }
 }

@@ -5,6 +5,8 @@ import ./fixtures { january, sample_sources }
 
 with scenarios
 
+const token = "a-token-for-the-tests"
+
 // Runs `scenario` against a new server, on Thursday, January 7, 2027.
 fn with_server(scenario: fn()) {
   sources = sample_sources()
@@ -16,7 +18,7 @@ fn with_server(scenario: fn()) {
   ]
   scenarios.run(
     main,
-    settings: ["--listen", "127.0.0.1:8090", "--tables", "tables"],
+    settings: ["STAFF_TOKENS=ann:{token}", "--listen", "127.0.0.1:8090", "--tables", "tables"],
     files: files,
     () => {
       move_clock(january(7).start_of_day() - Clock.now())
@@ -31,14 +33,20 @@ fn send(connection: Str, request: Str) -> Text {
   write_bytes(connection, "{request}\n", 10s).bytes().utf8_lossy().trim_end()
 }
 
+// The same, after signing in.
+fn send_as_staff(connection: Str, request: Str) -> Text {
+  expect send(connection, "LOGIN {token}") == "OK ann"
+  send(connection, request)
+}
+
 test "a confirmed report survives a power failure" {
   with_server(() => {
-    expect send("before", "REPORT hola amina maize 130 KES tin")
+    expect send_as_staff("before", "REPORT hola amina maize 130 KES tin")
       == "OK counted week=2027-01-04 price=0.5 unit=USD/kg"
 
     power_loss()
     start([])
-    expect send("after", "REPORT hola amina maize 130 KES tin 2027-01-06")
+    expect send_as_staff("after", "REPORT hola amina maize 130 KES tin 2027-01-06")
       == "OK superseded week=2027-01-04 price=0.5 unit=USD/kg"
   })
 }
@@ -46,17 +54,17 @@ test "a confirmed report survives a power failure" {
 test "a report that can't be saved isn't confirmed" {
   with_server(() => {
     set_disk_fault(:full)
-    expect send("first", "REPORT hola amina maize 130 KES tin").starts_with("ERR down ")
+    expect send_as_staff("first", "REPORT hola amina maize 130 KES tin").starts_with("ERR down ")
 
     set_disk_fault(:ok)
-    expect send("second", "REPORT hola amina maize 130 KES tin 2027-01-06")
+    expect send_as_staff("second", "REPORT hola amina maize 130 KES tin 2027-01-06")
       == "OK counted week=2027-01-04 price=0.5 unit=USD/kg"
   })
 }
 
 test "a blank line or a bad report doesn't stop the lines after it" {
   with_server(() => {
-    expect send("ann", "\r\nREPORT hola\r\nREPORT hola amina maize 130 KES tin\r")
+    expect send_as_staff("ann", "\r\nREPORT hola\r\nREPORT hola amina maize 130 KES tin\r")
       == "ERR usage the command has too few or too many words\nOK counted week=2027-01-04 price=0.5 unit=USD/kg"
   })
 }
@@ -75,10 +83,11 @@ test "a line that isn't a command, or is too long, closes the connection" {
 
 test "a report that the tables don't cover is refused, and replaces nothing" {
   with_server(() => {
-    expect send("ann", "REPORT lamu amina maize 130 KES tin").starts_with("ERR market ")
-    expect send("ann", "REPORT hola amina rice 130 KES tin").starts_with("ERR item ")
-    expect send("ann", "REPORT hola amina maize 130 KES heap").starts_with("ERR measure ")
-    expect send("ann", "REPORT hola amina maize 130 KES tin 2027-01-06").starts_with("OK counted ")
+    expect send_as_staff("ann", "REPORT lamu amina maize 130 KES tin").starts_with("ERR market ")
+    expect send_as_staff("ann", "REPORT hola amina rice 130 KES tin").starts_with("ERR item ")
+    expect send_as_staff("ann", "REPORT hola amina maize 130 KES heap").starts_with("ERR measure ")
+    expect send_as_staff("ann", "REPORT hola amina maize 130 KES tin 2027-01-06")
+      .starts_with("OK counted ")
   })
 }
 
@@ -87,7 +96,7 @@ test "staff who quote one vendor at once leave one quote, which is the latest" {
     simulate(only: [], () => {
       _ = tasks.map(
         [5, 7, 6],
-        day => send("staff-{day}", "REPORT hola amina maize {day} USD kg {january(day)}"),
+        day => send_as_staff("staff-{day}", "REPORT hola amina maize {day} USD kg {january(day)}"),
       )
     })
 
@@ -101,12 +110,31 @@ test "whatever fails, a confirmed report is kept, and sending it again counts it
   with_server(() => {
     report = "REPORT hola amina maize 1 USD kg"
     kept = "maize price=1 unit=USD/kg vendors=1 aside=0"
+    expect send("first", "LOGIN {token}") == "OK ann"
     reply = simulate(() => send("first", report))
     if reply.starts_with("OK ") { expect send("buyer", "PRICES hola").contains(kept) }
 
-    expect send("second", report).starts_with("OK counted ")
+    expect send_as_staff("second", report).starts_with("OK counted ")
     power_loss()
     start([])
     expect send("later-buyer", "PRICES hola").contains(kept)
+  })
+}
+
+test "only a connection that has signed in may report, or see vendors' names" {
+  with_server(() => {
+    expect send_as_staff("ann", "REPORT hola amina maize 1 USD kg").starts_with("OK counted ")
+    expect send("buyer", "REPORT hola amina maize 2 USD kg").starts_with("ERR login ")
+    expect send("buyer", "QUOTES hola maize").starts_with("ERR login ")
+    expect send("buyer", "BASKETS").contains("partial=50.00")
+    expect send("ann", "QUOTES hola maize").contains("amina counted price=1 ")
+  })
+}
+
+test "a wrong token closes the connection" {
+  with_server(() => {
+    reply = write_bytes("stranger", "LOGIN {token.upper_ascii()}\nBASKETS\n", 1s)
+    expect reply.bytes() == "ERR token that isn't a staff token\n"
+    expect reply.is_closed()
   })
 }

@@ -6,7 +6,7 @@ import ./rejection { Rejection }
 import ./state { Quote, Stall }
 import ./weeks { Week }
 
-pub type Request = command(Command) | query(Query)
+pub type Request = login(token: Text) | command(Command) | query(Query)
 
 pub type Command = report(stall: Stall, quote: Quote)
 
@@ -15,11 +15,20 @@ pub type Query =
   | prices(market: Name, week: Week)
   | quotes(market: Name, item: Name, week: Week)
 
+// Anyone may read prices, but only staff may write, or see which vendor asks what.
+pub fn Request.is_for_staff(self) -> Bool {
+  match self {
+    :command(_) | :query(:quotes(_, _, _)) => true
+    :login(_) | :query(:baskets(_) | :prices(_, _)) => false
+  }
+}
+
 pub fn parse(line: [u8], now: Moment) -> Request {
   text = line.utf8_lossy()
   words = text.words().list()
   command = words.first() else fail Rejection.command
   match (command.upper_ascii()[..], words[1..]) {
+    ("LOGIN", [token]) => :login(token)
     ("REPORT", [market, vendor, item, price, currency, measure, ..]) => {
       stall = parse_stall(market, vendor, item)
       quote = Quote {
@@ -35,7 +44,7 @@ pub fn parse(line: [u8], now: Moment) -> Request {
     ("PRICES", [market, ..]) => :query(:prices(parse_name(market), parse_week(words[2..], now)))
     ("QUOTES", [market, item, ..]) =>
       :query(:quotes(parse_name(market), parse_name(item), parse_week(words[3..], now)))
-    ("REPORT" | "PRICES" | "QUOTES", _) => fail Rejection.usage
+    ("LOGIN" | "REPORT" | "PRICES" | "QUOTES", _) => fail Rejection.usage
     else => fail Rejection.command
   }
 }

@@ -8,6 +8,7 @@ type Desk { state: State = State(), tables: Tables }
 
 fn Desk.send(edit self, line: Str) -> Text {
   match protocol.parse(line, january(7).start_of_day()) {
+    :login(_) => panic("main.tests has the tests of signing in")
     :query(query) => run(@state, @tables, query)
     :command(command) => commands.run(edit @state, @tables, command)
   }

@@ -1,6 +1,8 @@
 // Why a request was rejected. The client gets "ERR", the case's name and its hint.
 pub table Rejection | hint: Str {
   command           | "there's no such command"
+  token             | "that isn't a staff token"
+  login             | "only staff may do that, after LOGIN"
   usage             | "the command has too few or too many words"
   name              | "a name has up to 64 letters, digits and hyphens"
   price             | "a price is like 1250.50, above 0 and up to 1000000000, with up to 4 decimals"

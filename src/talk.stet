@@ -2,10 +2,12 @@
 import cores
 import error
 import net
+import server/auth_throttle
+import server/config
 import server/listener
 import server/rules
 import ./commands
-import ./protocol
+import ./protocol { Command, Query }
 import ./queries
 import ./rejection { Rejection }
 import ./state { database }
@@ -19,16 +21,34 @@ pub const options: listener.Options = listener.Options {
   shutdown_timeout: 4s,
 }
 
-pub fn handle_connection(edit connection: listener.Connection, tables: Tables) {
+pub fn handle_connection(
+  edit connection: listener.Connection,
+  tables: Tables,
+  tokens: config.Tokens,
+) {
+  var is_staff = false
   loop {
     connection.mark_idle()  // A shutdown doesn't wait for a connection that is between requests.
     line = connection.read_line(max_line_size)
     if line.trim().is_empty() { continue }
 
-    reply = respond(tables, line) catch e {
+    reply = {
+      request = protocol.parse(line, Clock.now())
+      if request.is_for_staff() and not is_staff { fail Rejection.login }
+      match request {
+        :login(token) => {
+          name = staff_name(connection.socket, token, tokens)
+          is_staff = true
+          "OK {name}"
+        }
+        :command(command) => run_command(tables, command)
+        :query(query) => run_query(tables, query)
+      }
+    } catch e {
       match e {
-        // The client may be speaking another protocol, so its later lines mustn't run as commands.
-        Rejection(:command) => return connection.send("{error_line(:command)}\n")
+        // The client may be speaking another protocol, or guessing tokens.
+        Rejection(reason) if reason is :command | :token =>
+          return connection.send("{error_line(reason)}\n")
         Rejection(reason) => error_line(reason)
         error.Error(failure) => {
           Log.line("can't save a change: {failure}")
@@ -51,14 +71,20 @@ pub fn send_goodbye(socket: net.Conn, reason: listener.EndReason) {
   }
 }
 
-fn respond(tables: Tables, line: [u8]) -> Text {
-  match protocol.parse(line, Clock.now()) {
-    :command(command) =>
-      database.change(rules.no_caller(), (state, _) => commands.run(edit state, tables, command))
-    :query(query) => {
-      // A large query takes turns with the other connections, and sees one moment's quotes.
-      saved = database.state()
-      cores.compute(() => queries.run(saved, tables, query)) else fail Rejection.busy
-    }
+fn staff_name(socket: net.Conn, token: Str, tokens: config.Tokens) -> Text {
+  match auth_throttle.verify_token_text(socket, token, tokens) {
+    :valid(name) => name
+    :invalid => fail Rejection.token
+    :try_later => fail Rejection.busy
   }
+}
+
+fn run_command(tables: Tables, command: Command) -> Text {
+  database.change(rules.no_caller(), (state, _) => commands.run(edit state, tables, command))
+}
+
+// A large query takes turns with the other connections, and sees one moment's quotes.
+fn run_query(tables: Tables, query: Query) -> Text {
+  saved = database.state()
+  cores.compute(() => queries.run(saved, tables, query)) else fail Rejection.busy
 }
