@@ -9,6 +9,10 @@ import ./weeks
 pub fn run(edit state: State, tables: Tables, command: Command) -> Text {
   match command {
     :report(stall, quote) => report(edit state, tables, stall, quote)
+    :withdraw(stall, week) => {
+      state.withdraw(stall, week)
+      "OK withdrawn week={week}"
+    }
   }
 }
 

@@ -121,10 +121,11 @@ test "whatever fails, a confirmed report is kept, and sending it again counts it
   })
 }
 
-test "only a connection that has signed in may report, or see vendors' names" {
+test "only a connection that has signed in may write, or see vendors' names" {
   with_server(() => {
     expect send_as_staff("ann", "REPORT hola amina maize 1 USD kg").starts_with("OK counted ")
     expect send("buyer", "REPORT hola amina maize 2 USD kg").starts_with("ERR login ")
+    expect send("buyer", "WITHDRAW hola amina maize").starts_with("ERR login ")
     expect send("buyer", "QUOTES hola maize").starts_with("ERR login ")
     expect send("buyer", "BASKETS").contains("partial=50.00")
     expect send("ann", "QUOTES hola maize").contains("amina counted price=1 ")

@@ -8,7 +8,7 @@ import ./weeks { Week }
 
 pub type Request = login(token: Text) | command(Command) | query(Query)
 
-pub type Command = report(stall: Stall, quote: Quote)
+pub type Command = report(stall: Stall, quote: Quote) | withdraw(stall: Stall, week: Week)
 
 pub type Query =
   | baskets(week: Week)
@@ -40,11 +40,13 @@ pub fn parse(line: [u8], now: Moment) -> Request {
 
       :command(:report(stall, quote))
     }
+    ("WITHDRAW", [market, vendor, item, ..]) =>
+      :command(:withdraw(parse_stall(market, vendor, item), parse_week(words[4..], now)))
     ("BASKETS", rest) => :query(:baskets(parse_week(rest, now)))
     ("PRICES", [market, ..]) => :query(:prices(parse_name(market), parse_week(words[2..], now)))
     ("QUOTES", [market, item, ..]) =>
       :query(:quotes(parse_name(market), parse_name(item), parse_week(words[3..], now)))
-    ("LOGIN" | "REPORT" | "PRICES" | "QUOTES", _) => fail Rejection.usage
+    ("LOGIN" | "REPORT" | "WITHDRAW" | "PRICES" | "QUOTES", _) => fail Rejection.usage
     else => fail Rejection.command
   }
 }

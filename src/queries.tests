@@ -142,3 +142,14 @@ test "a market that missed last week isn't compared with an older one" {
   expect desk.lines("PRICES hola 2026-12-21")[1].starts_with("maize price=1 ")
   expect desk.send("BASKETS 0000-01-01") fails :date
 }
+
+test "a quote under a misspelled vendor can be withdrawn, from its own week only" {
+  var desk = desk_after([
+    "hola amina maize 1 USD kg",
+    "hola amna maize 2 USD kg",
+    "hola amna maize 2 USD kg 2027-01-01",
+  ])
+  expect desk.send("WITHDRAW hola amna maize 2027-01-05") == "OK withdrawn week=2027-01-04"
+  expect desk.send("WITHDRAW hola amna maize") fails :missing
+  expect desk.lines("PRICES hola")[1] == "maize price=1 unit=USD/kg vendors=1 aside=0 change=-50.0%"
+}

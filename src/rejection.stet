@@ -14,6 +14,7 @@ pub table Rejection | hint: Str {
   currency          | "that currency isn't in the tables"
   rate              | "that currency has no rate for that day"
   range             | "the price of one unit would be too small or too large"
+  missing           | "that vendor has no quote for that item in that week"
   quota             | "there's no room for another vendor in that week"
   busy              | "try again later"
 }

@@ -50,6 +50,19 @@ fn key_of(stall: Stall, week: Week) -> QuoteKey {
 // Keeps the vendor's latest quote of the week. Of two on the same day, that's the one that arrived
 // last. Returns false if the vendor already has a quote from a later day.
 pub fn State.record(edit self, stall: Stall, quote: Quote) -> Bool fails Rejection {
+  spec own_key = (quote.day.monday(), stall.item, stall.market, stall.vendor)
+  spec earlier = (old @quotes).row(own_key)
+
+  // Quoting a vendor again never adds a quote, and nobody else's is touched.
+  claim @quotes.differs_only_at(old @quotes, own_key)
+  claim if earlier is some(known) {
+    succeeds
+      and result == (known.day <= quote.day)
+      and @quotes.row(own_key) == if result { quote } else { known }
+  } else if succeeds {
+    result and @quotes.row(own_key) == quote
+  }
+
   key = key_of(stall, weeks.of(quote.day))
   if @quotes.get(key) is some(known) {
     if known.day > quote.day { return false }
@@ -59,6 +72,13 @@ pub fn State.record(edit self, stall: Stall, quote: Quote) -> Bool fails Rejecti
 
   @quotes.put(key, quote)
   true
+}
+
+// Removes a quote that sending it again can't correct, such as one under a misspelled vendor.
+pub fn State.withdraw(edit self, stall: Stall, week: Week) {
+  key = key_of(stall, week)
+  if not @quotes.has(key) { fail Rejection.missing }
+  @quotes.remove(key)
 }
 
 fn State.has_room_for(self, key: QuoteKey) -> Bool {
