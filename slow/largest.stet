@@ -1,0 +1,94 @@
+// Runs the built server on real sockets. 100 clients fill a week to its quota of 200,000 quotes,
+// and the answers have to be right, and the same after the server is killed.
+//
+// It can take over a minute. Run it in an empty folder, with the server's path in PROGRAM and a
+// free port in PORT.
+import exec
+import io
+import net
+import settings
+import tasks
+import unix
+import server/listener
+
+const token = "a-token-for-the-tests"
+const market_count = 100
+const item_count = 10
+const vendor_count = 200
+
+fn write_tables() {
+  markets = List.filled_by(market_count, n => "m{n}").join("\n")
+  items = List.filled_by(item_count, n => "i{n},100000,kg").join("\n")
+  io.save("markets.csv", "market\nlate\n{markets}")
+  io.save("basket.csv", "item,quantity,unit\n{items}")
+  io.save("measures.csv", "item,measure,market,size\n")
+  io.save("rates.csv", "currency,from,rate\nUSD,2020-01-01,1\n")
+}
+
+fn start_server(port: net.Port) -> exec.Child {
+  program = Env.get("PROGRAM") else panic("PROGRAM isn't set")
+  command = exec.any_program(program, ["--listen", "127.0.0.1:{port}", "--tables", "."])
+  tokens = exec.EnvVar { name: "STAFF_TOKENS", value: "ann:a-token-for-the-tests" }
+  start = exec.Start { output: :pipe, error: :inherit, settings: [tokens] }
+  :started(server) = exec.start(command, start) else panic("the server didn't start")
+  if Exec.stream(server, :output)?.next() is none { panic("the server didn't start") }
+  server
+}
+
+// Signs in, sends the requests, and returns that many lines of the replies.
+fn ask(port: net.Port, requests: [Text], line_count: Size) -> List<Text> {
+  socket = net.connect("127.0.0.1", port)
+  var connection = listener.wrap_outgoing(socket.id(), 2m), lines = List<Text>()
+  connection.send("LOGIN {token}\n{requests.join("\n")}\n")
+  check(connection.read_line(1_000).utf8_lossy(), "OK ann")
+  for _ in 0..line_count { lines.push(connection.read_line(1_000).utf8_lossy()) }
+  lines
+}
+
+fn check(line: Str, beginning: Str) {
+  if not line.starts_with(beginning) { panic("expected {beginning}, but got {line}") }
+}
+
+// Market n asks 100 + n dollars for everything, which is twice what one vendor did the week before.
+fn fill_market(port: net.Port, market: Int) {
+  for item in 0..item_count {
+    var reports = List.filled_by(
+      vendor_count,
+      vendor => "REPORT m{market} v{vendor} i{item} {100 + market} USD kg 2024-01-08",
+    )
+    reports.push("REPORT m{market} v0 i{item} {F64(100 + market) / 2.0} USD kg 2024-01-01")
+    for reply in ask(port, reports, reports.size) { check(reply, "OK counted ") }
+  }
+}
+
+fn check_answers(port: net.Port) {
+  baskets = ask(port, ["BASKETS 2024-01-08"], market_count + 2)
+  check(baskets[0], "OK 101 week=2024-01-08 currency=USD change=+100.0% compared=1000")
+  for n in 0..market_count {
+    check(baskets[n + 1], "m{n} rank={n + 1} cost={100 + n}000000.00 change=+100.0% compared=10")
+  }
+
+  check(baskets[market_count + 1], "late rank=none cost=none ")
+  check(ask(port, ["PRICES m0 2024-01-08"], 11)[10], "i9 price=100 unit=USD/kg vendors=200 aside=0")
+  check(ask(port, ["QUOTES m0 i0 2024-01-08"], 201)[200], "v99 counted price=100 ")
+  check(ask(port, ["REPORT late v0 i0 100 USD kg 2024-01-08"], 1)[0], "ERR quota ")
+  check(ask(port, ["REPORT m0 v0 i0 100 USD kg 2024-01-08"], 1)[0], "OK counted ")
+}
+
+fn main() {
+  port = settings.port("PORT") else panic("PORT isn't set")
+  write_tables()
+  first = start_server(port)
+  _ = tasks.map_index(market_count, market => fill_market(port, market))
+  check_answers(port)
+  _ = exec.stop(first, :kill, 10s)
+
+  second = start_server(port)
+  check_answers(port)
+
+  // On Windows, :term is a kill.
+  stopped = exec.stop(second, :term, 10s)
+  if stopped is not :exited(0) and Process.system() is not :windows {
+    panic("the server didn't stop cleanly")
+  }
+}
