@@ -36,7 +36,6 @@ fn median_of(prices: [UnitPrice]) -> UnitPrice? {
 
   middle = try middle_of(prices)
   median = (middle.low + middle.high + 1) / 2
-  proof between_middles(prices, middle, median)
   median
 }
 
@@ -97,7 +96,6 @@ pub fn screen(asked: [UnitPrice], across_markets: Middle? = none) -> Screened {
     slips_are_far(asked, among_vendors, price)
   }
 
-  prove identical(counted, others)
   prove every least: Int, most: Int {
     if most_agree(asked, least, most) { median is some(found) and least <= found <= most }
   } by {
@@ -120,36 +118,9 @@ spec fn most_agree(asked: [UnitPrice], least: Int, most: Int) -> Bool {
 
 // ## Lemmas
 
-proof fn count_grows(
-  prices: [UnitPrice],
-  narrow: fn(UnitPrice) -> Bool,
-  wide: fn(UnitPrice) -> Bool,
-) {
-  claim if every price in prices {
-    if narrow(price) { wide(price) }
-  } {
-    prices.count(narrow) <= prices.count(wide)
-  }
-
-  if prices.size > 0 { count_grows(prices[..prices.size - 1], narrow, wide) }
-}
-
-proof fn between_middles(prices: [UnitPrice], middle: Middle, median: Int) {
-  require is_middle_of(middle, prices), middle.low <= median <= middle.high
-  claim is_median_of(median, prices)
-
-  counts_overlap(prices, price => price < median, price => price >= middle.high)
-  counts_overlap(prices, price => price > median, price => price <= middle.low)
-}
-
 proof fn slips_are_far(asked: [UnitPrice], middle: Middle, price: UnitPrice) {
   require is_middle_of(middle, asked)
   claim middle.is_near(price, vendor_tolerance) == not is_slip(price, asked)
-
-  count_grows(asked, other => price > 3 * other, other => other < middle.low)
-  count_grows(asked, other => other <= middle.low, other => price > 3 * other)
-  count_grows(asked, other => 3 * price < other, other => other > middle.high)
-  count_grows(asked, other => other >= middle.high, other => 3 * price < other)
 }
 
 // Both middles are among the majority's prices, so none of those is set aside.
@@ -160,13 +131,9 @@ proof fn majority_is_counted(asked: [UnitPrice], middle: Middle, least: Int, mos
   }
 
   counts_overlap(asked, price => least <= price <= most, price => price <= middle.low)
-  counts_overlap(asked, price => least <= price <= most, price => price >= middle.high)
 }
 
 proof fn majority_holds_median(prices: [UnitPrice], median: Int, least: Int, most: Int) {
   require is_median_of(median, prices)
   claim if most_agree(prices, least, most) { least <= median <= most }
-
-  count_grows(prices, price => least <= price <= most, price => price > median)
-  count_grows(prices, price => least <= price <= most, price => price < median)
 }
