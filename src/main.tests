@@ -1,6 +1,8 @@
 // These tests run the real main on a simulated network, disk and clock.
 import tasks
-import server/scenarios { move_clock, power_loss, set_disk_fault, start, write_bytes }
+import server/scenarios {
+  move_clock, power_loss, run_command, set_disk_fault, start, write_bytes, write_file,
+}
 import ./fixtures { january, sample_sources }
 
 with scenarios
@@ -137,5 +139,19 @@ test "a wrong token closes the connection" {
     reply = write_bytes("stranger", "LOGIN {token.upper_ascii()}\nBASKETS\n", 1s)
     expect reply.bytes() == "ERR token that isn't a staff token\n"
     expect reply.is_closed()
+  })
+}
+
+test "a missing or a bad table stops the server from starting, and is named" {
+  scenarios.run(main, autostart: false, settings: ["STAFF_TOKENS=ann:{token}"], () => {
+    missing = run_command("--listen 127.0.0.1:8090 --tables .")
+    expect missing.exit_code == 2 and missing.stderr.contains("markets.csv")
+
+    for name in ["markets", "basket", "measures", "rates"] {
+      write_file("{name}.csv", "market\nhola")
+    }
+
+    bad = run_command("--listen 127.0.0.1:8090 --tables .")
+    expect bad.exit_code == 2 and bad.stderr.contains("basket.csv")
   })
 }
