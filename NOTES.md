@@ -21,3 +21,26 @@ SPEC.md is a brief, so these were decided here. Each is the owner's to overrule.
 4. A sack and a tin, in any currency, are compared at what they really cost for the same amount.
 5. A few slips can't drag a market's price outside what its other vendors ask.
 6. A report that was confirmed is never lost.
+
+## Other rules
+- Of a vendor's two quotes on one day, the one that arrived last counts. A slip replaces a good
+  quote like any other, and the reply says that it's a slip.
+- Slips are judged afresh at each query, so a later report can change an earlier one's verdict.
+- A lone vendor who really is over five times dearer than other markets is set aside until a second
+  vendor agrees. One with no other market to compare with is counted.
+- An item whose quotes are all set aside is missing, both from the basket and from the change.
+- Last week is the calendar week before. A market that skipped it has no change.
+- Quotes are saved as they were sent, so editing a table changes past weeks too. To keep them as
+  they are, add a dated rate or a new measure. A quote that the tables no longer cover is shown as
+  `unconverted` and set aside, or left out if its market or item has gone.
+- A currency's latest rate stays in force however old it is. A quote from before its first is refused.
+- A date is refused until it has begun somewhere, which is 14 hours before it does in UTC.
+- Costs are ranked exactly, and shown to two decimals. Equal costs share a rank, and they and the
+  incomplete baskets are listed in the order of markets.csv.
+- A price, a rate or a converted price may be up to 1,000,000,000, and a quantity or a size up to
+  100,000. They have up to four decimals, but a rate has eight and a converted price six.
+- A week holds up to 200,000 quotes, and 200 vendors for one item in one market. Old weeks are never
+  removed, and reports get `ERR down` once the memory or the disk is full.
+- Any staff member may replace or withdraw any quote. Who sent a quote isn't saved.
+- Blank lines are ignored. An unknown command, a wrong token, a line over 1,024 bytes, `ERR down` or
+  five minutes of silence closes the connection.
