@@ -43,4 +43,4 @@ SPEC.md is a brief, so these were decided here. Each is the owner's to overrule.
   removed, and reports get `ERR down` once the memory or the disk is full.
 - Any staff member may replace or withdraw any quote. Who sent a quote isn't saved.
 - Blank lines are ignored. An unknown command, a wrong token, a line over 1,024 bytes, `ERR down` or
-  five minutes of silence closes the connection.
+  five minutes of silence closes the connection. So does a line that takes over a minute to arrive.

@@ -1,7 +1,7 @@
 // These tests run the real main on a simulated network, disk and clock.
 import tasks
 import server/scenarios {
-  move_clock, power_loss, run_command, set_disk_fault, start, write_bytes, write_file,
+  move_clock, power_loss, run_command, set_disk_fault, start, wait, write_bytes, write_file,
 }
 import ./fixtures { january, sample_sources }
 
@@ -40,6 +40,9 @@ fn send_as_staff(connection: Str, request: Str) -> Text {
   expect send(connection, "LOGIN {token}") == "OK ann"
   send(connection, request)
 }
+
+// Listens for a moment, without sending anything.
+fn is_closed(connection: Str) -> Bool { write_bytes(connection, "", 100ms).is_closed() }
 
 test "a confirmed report survives a power failure" {
   with_server(() => {
@@ -80,6 +83,60 @@ test "a line that isn't a command, or is too long, closes the connection" {
     rambler = write_bytes("rambler", "x".repeat(2_000), 1s)
     expect rambler.bytes() == "ERR long a line has up to 1024 bytes\n"
     expect rambler.is_closed()
+  })
+}
+
+test "a line may have 1,024 bytes, and no more" {
+  with_server(() => {
+    expect send("buyer", "BASKETS".pad_end(1_024)).starts_with("OK 3 ")
+    reply = write_bytes("buyer", "BASKETS".pad_end(1_025) + "\n", 1s)
+    expect reply.bytes() == "ERR long a line has up to 1024 bytes\n"
+    expect reply.is_closed()
+  })
+}
+
+test "five minutes of silence closes the connection, and less doesn't" {
+  first_words = each("", "\n", "LOGIN {token}\n")
+  with_server(() => {
+    _ = write_bytes("quiet", first_words, 1s)
+    wait(295s)
+    expect not is_closed("quiet")
+    wait(6s)
+    expect is_closed("quiet")
+  })
+}
+
+test "each request starts the five minutes again" {
+  with_server(() => {
+    expect send("ann", "LOGIN {token}") == "OK ann"
+    for _ in 0..2 {
+      wait(295s)
+      expect send("ann", "QUOTES hola maize") == "OK 0 week=2027-01-04 unit=USD/kg"
+    }
+  })
+}
+
+test "a line that isn't finished within a minute closes the connection, and isn't run" {
+  with_server(() => {
+    expect send("ann", "LOGIN {token}") == "OK ann"
+    _ = write_bytes("ann", "REPORT hola amina maize 1 USD kg", 1s)
+    wait(55s)
+    expect not is_closed("ann")
+    wait(6s)
+    expect is_closed("ann")
+    expect send_as_staff("later", "QUOTES hola maize") == "OK 0 week=2027-01-04 unit=USD/kg"
+  })
+}
+
+test "ERR down closes the connection, and the lines after it aren't run" {
+  fault = each(scenarios.DiskFault.full, :error)
+  request = each("REPORT hola amina maize 2 USD kg", "WITHDRAW hola amina maize")
+  with_server(() => {
+    expect send_as_staff("ann", "REPORT hola amina maize 1 USD kg").starts_with("OK counted ")
+    set_disk_fault(fault)
+    reply = write_bytes("ann", "{request}\nBASKETS\n", 10s)
+    expect reply.bytes() == "ERR down that may not have been saved, so send it again later\n"
+    expect reply.is_closed()
   })
 }
 
