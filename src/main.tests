@@ -180,6 +180,73 @@ test "whatever fails, a confirmed report is kept, and sending it again counts it
   })
 }
 
+// The vendors that QUOTES lists, each with its verdict and its price.
+fn quoted(connection: Str, arguments: Str) -> List<Text> {
+  reply = send_as_staff(connection, "QUOTES {arguments}")
+  expect reply.starts_with("OK ")
+  reply.lines()[1..].map(line => line.words().list()[..3].join(" "))
+}
+
+test "whatever fails, a confirmed withdrawal lasts, and no other quote goes with it" {
+  with_server(() => {
+    for report in [
+      "hola amina maize 1 USD kg",
+      "hola amna maize 2 USD kg",
+      "hola amna maize 3 USD kg 2027-01-03",
+      "hola amna beans 4 USD kg",
+      "garsen amna maize 5 USD kg",
+    ] {
+      expect send_as_staff("first", "REPORT {report}").starts_with("OK counted ")
+    }
+
+    (withdrawal, withdrawn) = ("WITHDRAW hola amna maize", "OK withdrawn week=2027-01-04")
+    reply = simulate(() => send("first", withdrawal))
+    expect reply == withdrawn or reply == "" or reply.starts_with("ERR down ")
+
+    // One that wasn't confirmed may have been saved, and sending it again settles that.
+    is_still_there = quoted("second", "hola maize").has("amna counted price=2")
+    expect not (reply == withdrawn and is_still_there)
+    expect send("second", withdrawal)
+      .starts_with(if is_still_there { withdrawn } else { "ERR missing " })
+
+    power_loss()
+    start([])
+    expect quoted("later", "hola maize") == ["amina counted price=1"]
+    expect quoted("later", "hola maize 2027-01-03") == ["amna counted price=3"]
+    expect quoted("later", "hola beans") == ["amna counted price=4"]
+    expect quoted("later", "garsen maize") == ["amna counted price=5"]
+  })
+}
+
+test "a confirmed withdrawal survives a power failure, and the vendor can be quoted again" {
+  with_server(() => {
+    expect send_as_staff("ann", "REPORT hola amina maize 1 USD kg").starts_with("OK counted ")
+    expect send("ann", "WITHDRAW hola amina maize") == "OK withdrawn week=2027-01-04"
+
+    power_loss()
+    start([])
+    expect quoted("after", "hola maize").is_empty()
+    expect send("after", "REPORT hola amina maize 2 USD kg 2027-01-04").starts_with("OK counted ")
+  })
+}
+
+test "of staff who withdraw one quote at once, just one does, and a report beside them is kept" {
+  with_server(() => {
+    expect send_as_staff("ann", "REPORT hola amna maize 1 USD kg").starts_with("OK counted ")
+    requests = [
+      "WITHDRAW hola amna maize",
+      "REPORT hola amina maize 1 USD kg",
+      "WITHDRAW hola amna maize",
+    ]
+    replies =
+      simulate(only: [], () => tasks.map_index(3, n => send_as_staff("staff-{n}", requests[n])))
+
+    expect replies.map(reply => reply.words().list()[..2].join(" ")).sorted()
+      == ["ERR missing", "OK counted", "OK withdrawn"]
+    expect quoted("ann", "hola maize") == ["amina counted price=1"]
+  })
+}
+
 test "only a connection that has signed in may write, or see vendors' names" {
   with_server(() => {
     expect send_as_staff("ann", "REPORT hola amina maize 1 USD kg").starts_with("OK counted ")

@@ -75,7 +75,13 @@ pub fn State.record(edit self, stall: Stall, quote: Quote) -> Bool fails Rejecti
 }
 
 // Removes a quote that sending it again can't correct, such as one under a misspelled vendor.
-pub fn State.withdraw(edit self, stall: Stall, week: Week) {
+pub fn State.withdraw(edit self, stall: Stall, week: Week) fails Rejection {
+  spec own_key = (week.value, stall.item, stall.market, stall.vendor)
+
+  // That quote goes, and no other. It's only refused if there's no such quote.
+  claim @quotes.differs_only_at(old @quotes, own_key) and @quotes.row(own_key) is none
+  claim if (old @quotes).row(own_key) is none { fails :missing } else { succeeds }
+
   key = key_of(stall, week)
   if not @quotes.has(key) { fail Rejection.missing }
   @quotes.remove(key)
