@@ -1,59 +1,154 @@
-// Compares BASKETS with a plain model, which keeps every report and follows README.md's words.
+// Compares every command's reply with a plain model, which keeps every report as it was sent and
+// follows the words of README.md and NOTES.md.
 import sim
 import ./commands
-import ./fixtures { january, sample_sources }
+import ./fixtures { january }
 import ./protocol
 import ./queries
 import ./state { State }
-import ./tables { Sources }
+import ./tables { Sources, Tables }
 
-table Market | sack_size: Int {
-  garissa    | 90
-  garsen     | 90
-  hola       | 50
+type Market = garissa | garsen | hola
+type Item = maize | beans
+type Measure = kg | tin | sack
+
+// ## The tables
+
+data MeasureRow { item: Item, measure: Measure, market: Market?, kilograms: Int }
+
+// Days are those of January 2027, so the weeks begin on -3, 4 and 11.
+data RateRow { from: Int, shillings: Int }
+
+data Setup {
+  markets: List<Market> = [:garissa, :garsen, :hola],
+  basket: List<(Item, Int)> = [(:maize, 50), (:beans, 10)],
+  measures: List<MeasureRow> = [
+    MeasureRow { item: :maize, measure: :sack, market: none, kilograms: 90 },
+    MeasureRow { item: :maize, measure: :sack, market: :hola, kilograms: 50 },
+    MeasureRow { item: :maize, measure: :tin, market: none, kilograms: 2 },
+    MeasureRow { item: :beans, measure: :tin, market: none, kilograms: 2 },
+  ],
+  rates: List<RateRow> = [RateRow { from: 1, shillings: 125 }, RateRow { from: 4, shillings: 130 }],
 }
 
-table Item | quantity: Int {
-  maize    | 50
-  beans    | 10
-}
-
-// The price is in cents for a kilogram, and the day is in January 2027.
-data Report { market: Market, vendor: Int, item: Item, day: Int, cents: Int }
-
-fn random_report() -> Report {
-  Report {
-    market: Market.all[Sim.below(3)],
-    vendor: Sim.below(4),
-    item: Item.all[Sim.below(2)],
-    day: [1, 3, 4, 7, 10, 11][Sim.below(6)],
-    cents: [10, 100, 100, 120, 150, 300, 301, 500, 1_000][Sim.below(9)],
+// The first tables again, with up to three edits.
+fn random_setup() -> Setup {
+  var setup = Setup {}
+  for _ in 0..Sim.below(4) {
+    match Sim.below(8) {
+      0 if setup.markets.size > 1 => _ = setup.markets.remove(Sim.below(setup.markets.size))
+      1 => setup.markets.reverse()
+      2 => setup.basket = [(sim.one_of(Item.all), 7)]
+      3 => setup.basket.reverse()
+      4 => _ = setup.measures.remove(Sim.below(setup.measures.size))
+      5 => setup.measures[Sim.below(setup.measures.size)].kilograms = 3
+      6 => setup.rates = [RateRow { from: 10, shillings: 90 }, RateRow { from: 4, shillings: 140 }]
+      else => setup.rates = []
+    }
   }
+
+  setup.measures = setup.measures.filter(
+    row => setup.has_item(row.item) and (row.market.map(own => setup.markets.has(own)) else true)
+  )
+  setup
 }
 
-// Says the same price in one of several ways.
-fn Report.line(self) -> Text {
-  (cents, per) = match Sim.below(3) {
-    0 => (@cents * 2 * (if @day < 4 { 125 } else { 130 }), "KES tin")
-    1 if @item is :maize => (@cents * @market.sack_size, "USD sack")
-    else => (@cents, "USD kg")
-  }
+fn Setup.has_item(self, item: Item) -> Bool { @basket.any(row => row.0 == item) }
 
-  "REPORT {@market.name} v{@vendor} {@item.name} {decimal(cents)} {per} {january(@day)}"
+fn Setup.supplied(self) -> Tables {
+  markets = @markets.map(market => "\n{market.name}").join("")
+  basket = @basket.map(((item, quantity)) => "\n{item.name},{quantity},kg").join("")
+  measures = @measures
+    .map(row => "\n{row.item.name},{row.measure.name},{row.market?.name else ""},{row.kilograms}")
+    .join("")
+  rates = @rates.map(row => "\nKES,{january(row.from)},{row.shillings}").join("")
+  tables.read(Sources {
+    markets: "market{markets}",
+    basket: "item,quantity,unit{basket}",
+    measures: "item,measure,market,size{measures}",
+    rates: "currency,from,rate\nUSD,2027-01-01,1{rates}",
+  })
+}
+
+fn Setup.kilograms(self, market: Market, item: Item, measure: Measure) -> Int? {
+  if measure is :kg { return 1 }
+  rows = @measures.filter(row => row.item == item and row.measure == measure)
+  rows.first_where(row => row.market == market)?.kilograms
+    else rows.first_where(row => row.market is none)?.kilograms
+}
+
+fn Setup.shillings(self, day: Int) -> Int? {
+  @rates.filter(row => row.from <= day).max_by(row => row.from)?.shillings
+}
+
+// In millionths of a dollar for a kilogram, as all prices are from here on.
+fn Setup.convert(self, report: Report) -> Int? {
+  kilograms = try @kilograms(report.market, report.item, report.measure)
+  rate = if report.is_in_shillings { try @shillings(report.day) } else { 1 }
+  (F64(report.cents * 10_000) / F64(kilograms * rate)).round().to_int()
+}
+
+// ## Reports
+
+data Report {
+  market: Market,
+  vendor: Int,
+  item: Item,
+  day: Int,
+  cents: Int,
+  is_in_shillings: Bool,
+  measure: Measure,
+}
+
+// Under the first tables, the prices tie, and fall on and just past the limits of a slip.
+fn random_report(vendor_count: Int) -> Report {
+  (market, item, measure) = (sim.one_of(Market.all), sim.one_of(Item.all), sim.one_of(Measure.all))
+  (day, is_in_shillings) = (sim.one_of([1, 3, 4, 7, 10, 11]), Sim.below(2) == 0)
+  cents = sim.one_of([10, 100, 100, 120, 150, 300, 301, 500, 501, 1_000])
+    * (Setup {}.kilograms(market, item, measure) else 1)
+    * if is_in_shillings { Setup {}.shillings(day) else 1 } else { 1 }
+  Report { market, vendor: Sim.below(vendor_count), item, day, cents, is_in_shillings, measure }
+}
+
+fn Report.stall(self) -> Text { "{@market.name} v{@vendor} {@item.name}" }
+
+fn Report.currency(self) -> Str {
+  if @is_in_shillings { "KES" } else { "USD" }
+}
+
+fn monday_of(day: Int) -> Int {
+  if day < 4 { -3 } else if day < 11 { 4 } else { 11 }
+}
+
+fn week_text(monday: Int) -> Text {
+  if monday < 1 { "2026-12-28" } else { "{january(monday)}" }
 }
 
 fn decimal(cents: Int) -> Text { "{cents / 100}.{(cents % 100).zero_pad(2)}" }
 
-// From here on, prices are in millionths.
-fn asked(log: [Report], monday: Int, market: Market, item: Item) -> List<Int> {
+fn price_text(price: Int?) -> Text {
+  var text = price.map(known => "{known / 1_000_000}.{(known % 1_000_000).zero_pad(6)}") else "none"
+  while text.contains(".") and (text.ends_with("0") or text.ends_with(".")) { _ = text.pop() }
+  text
+}
+
+// ## Prices
+
+data Model { setup: Setup = Setup {}, log: List<Report> = [] }
+
+fn Model.latest(self, monday: Int, market: Market, item: Item) -> List<Report> {
   var latest = Map<Int, Report>()
-  for report in log {
+  for report in @log {
     if report.market != market or report.item != item { continue }
     if not (monday <= report.day < monday + 7) { continue }
     if report.day >= (latest.get(report.vendor)?.day else 0) { latest[report.vendor] = report }
   }
 
-  latest.map((_, report) => report.cents * 10_000)
+  latest.values().sorted_by(report => report.vendor)
+}
+
+fn Model.asked(self, monday: Int, market: Market, item: Item) -> List<Int> {
+  @latest(monday, market, item).filter_map(report => @setup.convert(report))
 }
 
 fn is_far(price: Int, all: [Int], times: Int) -> Bool {
@@ -61,76 +156,175 @@ fn is_far(price: Int, all: [Int], times: Int) -> Bool {
     or 2 * all.count(other => times * price < other) >= all.size
 }
 
-fn median_without_slips(prices: [Int]) -> Int? {
-  var left = prices.filter(price => not is_far(price, prices, 3)).sorted()
+fn median(prices: [Int]) -> Int? {
+  var left = prices.sorted()
   while left.size > 2 { left = copy left[1..left.size - 1] }
-  if left.is_empty() { none } else { left.sum() / left.size }
+  if left.is_empty() { none } else { left.sum().ceil_div(left.size) }
 }
 
-fn price_of(log: [Report], monday: Int, market: Market, item: Item) -> Int? {
-  prices = asked(log, monday, market, item)
-  everywhere = Market.all.filter_map(other => median_without_slips(asked(log, monday, other, item)))
-  if prices.size == 1 and is_far(prices[0], everywhere, 5) { return none }
-  median_without_slips(prices)
+fn without_slips(prices: [Int]) -> List<Int> { prices.filter(one => not is_far(one, prices, 3)) }
+
+fn Model.counted(self, monday: Int, market: Market, item: Item) -> List<Int> {
+  prices = @asked(monday, market, item)
+  if prices.size != 1 { return without_slips(prices) }
+  everywhere =
+    @setup.markets.filter_map(other => median(without_slips(@asked(monday, other, item))))
+  prices.filter(price => not is_far(price, everywhere, 5))
 }
 
-fn change(log: [Report], markets: [Market]) -> Text {
+fn Model.price(self, monday: Int, market: Market, item: Item) -> Int? {
+  median(@counted(monday, market, item))
+}
+
+fn Model.verdict(self, report: Report) -> Str {
+  price = @setup.convert(report) else return "unconverted"
+  counted = @counted(monday_of(report.day), report.market, report.item)
+  if counted.has(price) { "counted" } else { "slip" }
+}
+
+// The percentage, and how many prices it compares.
+fn Model.change(self, monday: Int, markets: [Market], basket: [(Item, Int)]) -> (Text, Int) {
   var before = 0, now = 0, compared = 0
   for market in markets {
-    for item in Item.all {
-      earlier = price_of(log, -3, market, item) else continue
-      later = price_of(log, 4, market, item) else continue
-      before += earlier * item.quantity
-      now += later * item.quantity
+    for (item, quantity) in basket {
+      earlier = @price(monday - 7, market, item) else continue
+      later = @price(monday, market, item) else continue
+      before += earlier * quantity
+      now += later * quantity
       compared += 1
     }
   }
 
-  if compared == 0 { return "change=none compared=0" }
+  if compared == 0 { return ("none", 0) }
   tenths = (F64(1_000 * (now - before)) / F64(before)).round()
   sign = if tenths > 0.0 { "+" } else if tenths < 0.0 { "-" } else { "" }
-  "change={sign}{(tenths.abs() / 10.0).to_fixed(1)}% compared={compared}"
+  ("{sign}{(tenths.abs() / 10.0).to_fixed(1)}%", compared)
 }
 
-fn expected_baskets(log: [Report]) -> Text {
-  var complete = List<(Int, Market)>(), unranked = ""
-  for market in Market.all {
-    cents = Item.all.sum(item => (price_of(log, 4, market, item) else 0) * item.quantity) / 10_000
-    missing = Item.all.filter(item => price_of(log, 4, market, item) is none).map(item => item.name)
+// ## Replies
+
+fn Model.report(edit self, report: Report) -> Text {
+  if not @setup.markets.has(report.market) { return "ERR market" }
+  if not @setup.has_item(report.item) { return "ERR item" }
+  if @setup.kilograms(report.market, report.item, report.measure) is none { return "ERR measure" }
+  price = @setup.convert(report)
+    else return if @setup.rates.is_empty() { "ERR currency" } else { "ERR rate" }
+
+  @log.push(report)
+  monday = monday_of(report.day)
+  is_latest = @latest(monday, report.market, report.item).has(report)
+  status = if is_latest { @verdict(report) } else { "superseded" }
+  "OK {status} week={week_text(monday)} price={price_text(price)} unit=USD/kg"
+}
+
+// Forgets all of that week's reports of the stall, so an earlier one doesn't come back.
+fn Model.withdraw(edit self, stall: Str, monday: Int) -> Text {
+  size_before = @log.size
+  @log.retain(report => report.stall() != stall or monday_of(report.day) != monday)
+  if @log.size == size_before { "ERR missing" } else { "OK withdrawn week={week_text(monday)}" }
+}
+
+fn Model.quotes(self, monday: Int, market: Market, item: Item) -> Text {
+  if not @setup.markets.has(market) { return "ERR market" }
+  if not @setup.has_item(item) { return "ERR item" }
+
+  latest = @latest(monday, market, item)
+  var reply = "OK {latest.size} week={week_text(monday)} unit=USD/kg"
+  for report in latest {
+    reply.add("\nv{report.vendor} {@verdict(report)} price={price_text(@setup.convert(report))}")
+    reply.add(" asked={price_text(report.cents * 10_000)}")
+    reply.add(" per={report.currency()}/{report.measure.name} date={january(report.day)}")
+  }
+
+  reply
+}
+
+fn Model.prices(self, monday: Int, market: Market) -> Text {
+  if not @setup.markets.has(market) { return "ERR market" }
+
+  var reply = "OK {@setup.basket.size} week={week_text(monday)}"
+  for (item, quantity) in @setup.basket {
+    vendors = @counted(monday, market, item).size
+    reply.add("\n{item.name} price={price_text(@price(monday, market, item))} unit=USD/kg")
+    reply.add(" vendors={vendors} aside={@latest(monday, market, item).size - vendors}")
+    reply.add(" change={@change(monday, [market], [(item, quantity)]).0}")
+  }
+
+  reply
+}
+
+fn Model.basket_change(self, monday: Int, markets: [Market]) -> Text {
+  (percent, compared) = @change(monday, markets, @setup.basket)
+  "change={percent} compared={compared}"
+}
+
+fn Model.baskets(self, monday: Int) -> Text {
+  var complete = List<(Int, Text, Text)>(), unranked = ""
+  for market in @setup.markets {
+    cost = @setup.basket.sum(((item, quantity)) => (@price(monday, market, item) else 0) * quantity)
+    shown = decimal((cost + 5_000) / 10_000)
+    change = @basket_change(monday, [market])
+    missing = @setup.basket.filter(row => @price(monday, market, row.0) is none)
     if missing.is_empty() {
-      complete.push((cents, market))
+      complete.push((cost, market.name, "cost={shown} {change}"))
     } else {
-      unranked.add("\n{market.name} rank=none cost=none {change(log, [market])}")
-      unranked.add(" partial={decimal(cents)} missing={missing.join(",")}")
+      unranked.add("\n{market.name} rank=none cost=none {change} partial={shown}")
+      unranked.add(" missing={missing.map(row => row.0.name).join(",")}")
     }
   }
 
-  var reply = "OK 3 week=2027-01-04 currency=USD {change(log, Market.all)}"
-  for (cents, market) in complete.sorted_by(entry => entry.0) {
-    rank = 1 + complete.count(other => other.0 < cents)
-    reply.add("\n{market.name} rank={rank} cost={decimal(cents)} {change(log, [market])}")
+  var reply = "OK {@setup.markets.size} week={week_text(monday)} currency=USD"
+  reply.add(" {@basket_change(monday, @setup.markets)}")
+  for (cost, market, rest) in complete.sorted_by(entry => entry.0) {
+    reply.add("\n{market} rank={1 + complete.count(other => other.0 < cost)} {rest}")
   }
 
   reply + unranked
 }
 
-test "the baskets agree with a plain model after every report" {
-  basket = "item,quantity,unit\nmaize,50,kg\nbeans,10,kg"
-  measures =
-    "item,measure,market,size\nmaize,sack,,90\nmaize,sack,hola,50\nmaize,tin,,2\nbeans,tin,,2"
-  supplied = tables.read(Sources { ..sample_sources(), basket, measures })
-  now = january(11).start_of_day()
+// ## The comparison
 
+type Server { saved: State = State(), supplied: Tables }
+
+fn Server.send(edit self, line: Str) -> Text {
+  {
+    match protocol.parse(line, january(11).start_of_day()) {
+      :login(_) => panic("main.tests has the tests of signing in")
+      :query(query) => queries.run(@saved, @supplied, query)
+      :command(command) => commands.run(edit @saved, @supplied, command)
+    }
+  } catch e {
+    "ERR {e.name}"
+  }
+}
+
+// With one or two vendors, most are alone in their market. With four, they judge each other.
+test "every reply agrees with a plain model, as quotes come and go and the tables are edited" {
+  vendor_count = each(1, 2, 4)
   simulate(() => {
-    var saved = State(), log = List<Report>()
-    for _ in 0..60 {
-      report = random_report()
-      log.push(report)
-      :command(command) = protocol.parse(report.line(), now) else panic("that's a command")
-      _ = commands.run(edit saved, supplied, command)
+    var model = Model {}, server = Server { supplied: Setup {}.supplied() }
+    for _ in 0..100 {
+      report = random_report(vendor_count)
+      (market, item) = (report.market, report.item)
+      (date, monday) = (january(report.day), monday_of(report.day))
+      match Sim.below(12) {
+        0 => {
+          model.setup = random_setup()
+          server.supplied = model.setup.supplied()
+        }
+        1 | 2 => expect server.send("WITHDRAW {report.stall()} {date}")
+          == model.withdraw(report.stall(), monday)
+        else => {
+          asked = "{decimal(report.cents)} {report.currency()} {report.measure.name}"
+          expect server.send("REPORT {report.stall()} {asked} {date}") == model.report(report)
+        }
+      }
 
-      :query(query) = protocol.parse("BASKETS 2027-01-10", now) else panic("that's a query")
-      expect queries.run(saved, supplied, query) == expected_baskets(log)
+      expect server.send("QUOTES {market.name} {item.name} {date}")
+        == model.quotes(monday, market, item)
+      expect server.send("PRICES {market.name} {date}") == model.prices(monday, market)
+      expect server.send("BASKETS {date}") == model.baskets(monday)
+      if monday != 4 { expect server.send("BASKETS 2027-01-10") == model.baskets(4) }
     }
   })
 }
