@@ -9,6 +9,10 @@ SPEC.md is a brief, so these were decided here. Each is the owner's to overrule.
 - **Which of a vendor's quotes counts?** The week's latest, so sending a line again corrects it.
 - **What is a likely slip?** A price far from what the market's other vendors ask that week. It's
   never judged against last week, since a real jump after a flood is what buyers need to see.
+- **Should a market have a price when its true prices are over three times apart?** It does now,
+  and rule 5 can then fail. Of 100, 400 and a mistyped 1000, it's 100 that looks like the slip, and
+  the price is 700. No screen can tell which was mistyped. The median of all the quotes would keep
+  rule 5 here, but would let a slip that was set aside move the price.
 - **Does a basket with a missing item get a rank at all?** No. It's listed after the complete ones,
   and no price is made up for what's missing.
 - **Who may report?** Only staff with a token, since anyone else could steer the buyers. Prices are

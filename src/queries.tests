@@ -71,6 +71,55 @@ test "a lone price far from the other markets' is set aside until a second vendo
     == "maize price=10.5 unit=USD/kg vendors=2 aside=0 change=none"
 }
 
+test "a lone vendor isn't judged by a market that has left the tables" {
+  var desk = desk_after(["garsen amina maize 1 USD kg", "garsen baraka maize 1 USD kg"])
+  expect desk.send("REPORT hola chege maize 10 USD kg").starts_with("OK slip ")
+
+  desk.tables = tables.read(Sources { ..sample_sources(), markets: "market\ngarissa\nhola" })
+  expect desk.lines("PRICES hola")[1] == "maize price=10 unit=USD/kg vendors=1 aside=0 change=none"
+  expect desk.lines("BASKETS")[1..].map(line => line.cut(' ').0) == ["garissa", "hola"]
+
+  // Nor can that market vouch for one.
+  desk = desk_after(["garsen amina maize 10 USD kg", "garissa baraka maize 1 USD kg"])
+  expect desk.send("REPORT hola chege maize 10 USD kg").starts_with("OK counted ")
+  desk.tables = tables.read(Sources { ..sample_sources(), markets: "market\ngarissa\nhola" })
+  expect desk.lines("QUOTES hola maize")[1].starts_with("chege slip ")
+}
+
+test "a vendor whose only neighbor is unconverted is alone, and is judged by the other markets" {
+  (price, verdict, shown) = each(
+    ("5", "counted", "price=5 unit=USD/kg vendors=1 aside=1"),
+    ("5.0001", "slip", "price=none unit=USD/kg vendors=0 aside=2"),
+  )
+  neighbor = each("amina", "chege")
+  var desk = desk_after([
+    "garissa dida maize 1 USD kg",
+    "garsen dida maize 1 USD kg",
+    "hola {neighbor} maize 250 USD sack",
+  ])
+  expect desk.send("REPORT hola baraka maize {price} USD kg").starts_with("OK counted ")
+
+  desk.tables = tables.read(Sources { ..sample_sources(), measures: "item,measure,market,size" })
+  expect desk.lines("PRICES hola")[1] == "maize {shown} change=none"
+  expect desk.send("QUOTES hola maize").contains("\nbaraka {verdict} price={price} ")
+  expect desk.send("QUOTES hola maize").contains("\n{neighbor} unconverted price=none ")
+}
+
+test "a lone vendor is judged only by the same item in the same week" {
+  var desk = desk_after([
+    "garsen amina maize 1 USD kg 2027-01-03",
+    "garsen amina beans 1 USD kg",
+    "garsen amina maize 10 USD kg",
+    "hola chege maize 10 USD kg",
+    "hola chege maize 1 USD kg 2027-01-03",
+    "hola chege beans 1 USD kg",
+  ])
+  expect desk.lines("PRICES hola")[1..3] == [
+    "maize price=10 unit=USD/kg vendors=1 aside=0 change=+900.0%",
+    "beans price=1 unit=USD/kg vendors=1 aside=0 change=none",
+  ]
+}
+
 test "a corrected table corrects old quotes, and leaves out those that it no longer covers" {
   var desk = desk_after(["hola amina maize 25 USD sack", "hola baraka maize 1 USD tin"])
   measures = "item,measure,market,size\nmaize,tin,,2.5"

@@ -33,10 +33,17 @@ spec fn is_middle_of(middle: Middle, prices: [UnitPrice]) -> Bool {
 fn median_of(prices: [UnitPrice]) -> UnitPrice? {
   claim (result is none) == prices.is_empty()
   claim if result is some(median) { is_median_of(median, prices) }
+  claim result == exact_median(prices)
 
   middle = try middle_of(prices)
   median = (middle.low + middle.high + 1) / 2
   median
+}
+
+pub spec fn exact_median(prices: [UnitPrice]) -> UnitPrice? {
+  if prices.size == 0 { return none }
+  ascending = prices.sorted()
+  (ascending[(prices.size - 1) / 2] + ascending[prices.size / 2] + 1) / 2
 }
 
 spec fn is_median_of(median: Int, prices: [UnitPrice]) -> Bool {
@@ -80,6 +87,28 @@ pub fn screen(asked: [UnitPrice], across_markets: Middle? = none) -> Screened {
     }
   }
 
+  // However they disagree, the rest can't drag it more than three times outside what most ask.
+  claim every least: Int, most: Int {
+    if result.median is some(median) and most_ask(asked, least, most) {
+      least <= 3 * median and median <= 3 * most
+    }
+  }
+
+  // A lone vendor's price is taken as it is or not at all, and none is made up without a vendor.
+  claim if asked.size == 1 and result.is_counted[0] {
+    result.median == asked[0]
+  } else if asked.size <= 1 {
+    result.median is none
+  }
+
+  // With any number of vendors, each verdict and the price are exactly as README.md describes.
+  claim every markets: List<UnitPrice> {
+    if asked.size != 1 or stands_for(across_markets, markets) {
+      result.is_counted == asked.map(price => counts(price, asked, markets))
+        and result.median == exact_median(asked.filter(price => counts(price, asked, markets)))
+    }
+  }
+
   among_vendors = middle_of(asked) else return Screened { is_counted: [], median: none }
   if asked.size == 1 and across_markets is some(middle) {
     is_counted = middle.is_near(asked[0], market_tolerance)
@@ -103,17 +132,47 @@ pub fn screen(asked: [UnitPrice], across_markets: Middle? = none) -> Screened {
     if median is some(found) { majority_holds_median(counted, found, least, most) }
   }
 
+  prove every least: Int, most: Int {
+    if median is some(found) and most_ask(asked, least, most) {
+      least <= 3 * found and found <= 3 * most
+    }
+  } by {
+    majority_holds_middles(asked, among_vendors, least, most)
+    if median is some(found) { median_is_near(counted, found, among_vendors) }
+  }
+
   Screened { is_counted, median }
 }
 
-spec fn is_slip(price: Int, asked: [UnitPrice]) -> Bool {
-  2 * asked.count(other => price > 3 * other) >= asked.size
-    or 2 * asked.count(other => 3 * price < other) >= asked.size
+// Whether one of the prices that are `asked` in a market counts. `markets` has all the markets'
+// prices, and a lone vendor is counted if there are none.
+pub spec fn counts(price: Int, asked: [UnitPrice], markets: [UnitPrice]) -> Bool {
+  if asked.size == 1 {
+    markets.size == 0 or not is_far(price, markets, 5)
+  } else {
+    not is_slip(price, asked)
+  }
+}
+
+spec fn is_slip(price: Int, asked: [UnitPrice]) -> Bool { is_far(price, asked, 3) }
+
+// Over that many times what at least half of the prices are, or under that part of it.
+spec fn is_far(price: Int, prices: [UnitPrice], times: Int) -> Bool {
+  2 * prices.count(other => price > times * other) >= prices.size
+    or 2 * prices.count(other => times * price < other) >= prices.size
+}
+
+pub spec fn stands_for(middle: Middle?, prices: [UnitPrice]) -> Bool {
+  if middle is some(known) { is_middle_of(known, prices) } else { prices.size == 0 }
 }
 
 // More than half of the vendors ask from `least` to `most`, which is no more than three times that.
 spec fn most_agree(asked: [UnitPrice], least: Int, most: Int) -> Bool {
-  most <= 3 * least and 2 * asked.count(price => least <= price <= most) > asked.size
+  most <= 3 * least and most_ask(asked, least, most)
+}
+
+spec fn most_ask(asked: [UnitPrice], least: Int, most: Int) -> Bool {
+  2 * asked.count(price => least <= price <= most) > asked.size
 }
 
 // ## Lemmas
@@ -136,4 +195,15 @@ proof fn majority_is_counted(asked: [UnitPrice], middle: Middle, least: Int, mos
 proof fn majority_holds_median(prices: [UnitPrice], median: Int, least: Int, most: Int) {
   require is_median_of(median, prices)
   claim if most_agree(prices, least, most) { least <= median <= most }
+}
+
+proof fn majority_holds_middles(asked: [UnitPrice], middle: Middle, least: Int, most: Int) {
+  require is_middle_of(middle, asked)
+  claim if most_ask(asked, least, most) { least <= middle.low and middle.high <= most }
+}
+
+proof fn median_is_near(counted: [UnitPrice], median: UnitPrice, middle: Middle) {
+  require counted.size > 0, is_median_of(median, counted)
+  require every price in counted { middle.is_near(price, vendor_tolerance) }
+  claim middle.is_near(median, vendor_tolerance)
 }
