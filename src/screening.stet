@@ -41,6 +41,7 @@ fn median_of(prices: [UnitPrice]) -> UnitPrice? {
 }
 
 pub spec fn exact_median(prices: [UnitPrice]) -> UnitPrice? {
+  opaque
   if prices.size == 0 { return none }
   ascending = prices.sorted()
   (ascending[(prices.size - 1) / 2] + ascending[prices.size / 2] + 1) / 2
@@ -147,6 +148,7 @@ pub fn screen(asked: [UnitPrice], across_markets: Middle? = none) -> Screened {
 // Whether one of the prices that are `asked` in a market counts. `markets` has all the markets'
 // prices, and a lone vendor is counted if there are none.
 pub spec fn counts(price: Int, asked: [UnitPrice], markets: [UnitPrice]) -> Bool {
+  opaque
   if asked.size == 1 {
     markets.size == 0 or not is_far(price, markets, 5)
   } else {

@@ -95,5 +95,50 @@ fn State.has_room_for(self, key: QuoteKey) -> Bool {
 
 // Returns each vendor's quote, in the order of their names.
 pub fn State.quotes_for(self, week: Week, market: Name, item: Name) -> List<(Name, Quote)> {
-  @quotes.all().under((week.value, item, market)).map(row => (row.key().3, row.value()))
+  claim @are_its_quotes(result, week, market, item)
+
+  rows = @quotes.all().under((week.value, item, market)).to_list()
+  prove every (key, _) in rows { prefix_of(week, market, item).covers(key) }
+  prove every (key, _) in rows { key == (week.value, item, market, key.3) } by {
+    prefix_fixes_key(week, market, item, key)
+  }
+
+  prove rows.all_distinct(row => row.0)
+
+  rows.map(((key, quote)) => (key.3, quote))
+}
+
+// No vendor comes twice, each quote is that vendor's for this week, market and item, and none is
+// left out.
+pub spec fn State.are_its_quotes(
+  self,
+  listed: [(Name, Quote)],
+  week: Week,
+  market: Name,
+  item: Name,
+) -> Bool {
+  listed.all_distinct(((vendor, _)) => vendor)
+    and (every (vendor, quote) in listed { @quote_of(week, market, item, vendor) == quote })
+    and every vendor: Name {
+      if @quote_of(week, market, item, vendor) is some(quote) { listed.has((vendor, quote)) }
+    }
+}
+
+pub spec fn State.quote_of(self, week: Week, market: Name, item: Name, vendor: Name) -> Quote? {
+  @quotes.row((week.value, item, market, vendor))
+}
+
+// ## Lemmas
+
+spec fn prefix_of(week: Week, market: Name, item: Name) -> store.Prefix<QuoteKey> {
+  (week.value, item, market)
+}
+
+// The store compares dates by their day numbers.
+proof fn prefix_fixes_key(week: Week, market: Name, item: Name, key: QuoteKey) {
+  require prefix_of(week, market, item).covers(key)
+  claim key == (week.value, item, market, key.3)
+
+  time.epoch_day_round_trip(key.0)
+  time.epoch_day_round_trip(week.value)
 }

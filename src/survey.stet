@@ -24,52 +24,170 @@ pub data Finding { vendor: Name, quote: Quote, verdict: Verdict }
 pub data MarketPrice { findings: List<Finding>, median: UnitPrice? }
 
 pub type Survey {
-  state: read State,
-  tables: read Tables,
-  week: Week,
+  pub readonly state: read State,
+  pub readonly tables: read Tables,
+  pub readonly week: Week,
   across_markets: Map<Name, Middle?> = Map(),  // A cache, for the items that have a lone vendor.
 }
+  claim every item, middle in @across_markets {
+    screening.stands_for(middle, market_prices(@state, @tables, @week, item))
+  }
 
 pub fn Survey.new(state: State, tables: Tables, week: Week) -> Survey {
+  claim result.is_of(state, tables, week)
+
   Survey { state, tables, week }
 }
 
 pub fn Survey.price(edit self, market: Name, item: Name) -> MarketPrice {
+  spec state = old @state
+  spec tables = old @tables
+  spec week = old @week
+  spec prices = asked_prices(state, tables, week, market, item)
+  spec markets = market_prices(state, tables, week, item)
+  claim @is_of(state, tables, week)
+
+  // There's one finding for each vendor who was quoted here that week, and the price is the median
+  // of just those that are shown as counted.
+  claim state.are_its_quotes(
+    result.findings.map(finding => (finding.vendor, finding.quote)),
+    week,
+    market,
+    item,
+  )
+  claim result.median == screening.exact_median(counted_prices(result.findings))
+
+  // Those are the quotes that can be converted, and aren't slips.
+  claim every finding in result.findings {
+    finding.verdict == verdict_on(convert(tables, market, item, finding.quote), prices, markets)
+  }
+
+  claim counted_prices(result.findings)
+    == prices.filter(price => screening.counts(price, prices, markets))
+  claim result.findings.size == state.quotes_for(week, market, item).size
+  claim result.median == price_of(state, tables, week, market, item)
+
   quotes = @state.quotes_for(@week, market, item)
-  asked = quotes.filter_map(((_, quote)) => @convert(market, item, quote))
+  asked = quotes.filter_map(((_, quote)) => convert(@tables, market, item, quote))
   across_markets = if asked.size == 1 { @middle_across_markets(item) } else { none }
   screened = screening.screen(asked, across_markets)
+  prove screened.is_counted == asked.map(price => screening.counts(price, prices, markets))
 
   var findings = List<Finding>(), converted_so_far = 0
-  for (vendor, quote) in quotes {
+  for at, (vendor, quote) in quotes {
+    invariant findings.map(finding => (finding.vendor, finding.quote)) == quotes[..at]
+    invariant converted_so_far == convertible(tables, market, item, quotes[..at]).size
+    invariant every finding in findings {
+      finding.verdict == verdict_on(convert(tables, market, item, finding.quote), prices, markets)
+    }
+
+    invariant counted_prices(findings) == convertible(tables, market, item, quotes[..at])
+      .filter(price => screening.counts(price, prices, markets))
+
     var verdict = Verdict.unconverted
-    if @convert(market, item, quote) is some(price) {
+    if convert(@tables, market, item, quote) is some(price) {
+      prove converted_so_far < asked.size and asked[converted_so_far] == price by {
+        is_next_converted(quotes, at, ((_, each)) => convert(tables, market, item, each))
+      }
+
+      prove screened.is_counted[converted_so_far] == screening.counts(price, prices, markets)
       verdict = if screened.is_counted[converted_so_far] { :counted(price) } else { :slip(price) }
       converted_so_far += 1
     }
 
+    prove verdict == verdict_on(convert(tables, market, item, quote), prices, markets)
     findings.push(Finding { vendor, quote, verdict })
   }
 
   MarketPrice { findings, median: screened.median }
 }
 
-fn Survey.convert(self, market: Name, item: Name, quote: Quote) -> UnitPrice? {
-  @tables.unit_price(market, item, quote) catch _ { none }
+fn convert(tables: Tables, market: Name, item: Name, quote: Quote) -> UnitPrice? {
+  tables.unit_price(market, item, quote) catch _ { none }
 }
 
 // Each market takes part with the price that its own vendors give it.
 fn Survey.middle_across_markets(edit self, item: Name) -> Middle? {
+  claim @is_of(old @state, old @tables, old @week)
+  claim screening.stands_for(result, market_prices(@state, @tables, @week, item))
+
   if @across_markets.get(item) is some(known) { return known }
 
-  var medians = List<UnitPrice>()
-  for market in @tables.markets {
-    quotes = @state.quotes_for(@week, market, item)
-    asked = quotes.filter_map(((_, quote)) => @convert(market, item, quote))
-    if screening.screen(asked).median is some(median) { medians.push(median) }
-  }
-
+  medians =
+    @tables.markets.keys().filter_map(market => own_median(@state, @tables, @week, market, item))
   middle = screening.middle_of(medians)
   @across_markets[item] = middle
   middle
+}
+
+fn own_median(state: State, tables: Tables, week: Week, market: Name, item: Name) -> UnitPrice? {
+  claim result == median_among(asked_prices(state, tables, week, market, item), [])
+
+  quotes = state.quotes_for(week, market, item)
+  screening.screen(quotes.filter_map(((_, quote)) => convert(tables, market, item, quote))).median
+}
+
+// ## What the claims mean by a price
+
+pub spec fn Survey.is_of(self, state: State, tables: Tables, week: Week) -> Bool {
+  identical(@state, state) and identical(@tables, tables) and @week == week
+}
+
+pub spec fn price_of(
+  state: State,
+  tables: Tables,
+  week: Week,
+  market: Name,
+  item: Name,
+) -> UnitPrice? {
+  median_among(
+    asked_prices(state, tables, week, market, item),
+    market_prices(state, tables, week, item),
+  )
+}
+
+spec fn asked_prices(
+  state: State,
+  tables: Tables,
+  week: Week,
+  market: Name,
+  item: Name,
+) -> [UnitPrice] {
+  convertible(tables, market, item, state.quotes_for(week, market, item))
+}
+
+spec fn convertible(
+  tables: Tables,
+  market: Name,
+  item: Name,
+  quotes: [(Name, Quote)],
+) -> [UnitPrice] {
+  quotes.filter_map(((_, quote)) => convert(tables, market, item, quote))
+}
+
+spec fn market_prices(state: State, tables: Tables, week: Week, item: Name) -> [UnitPrice] {
+  tables.markets.keys()
+    .filter_map(market => median_among(asked_prices(state, tables, week, market, item), []))
+}
+
+spec fn median_among(asked: [UnitPrice], markets: [UnitPrice]) -> UnitPrice? {
+  screening.exact_median(asked.filter(price => screening.counts(price, asked, markets)))
+}
+
+spec fn verdict_on(converted: UnitPrice?, asked: [UnitPrice], markets: [UnitPrice]) -> Verdict {
+  price = converted else return :unconverted
+  if screening.counts(price, asked, markets) { :counted(price) } else { :slip(price) }
+}
+
+spec fn counted_prices(findings: [Finding]) -> [UnitPrice] {
+  findings.filter_map(finding => if finding.verdict is :counted(price) { price } else { none })
+}
+
+// ## Lemmas
+
+proof fn is_next_converted<T: Exact>(quotes: [T], at: Int, price: fn(T) -> UnitPrice?) {
+  require 0 <= at < quotes.size, price(quotes[at]) is not none
+  claim quotes.filter_map(price).get(quotes[..at].filter_map(price).size) == price(quotes[at])
+
+  if at < quotes.size - 1 { is_next_converted(quotes[..quotes.size - 1], at, price) }
 }
