@@ -2,9 +2,9 @@
 import ./amounts { UnitPrice }
 import ./baskets { Basket, Line }
 import ./changes
+import ./comparison { ItemPrice }
 import ./names { Name }
 import ./protocol { Query }
-import ./rejection { Rejection }
 import ./state { State }
 import ./survey { Finding, Survey }
 import ./tables { Item, Tables }
@@ -12,34 +12,14 @@ import ./weeks { Week }
 
 pub fn run(state: State, tables: Tables, query: Query) -> Text {
   match query {
-    :baskets(week) => ranking(state, tables, week)
-    :prices(market, week) => prices(state, tables, market, week)
+    :baskets(week) => ranking(tables, week, comparison.all_baskets(state, tables, week))
+    :prices(market, week) =>
+      prices(tables, week, comparison.item_prices(state, tables, market, week))
     :quotes(market, item, week) => quotes(state, tables, market, item, week)
   }
 }
 
-type TwoWeeks { this_week: Survey, last_week: Survey }
-
-fn TwoWeeks.new(state: State, tables: Tables, week: Week) -> TwoWeeks {
-  previous = week.previous() else fail Rejection.date
-  TwoWeeks { this_week: Survey(state, tables, week), last_week: Survey(state, tables, previous) }
-}
-
-fn TwoWeeks.line(edit self, market: Name, item: Item) -> Line {
-  Line {
-    item: item.name,
-    quantity: item.quantity,
-    price: @this_week.price(market, item.name).median,
-    last_price: @last_week.price(market, item.name).median,
-  }
-}
-
-fn ranking(state: State, tables: Tables, week: Week) -> Text {
-  var surveys = TwoWeeks(state, tables, week), all = List<Basket>()
-  for market in tables.markets {
-    all.push(Basket(market, tables.basket.map((_, item) => surveys.line(market, item))))
-  }
-
+fn ranking(tables: Tables, week: Week, all: [Basket]) -> Text {
   overall = change_text(all.flat_map(basket => basket.lines))
   listing(
     "week={week} currency={tables.base_currency.upper_ascii()} {overall}",
@@ -64,20 +44,15 @@ fn change_text(lines: [Line]) -> Text {
   "change={change.percent_text()} compared={change.compared}"
 }
 
-fn prices(state: State, tables: Tables, market: Name, week: Week) -> Text {
-  tables.check_market(market)
-  var surveys = TwoWeeks(state, tables, week), lines = List<Text>()
-  for name, item in tables.basket {
-    line = surveys.line(market, item)
-    price = "price={price_text(line.price)} unit={tables.price_unit(item)}"
-    change = changes.over([line]).percent_text()
+fn prices(tables: Tables, week: Week, all: [ItemPrice]) -> Text {
+  listing("week={week}", all.map(found => price_line(tables, found)))
+}
 
-    findings = surveys.this_week.price(market, name).findings
-    vendors = findings.count(finding => finding.verdict is :counted(_))
-    lines.push("{name} {price} vendors={vendors} aside={findings.size - vendors} change={change}")
-  }
-
-  listing("week={week}", lines)
+fn price_line(tables: Tables, found: ItemPrice) -> Text {
+  ItemPrice { item, line, quoted, counted } = found
+  price = "price={price_text(line.price)} unit={tables.price_unit(item)}"
+  change = changes.over([line]).percent_text()
+  "{item.name} {price} vendors={counted} aside={quoted - counted} change={change}"
 }
 
 fn quotes(state: State, tables: Tables, market: Name, item: Name, week: Week) -> Text {

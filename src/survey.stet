@@ -179,7 +179,7 @@ spec fn verdict_on(converted: UnitPrice?, asked: [UnitPrice], markets: [UnitPric
   if screening.counts(price, asked, markets) { :counted(price) } else { :slip(price) }
 }
 
-spec fn counted_prices(findings: [Finding]) -> [UnitPrice] {
+pub spec fn counted_prices(findings: [Finding]) -> [UnitPrice] {
   findings.filter_map(finding => if finding.verdict is :counted(price) { price } else { none })
 }
 

@@ -5,10 +5,28 @@ const furthest_ahead_of_utc = 14h
 
 pub type Week = distinct Date
 
-pub fn of(day: Date) -> Week { Week(day.monday()) }
+pub fn of(day: Date) -> Week {
+  // It began on a Monday, up to six days earlier. Only the calendar's first week is cut short.
+  claim 0 <= time.epoch_day(day) - time.epoch_day(result.value) < 7
+  claim if day.year > 0 { time.weekday_of(result.value) == 1 }
+
+  Week(day.monday())
+}
 
 // The calendar's first week, in the year 0, has none before it.
-pub fn Week.previous(self) -> Week? { Week(try @value.plus_days(-7)) }
+pub fn Week.previous(self) -> Week? {
+  claim if result is some(earlier) {
+    earlier == @week_before() and time.epoch_day(earlier.value) == time.epoch_day(@value) - 7
+  } else {
+    @value.year == 0
+  }
+
+  Week(try @value.plus_days(-7))
+}
+
+pub spec fn Week.week_before(self) -> Week {
+  Week(time.date_of_epoch_day(time.epoch_day(@value) - 7))
+}
 
 // Staff write their local date, which may already be tomorrow in UTC.
 pub fn has_begun_somewhere(day: Date, now: Moment) -> Bool {

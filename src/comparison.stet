@@ -1,0 +1,106 @@
+// What buyers are shown: each market's prices for the basket, beside those of the week before.
+import ./baskets { Basket, Line }
+import ./names { Name }
+import ./rejection { Rejection }
+import ./state { State }
+import ./survey { Survey }
+import ./tables { Item, Tables }
+import ./weeks { Week }
+
+// One item's line in one market, with how many vendors were quoted and how many of them count.
+pub data ItemPrice { item: Item, line: Line, quoted: Size, counted: Size }
+
+pub fn all_baskets(state: State, tables: Tables, week: Week) -> List<Basket> fails Rejection {
+  claim if week.value.year > 0 { succeeds }
+
+  // Each market in markets.csv has a basket, with a line for every item in basket.csv.
+  claim if succeeds {
+    result.size == tables.markets.size and every at, basket in result {
+      basket.market == tables.markets.keys()[at]
+        and are_lines_of(basket.lines, state, tables, week, basket.market)
+    }
+  }
+
+  previous = week.previous() else fail Rejection.date
+  var this_week = Survey(state, tables, week), last_week = Survey(state, tables, previous)
+  var all = List<Basket>()
+  markets = tables.markets.keys()
+  for done, market in markets {
+    invariant this_week.is_of(state, tables, week) and last_week.is_of(state, tables, previous)
+    invariant all.size == done and every at, basket in all {
+      basket.market == markets[at]
+        and are_lines_of(basket.lines, state, tables, week, basket.market)
+    }
+
+    all.push(
+      Basket(market, compare(edit this_week, edit last_week, market).map(found => found.line))
+    )
+  }
+
+  all
+}
+
+pub fn item_prices(state: State, tables: Tables, market: Name, week: Week) -> List<ItemPrice>
+    fails Rejection {
+  claim if week.value.year > 0 { succeeds == tables.markets.has(market) }
+  claim if succeeds {
+    are_lines_of(result.map(found => found.line), state, tables, week, market)
+  }
+
+  tables.check_market(market)
+  previous = week.previous() else fail Rejection.date
+  var this_week = Survey(state, tables, week), last_week = Survey(state, tables, previous)
+  compare(edit this_week, edit last_week, market)
+}
+
+fn compare(edit this_week: Survey, edit last_week: Survey, market: Name) -> List<ItemPrice> {
+  spec state = old this_week.state
+  spec tables = old this_week.tables
+  spec week = old this_week.week
+  proved require last_week.is_of(this_week.state, this_week.tables, this_week.week.week_before())
+  claim this_week.is_of(state, tables, week) and last_week.is_of(state, tables, week.week_before())
+  claim are_lines_of(result.map(found => found.line), state, tables, week, market)
+
+  var all = List<ItemPrice>()
+  items = this_week.tables.basket.values()
+  for done, item in items {
+    invariant this_week.is_of(state, tables, week)
+      and last_week.is_of(state, tables, week.week_before())
+    invariant all.size == done and every at, found in all {
+      found.line == line_of(state, tables, week, market, items[at])
+    }
+
+    current = this_week.price(market, item.name)
+    line = Line {
+      item: item.name,
+      quantity: item.quantity,
+      price: current.median,
+      last_price: last_week.price(market, item.name).median,
+    }
+
+    counted = current.findings.count(finding => finding.verdict is :counted(_))
+    all.push(ItemPrice { item, line, quoted: current.findings.size, counted })
+  }
+
+  all
+}
+
+spec fn are_lines_of(
+  lines: [Line],
+  state: State,
+  tables: Tables,
+  week: Week,
+  market: Name,
+) -> Bool {
+  lines == tables.basket.values().map(item => line_of(state, tables, week, market, item))
+}
+
+// Last week's price is the same market's and the same item's, from the calendar week before.
+spec fn line_of(state: State, tables: Tables, week: Week, market: Name, item: Item) -> Line {
+  Line {
+    item: item.name,
+    quantity: item.quantity,
+    price: survey.price_of(state, tables, week, market, item.name),
+    last_price: survey.price_of(state, tables, week.week_before(), market, item.name),
+  }
+}
