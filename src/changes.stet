@@ -7,10 +7,7 @@ pub data Change { compared: Size, last_week: i128, this_week: i128 }
 
 // The lines may be of one market or of many.
 pub fn over(lines: [Line]) -> Change {
-  spec matched = lines.filter(line => line.price is not none and line.last_price is not none)
-  claim result.compared == matched.size
-  claim result.last_week == matched.sum(line => (line.last_price else 0) * line.quantity.units)
-  claim result.this_week == matched.sum(line => (line.price else 0) * line.quantity.units)
+  claim is_over(result, lines)
 
   // No rise is shown unless some price really rose, and no fall unless one fell.
   claim if result.this_week > result.last_week {
@@ -31,6 +28,13 @@ pub fn over(lines: [Line]) -> Change {
   }
 
   change
+}
+
+pub spec fn is_over(change: Change, lines: [Line]) -> Bool {
+  matched = lines.filter(line => line.price is not none and line.last_price is not none)
+  change.compared == matched.size
+    and change.last_week == matched.sum(line => (line.last_price else 0) * line.quantity.units)
+    and change.this_week == matched.sum(line => (line.price else 0) * line.quantity.units)
 }
 
 spec fn has_risen(line: Line) -> Bool {

@@ -1,5 +1,6 @@
 // What buyers are shown: each market's prices for the basket, beside those of the week before.
 import ./baskets { Basket, Line }
+import ./changes { Change }
 import ./names { Name }
 import ./rejection { Rejection }
 import ./state { State }
@@ -10,7 +11,63 @@ import ./weeks { Week }
 // One item's line in one market, with how many vendors were quoted and how many of them count.
 pub data ItemPrice { item: Item, line: Line, quoted: Size, counted: Size }
 
-pub fn all_baskets(state: State, tables: Tables, week: Week) -> List<Basket> fails Rejection {
+pub data Standing { basket: Basket, rank: Int?, change: Change }
+
+// The markets in the order that they're listed, and the change over all of them.
+pub data Ranking { standings: List<Standing>, overall: Change }
+
+pub fn ranking(state: State, tables: Tables, week: Week) -> Ranking fails Rejection {
+  claim if week.value.year > 0 { succeeds }
+
+  // Every market is listed once, with its own basket.
+  claim if succeeds {
+    is_permutation(result.standings.map(standing => standing.basket.market), tables.markets.keys())
+      and every standing in result.standings {
+        are_lines_of(standing.basket.lines, state, tables, week, standing.basket.market)
+      }
+  }
+
+  // A market has a rank just if it has a price for all of basket.csv, and no other comes before it.
+  claim if succeeds {
+    every standing in result.standings {
+      (standing.rank is not none) == has_every_price(state, tables, week, standing.basket.market)
+    }
+  }
+
+  claim if succeeds { is_in_rank_order(result.standings) }
+
+  // Each market's change is over its own lines, and the overall one is over all of theirs.
+  claim if succeeds {
+    (every standing in result.standings { changes.is_over(standing.change, standing.basket.lines) })
+      and changes.is_over(
+        result.overall,
+        tables.markets.keys().flat_map(market => lines_of(state, tables, week, market)),
+      )
+  }
+
+  rank(all_baskets(state, tables, week))
+}
+
+fn rank(all: [Basket]) -> Ranking {
+  claim is_permutation(result.standings.map(standing => standing.basket), all)
+  claim every standing in result.standings {
+    (standing.rank is not none) == standing.basket.is_complete
+      and changes.is_over(standing.change, standing.basket.lines)
+  }
+
+  claim is_in_rank_order(result.standings)
+  claim changes.is_over(result.overall, all.flat_map(basket => basket.lines))
+
+  standings = baskets.in_order(all).map(basket => Standing {
+    basket,
+    rank: basket.rank_among(all),
+    change: changes.over(basket.lines),
+  })
+
+  Ranking { standings, overall: changes.over(all.flat_map(basket => basket.lines)) }
+}
+
+fn all_baskets(state: State, tables: Tables, week: Week) -> List<Basket> fails Rejection {
   claim if week.value.year > 0 { succeeds }
 
   // Each market in markets.csv has a basket, with a line for every item in basket.csv.
@@ -92,7 +149,11 @@ spec fn are_lines_of(
   week: Week,
   market: Name,
 ) -> Bool {
-  lines == tables.basket.values().map(item => line_of(state, tables, week, market, item))
+  lines == lines_of(state, tables, week, market)
+}
+
+spec fn lines_of(state: State, tables: Tables, week: Week, market: Name) -> [Line] {
+  tables.basket.values().map(item => line_of(state, tables, week, market, item))
 }
 
 // Last week's price is the same market's and the same item's, from the calendar week before.
@@ -102,5 +163,25 @@ spec fn line_of(state: State, tables: Tables, week: Week, market: Name, item: It
     quantity: item.quantity,
     price: survey.price_of(state, tables, week, market, item.name),
     last_price: survey.price_of(state, tables, week.week_before(), market, item.name),
+  }
+}
+
+spec fn has_every_price(state: State, tables: Tables, week: Week, market: Name) -> Bool {
+  every item in tables.basket.values() {
+    survey.price_of(state, tables, week, market, item.name) is not none
+  }
+}
+
+// Whatever comes before a ranked basket has a rank too, and is either cheaper and ranked higher,
+// or costs the same and shares its rank.
+spec fn is_in_rank_order(standings: [Standing]) -> Bool {
+  every at, later in standings {
+    every earlier in standings[..at] {
+      if later.rank is some(second) {
+        earlier.rank is some(first)
+          and earlier.basket.cost <= later.basket.cost
+          and if earlier.basket.cost < later.basket.cost { first < second } else { first == second }
+      }
+    }
   }
 }

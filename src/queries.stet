@@ -1,8 +1,8 @@
 // The commands that only read. Each returns the reply.
 import ./amounts { UnitPrice }
 import ./baskets { Basket, Line }
-import ./changes
-import ./comparison { ItemPrice }
+import ./changes { Change }
+import ./comparison { ItemPrice, Ranking, Standing }
 import ./names { Name }
 import ./protocol { Query }
 import ./state { State }
@@ -12,35 +12,32 @@ import ./weeks { Week }
 
 pub fn run(state: State, tables: Tables, query: Query) -> Text {
   match query {
-    :baskets(week) => ranking(tables, week, comparison.all_baskets(state, tables, week))
+    :baskets(week) => ranking(tables, week, comparison.ranking(state, tables, week))
     :prices(market, week) =>
       prices(tables, week, comparison.item_prices(state, tables, market, week))
     :quotes(market, item, week) => quotes(state, tables, market, item, week)
   }
 }
 
-fn ranking(tables: Tables, week: Week, all: [Basket]) -> Text {
-  overall = change_text(all.flat_map(basket => basket.lines))
+fn ranking(tables: Tables, week: Week, ranked: Ranking) -> Text {
   listing(
-    "week={week} currency={tables.base_currency.upper_ascii()} {overall}",
-    baskets.in_order(all).map(basket => basket_line(basket, all)),
+    "week={week} currency={tables.base_currency.upper_ascii()} {change_text(ranked.overall)}",
+    ranked.standings.map(basket_line),
   )
 }
 
 // What an incomplete basket comes to is never called its cost, so that it can't be taken for one.
-fn basket_line(basket: Basket, all: [Basket]) -> Text {
+fn basket_line(standing: Standing) -> Text {
+  basket = standing.basket
   cost = baskets.cost_text(basket.cost)
-  change = change_text(basket.lines)
-  if basket.rank_among(all) is some(rank) {
-    return "{basket.market} rank={rank} cost={cost} {change}"
-  }
+  change = change_text(standing.change)
+  if standing.rank is some(rank) { return "{basket.market} rank={rank} cost={cost} {change}" }
 
   missing = basket.missing_items().join(",")
   "{basket.market} rank=none cost=none {change} partial={cost} missing={missing}"
 }
 
-fn change_text(lines: [Line]) -> Text {
-  change = changes.over(lines)
+fn change_text(change: Change) -> Text {
   "change={change.percent_text()} compared={change.compared}"
 }
 

@@ -183,6 +183,19 @@ pub spec fn counted_prices(findings: [Finding]) -> [UnitPrice] {
   findings.filter_map(finding => if finding.verdict is :counted(price) { price } else { none })
 }
 
+// No price is carried over from another week, or borrowed from another market or item.
+pub proof fn price_needs_a_quote(
+  state: State,
+  tables: Tables,
+  week: Week,
+  market: Name,
+  item: Name,
+) {
+  claim if price_of(state, tables, week, market, item) is not none {
+    any vendor: Name { state.quote_of(week, market, item, vendor) is not none }
+  }
+}
+
 // ## Lemmas
 
 proof fn is_next_converted<T: Exact>(quotes: [T], at: Int, price: fn(T) -> UnitPrice?) {
