@@ -1,4 +1,6 @@
 // What buyers are shown: each market's prices for the basket, beside those of the week before.
+part proofs/comparison
+
 import ./baskets { Basket, Line }
 import ./changes { Change }
 import ./names { Name }
@@ -116,16 +118,15 @@ fn compare(edit this_week: Survey, edit last_week: Survey, market: Name) -> List
   spec week = old this_week.week
   proved require last_week.is_of(this_week.state, this_week.tables, this_week.week.week_before())
   claim this_week.is_of(state, tables, week) and last_week.is_of(state, tables, week.week_before())
-  claim are_lines_of(result.map(found => found.line), state, tables, week, market)
+  claim are_prices_of(result, state, tables, week, market)
 
   var all = List<ItemPrice>()
   items = this_week.tables.basket.values()
   for done, item in items {
     invariant this_week.is_of(state, tables, week)
       and last_week.is_of(state, tables, week.week_before())
-    invariant all.size == done and every at, found in all {
-      found.line == line_of(state, tables, week, market, items[at])
-    }
+    invariant all.size == done
+      and every at, found in all { is_price_of(found, state, tables, week, market, items[at]) }
 
     current = this_week.price(market, item.name)
     line = Line {
@@ -135,11 +136,37 @@ fn compare(edit this_week: Survey, edit last_week: Survey, market: Name) -> List
       last_price: last_week.price(market, item.name).median,
     }
 
-    counted = current.findings.count(finding => finding.verdict is :counted(_))
+    counted = current.counted_vendors()
     all.push(ItemPrice { item, line, quoted: current.findings.size, counted })
   }
 
   all
+}
+
+spec fn are_prices_of(
+  all: [ItemPrice],
+  state: State,
+  tables: Tables,
+  week: Week,
+  market: Name,
+) -> Bool {
+  items = tables.basket.values()
+  all.size == items.size
+    and every at, found in all { is_price_of(found, state, tables, week, market, items[at]) }
+}
+
+spec fn is_price_of(
+  found: ItemPrice,
+  state: State,
+  tables: Tables,
+  week: Week,
+  market: Name,
+  item: Item,
+) -> Bool {
+  found.item == item
+    and found.line == line_of(state, tables, week, market, item)
+    and found.quoted == state.quotes_for(week, market, item.name).size
+    and found.counted == survey.prices_that_count(state, tables, week, market, item.name).size
 }
 
 spec fn are_lines_of(

@@ -1,7 +1,7 @@
 // These tests run the real main on a simulated network, disk and clock.
 import tasks
 import server/scenarios {
-  move_clock, power_loss, run_command, set_disk_fault, start, wait, write_bytes, write_file,
+  close, move_clock, power_loss, run_command, set_disk_fault, start, wait, write_bytes, write_file,
 }
 import ./fixtures { january, sample_sources }
 
@@ -255,6 +255,67 @@ test "only a connection that has signed in may write, or see vendors' names" {
     expect send("buyer", "QUOTES hola maize").starts_with("ERR login ")
     expect send("buyer", "BASKETS").contains("partial=50.00")
     expect send("ann", "QUOTES hola maize").contains("amina counted price=1 ")
+  })
+}
+
+test "signing in on one connection doesn't sign in another, or the next one from that client" {
+  with_server(() => {
+    expect send_as_staff("ann", "REPORT hola amina maize 1 USD kg").starts_with("OK counted ")
+    close("ann")
+    expect send("ann", "QUOTES hola maize").starts_with("ERR login ")
+  })
+}
+
+// All that a buyer gets back for each command, right or wrong, and for each guess at a vendor.
+fn replies_to_buyer() -> List<Text> {
+  var requests: List<Text> = ["BASKETS", "BASKETS 2027-01-03", "BASKETS 0000-01-01"]
+  for name in ["hola", "garsen", "amina", "zawadi"] {
+    requests.append([
+      "PRICES {name}",
+      "PRICES hola {name}",
+      "QUOTES {name} maize",
+      "QUOTES hola {name}",
+      "REPORT hola {name} maize 1 USD kg 2027-01-04",
+      "WITHDRAW hola {name} maize",
+      "LOGIN {name}",
+    ])
+  }
+
+  replies = requests.map(request => send("buyer", request))
+  expect replies.all(reply => reply.starts_with("OK 3 ") or reply.starts_with("ERR "))
+  replies
+}
+
+test "a buyer is told the same whatever the vendors are called" {
+  stalls = [
+    ("hola", "maize", "1 USD kg"),
+    ("hola", "maize", "1.2 USD kg"),
+    ("hola", "maize", "12 USD kg"),
+    ("hola", "beans", "2 USD kg"),
+    ("garsen", "maize", "20 USD kg"),
+    ("hola", "maize", "1 USD kg 2027-01-03"),
+  ]
+  with_server(() => {
+    var seen = List<List<Text>>()
+    for vendors in [
+      ["amina", "baraka", "chege", "amina", "amina", "amina"],
+      ["zawadi", "y", "x-1", "wanjiku", "v", "u"],
+    ] {
+      for at, (market, item, asked) in stalls {
+        expect send_as_staff("ann", "REPORT {market} {vendors[at]} {item} {asked}")
+          .starts_with("OK ")
+      }
+
+      expect quoted("ann", "hola maize").has("{vendors[2]} slip price=12")
+      seen.push(replies_to_buyer())
+
+      for at, (market, item, asked) in stalls {
+        date = asked.words().get(3) else ""
+        expect send("ann", "WITHDRAW {market} {vendors[at]} {item} {date}").starts_with("OK ")
+      }
+    }
+
+    expect seen[0] == seen[1]
   })
 }
 

@@ -179,6 +179,18 @@ spec fn most_ask(asked: [UnitPrice], least: Int, most: Int) -> Bool {
 
 // ## Lemmas
 
+pub proof fn order_is_ignored(a: [UnitPrice], b: [UnitPrice], markets: [UnitPrice]) {
+  require is_permutation(a, b)
+
+  spec first = a.filter(price => counts(price, a, markets))
+  spec second = b.filter(price => counts(price, b, markets))
+  claim first.size == second.size and exact_median(first) == exact_median(second)
+
+  prove every price in b { counts(price, a, markets) == counts(price, b, markets) }
+  permutation_filter(a, b, price => counts(price, a, markets))
+  prove is_permutation(first, second)
+}
+
 proof fn slips_are_far(asked: [UnitPrice], middle: Middle, price: UnitPrice) {
   require is_middle_of(middle, asked)
   claim middle.is_near(price, vendor_tolerance) == not is_slip(price, asked)

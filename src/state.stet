@@ -128,6 +128,17 @@ pub spec fn State.quote_of(self, week: Week, market: Name, item: Name, vendor: N
   @quotes.row((week.value, item, market, vendor))
 }
 
+// Each market has the same quotes for each item in each week, whichever vendors they're under.
+pub spec fn State.differs_only_in_names(self, other: State) -> Bool {
+  every week: Week, market: Name, item: Name {
+    is_permutation(@unnamed_quotes(week, market, item), other.unnamed_quotes(week, market, item))
+  }
+}
+
+pub spec fn State.unnamed_quotes(self, week: Week, market: Name, item: Name) -> [Quote] {
+  @quotes_for(week, market, item).map(((_, quote)) => quote)
+}
+
 // ## Lemmas
 
 spec fn prefix_of(week: Week, market: Name, item: Name) -> store.Prefix<QuoteKey> {

@@ -1,5 +1,7 @@
 // One week's prices, worked out from the stored quotes. Nothing here is saved, so a correction to
 // a table also corrects the weeks before it.
+part proofs/survey
+
 import ./amounts { UnitPrice }
 import ./names { Name }
 import ./screening { Middle }
@@ -22,6 +24,12 @@ pub data Finding { vendor: Name, quote: Quote, verdict: Verdict }
 
 // What's known of one item in one market.
 pub data MarketPrice { findings: List<Finding>, median: UnitPrice? }
+
+pub fn MarketPrice.counted_vendors(self) -> Size {
+  claim result == counted_prices(@findings).size
+
+  @findings.count(finding => finding.verdict is :counted(_))
+}
 
 pub type Survey {
   pub readonly state: read State,
@@ -62,8 +70,7 @@ pub fn Survey.price(edit self, market: Name, item: Name) -> MarketPrice {
     finding.verdict == verdict_on(convert(tables, market, item, finding.quote), prices, markets)
   }
 
-  claim counted_prices(result.findings)
-    == prices.filter(price => screening.counts(price, prices, markets))
+  claim counted_prices(result.findings) == prices_that_count(state, tables, week, market, item)
   claim result.findings.size == state.quotes_for(week, market, item).size
   claim result.median == price_of(state, tables, week, market, item)
 
@@ -121,7 +128,7 @@ fn Survey.middle_across_markets(edit self, item: Name) -> Middle? {
 }
 
 fn own_median(state: State, tables: Tables, week: Week, market: Name, item: Name) -> UnitPrice? {
-  claim result == median_among(asked_prices(state, tables, week, market, item), [])
+  claim result == own_price(state, tables, week, market, item)
 
   quotes = state.quotes_for(week, market, item)
   screening.screen(quotes.filter_map(((_, quote)) => convert(tables, market, item, quote))).median
@@ -140,7 +147,17 @@ pub spec fn price_of(
   market: Name,
   item: Name,
 ) -> UnitPrice? {
-  median_among(
+  screening.exact_median(prices_that_count(state, tables, week, market, item))
+}
+
+pub spec fn prices_that_count(
+  state: State,
+  tables: Tables,
+  week: Week,
+  market: Name,
+  item: Name,
+) -> [UnitPrice] {
+  without_slips(
     asked_prices(state, tables, week, market, item),
     market_prices(state, tables, week, item),
   )
@@ -166,12 +183,21 @@ spec fn convertible(
 }
 
 spec fn market_prices(state: State, tables: Tables, week: Week, item: Name) -> [UnitPrice] {
-  tables.markets.keys()
-    .filter_map(market => median_among(asked_prices(state, tables, week, market, item), []))
+  tables.markets.keys().filter_map(market => own_price(state, tables, week, market, item))
 }
 
-spec fn median_among(asked: [UnitPrice], markets: [UnitPrice]) -> UnitPrice? {
-  screening.exact_median(asked.filter(price => screening.counts(price, asked, markets)))
+spec fn own_price(
+  state: State,
+  tables: Tables,
+  week: Week,
+  market: Name,
+  item: Name,
+) -> UnitPrice? {
+  screening.exact_median(without_slips(asked_prices(state, tables, week, market, item), []))
+}
+
+spec fn without_slips(asked: [UnitPrice], markets: [UnitPrice]) -> [UnitPrice] {
+  asked.filter(price => screening.counts(price, asked, markets))
 }
 
 spec fn verdict_on(converted: UnitPrice?, asked: [UnitPrice], markets: [UnitPrice]) -> Verdict {
@@ -179,7 +205,7 @@ spec fn verdict_on(converted: UnitPrice?, asked: [UnitPrice], markets: [UnitPric
   if screening.counts(price, asked, markets) { :counted(price) } else { :slip(price) }
 }
 
-pub spec fn counted_prices(findings: [Finding]) -> [UnitPrice] {
+spec fn counted_prices(findings: [Finding]) -> [UnitPrice] {
   findings.filter_map(finding => if finding.verdict is :counted(price) { price } else { none })
 }
 
@@ -194,13 +220,4 @@ pub proof fn price_needs_a_quote(
   claim if price_of(state, tables, week, market, item) is not none {
     any vendor: Name { state.quote_of(week, market, item, vendor) is not none }
   }
-}
-
-// ## Lemmas
-
-proof fn is_next_converted<T: Exact>(quotes: [T], at: Int, price: fn(T) -> UnitPrice?) {
-  require 0 <= at < quotes.size, price(quotes[at]) is not none
-  claim quotes.filter_map(price).get(quotes[..at].filter_map(price).size) == price(quotes[at])
-
-  if at < quotes.size - 1 { is_next_converted(quotes[..quotes.size - 1], at, price) }
 }

@@ -6,8 +6,9 @@ import server/auth_throttle
 import server/config
 import server/listener
 import server/rules
+import server/saved_state
 import ./commands
-import ./protocol { Command, Query }
+import ./protocol { Command, Query, Request }
 import ./queries
 import ./rejection { Rejection }
 import ./state { database }
@@ -26,6 +27,12 @@ pub fn handle_connection(
   tables: Tables,
   tokens: config.Tokens,
 ) {
+  // Until this connection has given a staff token, it changes nothing, and only gets the queries
+  // that privacy.stet covers.
+  claim before run_command(_, _) { has_signed_in() }
+  claim before run_query(_, query) { has_signed_in() or not Request.query(query).is_for_staff() }
+  claim never uses saved_state.Store except [run_command, run_query]
+
   var is_staff = false
   loop {
     connection.mark_idle()  // A shutdown doesn't wait for a connection that is between requests.
@@ -61,6 +68,8 @@ pub fn handle_connection(
   }
 }
 
+spec fn has_signed_in() -> Bool { auth_throttle.verify_token_text returned :valid(_) }
+
 fn error_line(reason: Rejection) -> Text { "ERR {reason.name} {reason.hint}" }
 
 pub fn send_goodbye(socket: net.Conn, reason: listener.EndReason) {
@@ -85,6 +94,9 @@ fn run_command(tables: Tables, command: Command) -> Text {
 
 // A large query takes turns with the other connections, and sees one moment's quotes.
 fn run_query(tables: Tables, query: Query) -> Text {
+  claim before queries.run(_, _, asked) { asked == query }
+  claim never uses saved_state.Database.change
+
   saved = database.state()
   cores.compute(() => queries.run(saved, tables, query)) else fail Rejection.busy
 }

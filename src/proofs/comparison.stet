@@ -1,0 +1,55 @@
+// The lemmas of comparison.stet. Most are steps toward the claim in privacy.stet.
+part of comparison
+
+pub proof fn ranking_ignores_names(a: State, b: State, tables: Tables, week: Week) {
+  require a.differs_only_in_names(b)
+  claim if ranking(a, tables, week) returns first and ranking(b, tables, week) returns second {
+    first == second
+  }
+
+  prove every market: Name {
+    lines_of(a, tables, week, market) == lines_of(b, tables, week, market)
+  } by {
+    lines_ignore_names(a, b, tables, week, market)
+  }
+
+  prove if all_baskets(a, tables, week) returns first
+      and all_baskets(b, tables, week) returns second {
+    (every at, basket in first { identical(basket, second[at]) }) and identical(first, second)
+  }
+}
+
+pub proof fn item_prices_ignore_names(
+  a: State,
+  b: State,
+  tables: Tables,
+  market: Name,
+  week: Week,
+) {
+  require a.differs_only_in_names(b)
+  claim if item_prices(a, tables, market, week) returns first
+      and item_prices(b, tables, market, week) returns second {
+    first == second
+  }
+
+  lines_ignore_names(a, b, tables, week, market)
+  prove every item in tables.basket.values() {
+    a.quotes_for(week, market, item.name).size == b.quotes_for(week, market, item.name).size
+      and survey.prices_that_count(a, tables, week, market, item.name).size
+        == survey.prices_that_count(b, tables, week, market, item.name).size
+  } by {
+    survey.prices_ignore_names(a, b, tables, week, market, item.name)
+  }
+}
+
+proof fn lines_ignore_names(a: State, b: State, tables: Tables, week: Week, market: Name) {
+  require a.differs_only_in_names(b)
+  claim lines_of(a, tables, week, market) == lines_of(b, tables, week, market)
+
+  prove every item in tables.basket.values() {
+    line_of(a, tables, week, market, item) == line_of(b, tables, week, market, item)
+  } by {
+    survey.prices_ignore_names(a, b, tables, week, market, item.name)
+    survey.prices_ignore_names(a, b, tables, week.week_before(), market, item.name)
+  }
+}

@@ -1,0 +1,95 @@
+// The lemmas of survey.stet. Most are steps toward the claim in privacy.stet.
+part of survey
+
+pub proof fn prices_ignore_names(
+  a: State,
+  b: State,
+  tables: Tables,
+  week: Week,
+  market: Name,
+  item: Name,
+) {
+  require a.differs_only_in_names(b)
+  claim price_of(a, tables, week, market, item) == price_of(b, tables, week, market, item)
+  claim prices_that_count(a, tables, week, market, item).size
+    == prices_that_count(b, tables, week, market, item).size
+
+  prove every other in tables.markets.keys() {
+    own_price(a, tables, week, other, item) == own_price(b, tables, week, other, item)
+  } by {
+    asked_ignores_names(a, b, tables, week, other, item)
+    screening.order_is_ignored(
+      asked_prices(a, tables, week, other, item),
+      asked_prices(b, tables, week, other, item),
+      [],
+    )
+  }
+
+  prove market_prices(a, tables, week, item) == market_prices(b, tables, week, item)
+
+  asked_ignores_names(a, b, tables, week, market, item)
+  screening.order_is_ignored(
+    asked_prices(a, tables, week, market, item),
+    asked_prices(b, tables, week, market, item),
+    market_prices(a, tables, week, item),
+  )
+}
+
+proof fn asked_ignores_names(
+  a: State,
+  b: State,
+  tables: Tables,
+  week: Week,
+  market: Name,
+  item: Name,
+) {
+  require a.differs_only_in_names(b)
+  claim is_permutation(
+    asked_prices(a, tables, week, market, item),
+    asked_prices(b, tables, week, market, item),
+  )
+
+  converted_in_any_order(
+    a.quotes_for(week, market, item),
+    b.quotes_for(week, market, item),
+    quote => convert(tables, market, item, quote),
+  )
+}
+
+proof fn converted_in_any_order(
+  a: [(Name, Quote)],
+  b: [(Name, Quote)],
+  price: fn(Quote) -> UnitPrice?,
+) {
+  require is_permutation(a.map(((_, quote)) => quote), b.map(((_, quote)) => quote))
+  claim is_permutation(
+    a.filter_map(((_, quote)) => price(quote)),
+    b.filter_map(((_, quote)) => price(quote)),
+  )
+
+  prove every wanted: UnitPrice {
+    a.filter_map(((_, quote)) => price(quote)).count_of(wanted)
+      == b.filter_map(((_, quote)) => price(quote)).count_of(wanted)
+  } by {
+    count_converted(a, price, wanted)
+    count_converted(b, price, wanted)
+  }
+}
+
+proof fn count_converted(
+  quotes: [(Name, Quote)],
+  price: fn(Quote) -> UnitPrice?,
+  wanted: UnitPrice,
+) {
+  claim quotes.filter_map(((_, quote)) => price(quote)).count_of(wanted)
+    == quotes.map(((_, quote)) => quote).count(quote => price(quote) == wanted)
+
+  if quotes.size > 0 { count_converted(quotes[..quotes.size - 1], price, wanted) }
+}
+
+proof fn is_next_converted<T: Exact>(quotes: [T], at: Int, price: fn(T) -> UnitPrice?) {
+  require 0 <= at < quotes.size, price(quotes[at]) is not none
+  claim quotes.filter_map(price).get(quotes[..at].filter_map(price).size) == price(quotes[at])
+
+  if at < quotes.size - 1 { is_next_converted(quotes[..quotes.size - 1], at, price) }
+}
