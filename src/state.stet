@@ -63,6 +63,13 @@ pub fn State.record(edit self, stall: Stall, quote: Quote) -> Bool fails Rejecti
     result and @quotes.row(own_key) == quote
   }
 
+  // A new vendor is taken just while there's room, and a refusal changes nothing.
+  claim if earlier is none {
+    succeeds == (old self).is_under_quota(stall, quote.day.monday())
+  }
+
+  claim if fails { fails :quota and identical(self, old self) }
+
   key = key_of(stall, weeks.of(quote.day))
   if @quotes.get(key) is some(known) {
     if known.day > quote.day { return false }
@@ -91,6 +98,12 @@ fn State.has_room_for(self, key: QuoteKey) -> Bool {
   (monday, item, market, _) = key
   @quotes.count_under((monday, item, market)) < max_vendors
     and @quotes.count_under(monday) < max_quotes_per_week
+}
+
+// This has the limits from NOTES.md, and not the constants that it checks.
+pub spec fn State.is_under_quota(self, stall: Stall, monday: Date) -> Bool {
+  @quotes.count_in(:under((monday, stall.item, stall.market))) < 200
+    and @quotes.count_in(:under(monday)) < 200_000
 }
 
 // Returns each vendor's quote, in the order of their names.

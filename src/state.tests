@@ -40,6 +40,26 @@ test "a full market refuses a new vendor, and still takes corrections" {
   expect state.record(Stall { ..stall, vendor: "v0" }, quote(4, 2))
 }
 
+test "a week takes 200,000 quotes, and after that only corrections, until one is withdrawn" {
+  set_time_limit(120s)
+  var state = State {}
+  (week, filler) = (weeks.of(january(4)), quote(4, 1))
+  for market in 0..1_000 {
+    for vendor in 0..200 {
+      state.quotes.put((week.value, "maize", Name("m{market}"), Name("v{vendor}")), filler)
+    }
+  }
+
+  last = Stall { market: "m0", vendor: "v0", item: "maize" }
+  expect state.record(stall, quote(10, 1)) fails :quota
+  expect state.record(last, quote(10, 2))
+  for day in [3, 11] { expect state.record(stall, quote(day, 1)) }
+
+  state.withdraw(last, week)
+  expect state.record(stall, quote(10, 1))
+  expect state.record(last, quote(10, 1)) fails :quota
+}
+
 test "the store refuses a quote that's filed under another week" {
   var after = State {}, tx = saved_state.fake_tx("", Moment.epoch())
   after.quotes.put(key_of(stall, weeks.of(january(11))), quote(4, 1))
