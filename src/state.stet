@@ -39,7 +39,8 @@ pub State is saved_state.Stored {
         true
       },
     )
-    tx.guard_rule("a quote is filed under the week of its day", is_in_its_week)
+    kept_in_its_week = tx.keeps_rule("a quote is filed under the week of its day", is_in_its_week)
+    proved require kept_in_its_week
   }
 }
 
@@ -139,6 +140,10 @@ pub spec fn State.are_its_quotes(
 
 pub spec fn State.quote_of(self, week: Week, market: Name, item: Name, vendor: Name) -> Quote? {
   @quotes.row((week.value, item, market, vendor))
+}
+
+pub spec fn State.differs_only_at(self, was: State, stall: Stall, week: Week) -> Bool {
+  @quotes.differs_only_at(was.quotes, (week.value, stall.item, stall.market, stall.vendor))
 }
 
 // Each market has the same quotes for each item in each week, whichever vendors they're under.
