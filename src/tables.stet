@@ -22,6 +22,13 @@ pub type Tables {
   sizes: Map<MeasureKey, Quantity>,
   rates: Map<Name, List<DatedRate>>,  // Each currency's rates, from the earliest.
 }
+  claim every _, history in @rates { is_in_date_order(history) }
+
+spec fn is_in_date_order(history: [DatedRate]) -> Bool {
+  every at, later in history {
+    every earlier in history[..at] { earlier.from < later.from }
+  }
+}
 
 // ## Converting
 
@@ -37,7 +44,29 @@ pub fn Tables.item(self, name: Name) -> read Item fails Rejection {
 pub fn Tables.price_unit(self, item: Item) -> Text { "{@base_currency.upper_ascii()}/{item.unit}" }
 
 // What the quote comes to for one of the item's standard units, in the base currency.
-pub fn Tables.unit_price(self, market: Name, item: Name, quote: Quote) -> UnitPrice {
+pub fn Tables.unit_price(self, market: Name, item: Name, quote: Quote) -> UnitPrice
+    fails Rejection {
+  // It's converted at the rate of the quote's own day, by the market's own measure if it has one.
+  spec own = @sizes.get(MeasureKey { item, measure: quote.measure, market })
+  spec general = @sizes.get(MeasureKey { item, measure: quote.measure, market: none })
+  spec history = @rates.get(quote.currency) else []
+  claim if (own else general) is some(held) {
+    every row in history {
+      if is_in_force(row, history, quote.day) {
+        if amounts.unit_price(quote.price, row.rate, held) is some(price) {
+          succeeds and result == price
+        } else {
+          fails :range
+        }
+      }
+    }
+  }
+
+  // Nothing is guessed.
+  claim if succeeds {
+    (own else general) is not none and any row in history { is_in_force(row, history, quote.day) }
+  }
+
   size = @size_of(market, item, quote.measure) else fail Rejection.measure
   rate = @rate_on(quote.currency, quote.day)
   amounts.unit_price(quote.price, rate, size) else fail Rejection.range
@@ -53,6 +82,10 @@ fn Tables.rate_on(self, currency: Name, day: Date) -> Rate {
   begun = rates.partition_point(row => row.from <= day)
   if begun == 0 { fail Rejection.rate }
   rates[begun - 1].rate
+}
+
+spec fn is_in_force(row: DatedRate, history: [DatedRate], day: Date) -> Bool {
+  row.from <= day and not any other in history { row.from < other.from <= day }
 }
 
 // ## Reading
@@ -140,13 +173,23 @@ fn read_sizes(text: Str, markets: Set<Name>, basket: Map<Name, Item>) -> Map<Mea
 
 // Also returns the base currency, which is the first row's.
 fn read_rates(text: Str) -> (Name, Map<Name, List<DatedRate>>) {
+  claim if succeeds {
+    every _, history in result.1 { is_in_date_order(history) }
+  }
+
   file = "rates.csv"
   all_rows = rows<RateRow>(file, text)
   first = all_rows.first() else fail InvalidTable { file, problem: "it has no rates" }
   base_currency = read_name(file, first.currency)
 
   var rates = Map<Name, List<DatedRate>>()
-  for row in all_rows.sorted_by(each_row => each_row.from) {
+  by_date = all_rows.sorted_by(each_row => each_row.from)
+  for at, row in by_date {
+    invariant every _, known in rates { is_in_date_order(known) }
+    invariant every _, known in rates {
+      every dated in known { at > 0 and dated.from <= by_date[at - 1].from }
+    }
+
     currency = read_name(file, row.currency)
     if currency == base_currency and row.rate != 1 {
       fail InvalidTable { file, problem: "{currency} comes first, so its rate has to be 1" }
