@@ -119,7 +119,15 @@ pub fn State.quotes_for(self, week: Week, market: Name, item: Name) -> List<(Nam
 
   prove rows.all_distinct(row => row.0)
 
-  rows.map(((key, quote)) => (key.3, quote))
+  spec all_rows = rows
+  var quotes = List<(Name, Quote)>()
+  for at, ((_, _, _, vendor), quote) in take rows {
+    invariant quotes == all_rows[..at].map(((key, value)) => (key.3, value))
+
+    quotes.push((vendor, quote))
+  }
+
+  quotes
 }
 
 // No vendor comes twice, each quote is that vendor's for this week, market and item, and none is

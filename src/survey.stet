@@ -75,7 +75,12 @@ pub fn Survey.price(edit self, market: Name, item: Name) -> MarketPrice {
   claim result.median == price_of(state, tables, week, market, item)
 
   quotes = @state.quotes_for(@week, market, item)
-  asked = quotes.filter_map(((_, quote)) => convert(@tables, market, item, quote))
+  converted = quotes.map(((_, quote)) => convert(@tables, market, item, quote))
+  asked = converted.filter_map(price => price)
+  prove asked == prices by {
+    converted_once(quotes, ((_, each)) => convert(tables, market, item, each))
+  }
+
   across_markets = if asked.size == 1 { @middle_across_markets(item) } else { none }
   screened = screening.screen(asked, across_markets)
   prove screened.is_counted == asked.map(price => screening.counts(price, prices, markets))
@@ -92,7 +97,7 @@ pub fn Survey.price(edit self, market: Name, item: Name) -> MarketPrice {
       .filter(price => screening.counts(price, prices, markets))
 
     var verdict = Verdict.unconverted
-    if convert(@tables, market, item, quote) is some(price) {
+    if converted[at] is some(price) {
       prove converted_so_far < asked.size and asked[converted_so_far] == price by {
         is_next_converted(quotes, at, ((_, each)) => convert(tables, market, item, each))
       }

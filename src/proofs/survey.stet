@@ -93,3 +93,9 @@ proof fn is_next_converted<T: Exact>(quotes: [T], at: Int, price: fn(T) -> UnitP
 
   if at < quotes.size - 1 { is_next_converted(quotes[..quotes.size - 1], at, price) }
 }
+
+proof fn converted_once<T: Exact>(quotes: [T], price: fn(T) -> UnitPrice?) {
+  claim quotes.map(price).filter_map(found => found) == quotes.filter_map(price)
+
+  if quotes.size > 0 { converted_once(quotes[..quotes.size - 1], price) }
+}
