@@ -123,8 +123,6 @@ fn compare(edit this_week: Survey, edit last_week: Survey, market: Name) -> List
   var all = List<ItemPrice>()
   items = this_week.tables.basket.values()
   for done, item in items {
-    invariant this_week.is_of(state, tables, week)
-      and last_week.is_of(state, tables, week.week_before())
     invariant all.size == done
       and every at, found in all { is_price_of(found, state, tables, week, market, items[at]) }
 

@@ -28,6 +28,8 @@ pub proof fn prices_ignore_names(
   prove market_prices(a, tables, week, item) == market_prices(b, tables, week, item)
 
   asked_ignores_names(a, b, tables, week, market, item)
+
+  // The market's own prices differ only in their order, and are judged by the same markets.
   screening.order_is_ignored(
     asked_prices(a, tables, week, market, item),
     asked_prices(b, tables, week, market, item),
@@ -71,7 +73,9 @@ proof fn converted_in_any_order(
     a.filter_map(((_, quote)) => price(quote)).count_of(wanted)
       == b.filter_map(((_, quote)) => price(quote)).count_of(wanted)
   } by {
+    // One side's count comes from its quotes alone.
     count_converted(a, price, wanted)
+    // So does the other's.
     count_converted(b, price, wanted)
   }
 }
