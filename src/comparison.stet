@@ -19,7 +19,7 @@ pub data Standing { basket: Basket, rank: Int?, change: Change }
 pub data Ranking { standings: List<Standing>, overall: Change }
 
 pub fn ranking(state: State, tables: Tables, week: Week) -> Ranking fails Rejection {
-  claim if week.value.year > 0 { succeeds }
+  claim if week.previous() is none { fails :date } else { succeeds }
 
   // Every market is listed once, with its own basket.
   claim if succeeds {
@@ -70,7 +70,7 @@ fn rank(all: [Basket]) -> Ranking {
 }
 
 fn all_baskets(state: State, tables: Tables, week: Week) -> List<Basket> fails Rejection {
-  claim if week.value.year > 0 { succeeds }
+  claim if week.previous() is none { fails :date } else { succeeds }
 
   // Each market in markets.csv has a basket, with a line for every item in basket.csv.
   claim if succeeds {
@@ -101,7 +101,14 @@ fn all_baskets(state: State, tables: Tables, week: Week) -> List<Basket> fails R
 
 pub fn item_prices(state: State, tables: Tables, market: Name, week: Week) -> List<ItemPrice>
     fails Rejection {
-  claim if week.value.year > 0 { succeeds == tables.markets.has(market) }
+  claim if not tables.markets.has(market) {
+    fails :market
+  } else if week.previous() is none {
+    fails :date
+  } else {
+    succeeds
+  }
+
   claim if succeeds {
     are_lines_of(result.map(found => found.line), state, tables, week, market)
   }

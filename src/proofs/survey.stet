@@ -75,6 +75,7 @@ proof fn converted_in_any_order(
   } by {
     // One side's count comes from its quotes alone.
     count_converted(a, price, wanted)
+
     // So does the other's.
     count_converted(b, price, wanted)
   }
