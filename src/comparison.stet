@@ -109,9 +109,7 @@ pub fn item_prices(state: State, tables: Tables, market: Name, week: Week) -> Li
     succeeds
   }
 
-  claim if succeeds {
-    are_lines_of(result.map(found => found.line), state, tables, week, market)
-  }
+  claim if succeeds { are_prices_of(result, state, tables, week, market) }
 
   tables.check_market(market)
   previous = week.previous() else fail Rejection.date

@@ -115,6 +115,10 @@ pub fn Survey.price(edit self, market: Name, item: Name) -> MarketPrice {
 }
 
 fn convert(tables: Tables, market: Name, item: Name, quote: Quote) -> UnitPrice? {
+  // The other claims share this function with the code, so it has one of its own.
+  claim if tables.unit_price(market, item, quote) returns price { result == price }
+  claim if tables.unit_price(market, item, quote) fails _ { result is none }
+
   tables.unit_price(market, item, quote) catch _ { none }
 }
 

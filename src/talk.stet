@@ -11,7 +11,7 @@ import ./commands
 import ./protocol { Command, Query, Request }
 import ./queries
 import ./rejection { Rejection }
-import ./state { database }
+import ./state { State, database }
 import ./tables { Tables }
 
 const max_line_size = 1_024
@@ -95,6 +95,7 @@ fn run_command(tables: Tables, command: Command) -> Text {
 // A large query takes turns with the other connections, and sees one moment's quotes.
 fn run_query(tables: Tables, query: Query) -> Text {
   claim before queries.run(_, _, asked) { asked == query }
+  claim never uses State.quotes_for except [queries.run]
   claim never uses saved_state.Database.change
 
   saved = database.state()
