@@ -25,6 +25,8 @@ SPEC.md is a brief, so these were decided here. Each is the owner's to overrule.
 4. A sack and a tin, in any currency, are compared at what they really cost for the same amount.
 5. A few slips can't drag a market's price outside what its other vendors ask.
 6. A report that was confirmed is never lost.
+7. A withdrawal removes that one quote and no other, and once it's confirmed the quote stays gone.
+8. Only staff can change a quote or learn a vendor's name.
 
 ## Other rules
 - Of a vendor's two quotes on one day, the one that arrived last counts. A slip replaces a good

@@ -44,7 +44,8 @@ Chege's extra zero gets `OK slip week=2027-01-04 price=6 unit=USD/kg`, and the l
 
 A date is today in UTC unless it's given, and picks a week from Monday to Sunday. A name has up to
 64 ASCII letters, digits and hyphens, in any case. A listing is `OK n` followed by n lines, and a
-refusal is `ERR word explanation`. If a report gets `ERR down` or no reply, send it again.
+refusal is `ERR word explanation`. If a report or a withdrawal gets `ERR down` or no reply, send it
+again. A withdrawal that had been saved after all then gets `ERR missing`.
 
 ## The tables
 
@@ -69,19 +70,47 @@ These four CSV files are read at startup, so restart after you edit one. sample/
 
 ## What's proved
 
-- A report can only add or replace that vendor's one quote for the item and week, and never replaces
-  one from a later day. This assumes that the store's tables work as documented.
-- A converted price is right to the nearest millionth, for the rate and size that were found.
-  Finding them in the tables is only tested.
-- Among two or more vendors, slips are as described above, and the price is a median of the rest. If
-  over half of them ask within three times of each other, the market has a price within their range.
-- A basket's cost is the exact sum of its prices times their quantities. One with a missing item has
-  no rank, and comes after every complete one. Of two complete ones, the cheaper ranks higher.
-- The two totals behind a change cover just the items with a price in both weeks. They can't show a
-  rise unless one of those prices rose, or a fall unless one fell.
+These start from a parsed command and the tables as they were read. They end at the saved quotes, or
+at the figures that a reply is printed from. They assume that the store's tables work as documented,
+and are about calls that finish, so they don't rule out a panic.
 
-Each of those is about one function. That the commands give them the right quotes and weeks, and
-print their answers correctly, is only tested, partly against a plain model. So are lone vendors,
-percentages, parsing, reading the tables, signing in, withdrawing, and that a confirmed report
-survives a crash, a power failure or a bad disk. That a quote is filed under its own week is checked
-on every write.
+- **Reports.** A report that the tables cover is taken, unless it's a new quote and there are
+  already 200 for that item in that market, or 200,000 in that week. It only adds or replaces that
+  vendor's one quote for the item and week, and never replaces one from a later day. Every quote is
+  filed under its own day's week.
+- **Withdrawals.** A withdrawal removes that one quote and no other, and is only refused if there's
+  none. A refused report or withdrawal changes nothing.
+- **Conversion.** A quote is converted at the rate that was in force on its day, by the market's own
+  measure or else the general one, and is right to the nearest millionth.
+- **Each vendor counts once.** A market's price comes from that week's quotes of that item in that
+  market, one for each vendor, with none left out. It's the median of those that can be converted
+  and aren't slips, and a market with no quote that week has no price.
+- **Slips** are exactly as described above, for a lone vendor too, who is compared with just the
+  markets in markets.csv. If over half of two or more vendors ask within three times of each other,
+  the market has a price within their range. If they're further apart, it's only proved that any
+  price is from a third of their lowest to three times their highest (see NOTES.md).
+- **Baskets.** Each market in markets.csv is listed once, with a line for every item in basket.csv,
+  and a cost that's the exact sum of its prices times their quantities. It has a rank just if it has
+  every price, and otherwise comes after all those that do. Of two ranked baskets, the cheaper comes
+  first and ranks higher, and equal ones share a rank.
+- **Change.** Last week's price is the same market's and item's, from the calendar week before. The
+  two totals behind each change in BASKETS cover just the prices that both weeks have. They can't
+  show a rise unless one of those rose, or a fall unless one fell.
+- **Vendors' names.** Until a connection has given a token that the library accepts, it can't change
+  the quotes, or read them except by a query that's open to anyone. Those queries get the same
+  reply or refusal, to the byte, whatever the vendors are called. That says nothing of timing. Nor
+  does it hide a price: where a market has one vendor, its price is that vendor's.
+
+## What's only tested
+
+- Every reply to REPORT, WITHDRAW, QUOTES, PRICES and BASKETS is compared with a plain model, over
+  random reports, withdrawals and edits to the tables. Only that and some examples check that a
+  query is given to the right code and its figures are printed correctly. That includes the
+  percentages, the rounding of a cost, that ranks skip no number except after a tie, the verdicts in
+  REPORT and QUOTES, and the change in PRICES.
+- A confirmed report or withdrawal survives a crash, a power failure or a bad disk, and staff who
+  write at the same time don't disturb each other's quotes.
+- Parsing, reading the CSV files, checking a token, and what closes a connection.
+- A full week on the built server, by slow/largest.stet, which you have to run by hand.
+
+Nothing tests `ERR busy`, or what happens when the memory is full.
