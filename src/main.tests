@@ -203,9 +203,13 @@ test "whatever fails, a confirmed withdrawal lasts, and no other quote goes with
     reply = simulate(() => send("first", withdrawal))
     expect reply == withdrawn or reply == "" or reply.starts_with("ERR down ")
 
-    // One that wasn't confirmed may have been saved, and sending it again settles that.
+    if reply == withdrawn {
+      expect quoted("second", "hola maize") == ["amina counted price=1"]
+    }
+
+    // One that wasn't confirmed may have been saved, or may still be on its way to a slow disk.
+    wait(5s)
     is_still_there = quoted("second", "hola maize").has("amna counted price=2")
-    expect not (reply == withdrawn and is_still_there)
     expect send("second", withdrawal)
       .starts_with(if is_still_there { withdrawn } else { "ERR missing " })
 
@@ -215,6 +219,23 @@ test "whatever fails, a confirmed withdrawal lasts, and no other quote goes with
     expect quoted("later", "hola maize 2027-01-03") == ["amna counted price=3"]
     expect quoted("later", "hola beans") == ["amna counted price=4"]
     expect quoted("later", "garsen maize") == ["amna counted price=5"]
+  })
+}
+
+test "a withdrawal whose client has gone shows once it's saved, and a repeat waits for it" {
+  with_server(() => {
+    expect send_as_staff("first", "REPORT hola amna maize 2 USD kg").starts_with("OK counted ")
+    set_disk_fault(:slow(2s))
+    expect write_bytes("first", "WITHDRAW hola amna maize\n", 100ms).bytes().is_empty()
+    close("first")
+
+    expect quoted("second", "hola maize") == ["amna counted price=2"]
+    expect send("second", "WITHDRAW hola amna maize").starts_with("ERR missing ")
+
+    power_loss()
+    set_disk_fault(:ok)  // Starting up takes several syncs, and a scene waits only 10 s for that.
+    start([])
+    expect quoted("later", "hola maize").is_empty()
   })
 }
 
