@@ -61,6 +61,20 @@ test "sending a report again corrects a slip" {
   expect desk.lines("PRICES hola")[1] == "maize price=1.1 unit=USD/kg vendors=2 aside=0 change=none"
 }
 
+// At 125 shillings to the dollar these prices convert exactly, and at 130 they're rounded.
+test "vendors who are just three times apart both count, at either rate" {
+  date = each("2027-01-03", "2027-01-04")
+  var desk = desk_after(["hola amina maize 50 KES kg {date}"])
+  expect desk.send("REPORT hola baraka maize 150 KES kg {date}").starts_with("OK counted ")
+  expect desk.lines("PRICES hola {date}")[1].contains(" vendors=2 aside=0 ")
+}
+
+test "a lone vendor who's just five times dearer than the other markets counts, at either rate" {
+  date = each("2027-01-03", "2027-01-04")
+  var desk = desk_after(["garsen amina maize 50 KES kg {date}"])
+  expect desk.send("REPORT hola baraka maize 250 KES kg {date}").starts_with("OK counted ")
+}
+
 test "a lone price far from the other markets' is set aside until a second vendor backs it" {
   var desk = desk_after(["garissa amina maize 1 USD kg", "garsen amina maize 1.2 USD kg"])
   expect desk.send("REPORT hola amina maize 10 USD kg").starts_with("OK slip ")
