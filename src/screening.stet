@@ -1,7 +1,7 @@
 // Sets aside likely slips, and takes the median of the prices that are left.
 must not panic
 
-import ./amounts { UnitPrice }
+import ./amounts { AskedPrice, Quantity, Rate, UnitPrice }
 
 // How many times dearer or cheaper than the rest a price may be. Both are well under the factor of
 // 10 that a misplaced digit makes. Markets differ more than the vendors in one market do.
@@ -175,6 +175,32 @@ spec fn most_agree(asked: [UnitPrice], least: Int, most: Int) -> Bool {
 
 spec fn most_ask(asked: [UnitPrice], least: Int, most: Int) -> Bool {
   2 * asked.count(price => least <= price <= most) > asked.size
+}
+
+// ## Rounding
+
+// A quote, with the rate and the size that convert it.
+pub data Offer { asked: AskedPrice, rate: Rate, size: Quantity }
+
+fn Offer.converted(self) -> UnitPrice? { amounts.unit_price(@asked, @rate, @size) }
+
+// This compares what the two really cost for the same amount, with nothing rounded.
+spec fn Offer.is_within(self, times: Int, other: Offer) -> Bool {
+  @asked.units * (other.rate.units * other.size.units)
+    <= times * other.asked.units * (@rate.units * @size.units)
+}
+
+// If most vendors ask from one offer to another that's really no more than three times as much,
+// none of them is set aside, whatever the currencies and measures.
+pub proof fn rounding_makes_no_slip(cheap: Offer, dear: Offer, asked: [UnitPrice]) {
+  require dear.is_within(3, cheap)
+  claim if cheap.converted() is some(least)
+      and dear.converted() is some(most)
+      and most_ask(asked, least, most) {
+    every i, price in asked {
+      if least <= price <= most { screen(asked).is_counted[i] }
+    }
+  }
 }
 
 // ## Lemmas

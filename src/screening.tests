@@ -35,3 +35,40 @@ test "two vendors who agree are believed, however dear their market is" {
 test "where most vendors don't agree, a slip can pass for the true price" {
   expect screen([100, 400, 1_000]) == Screened { is_counted: [false, true, true], median: 700 }
 }
+
+// An offer of a measure that holds `kilograms`, at that many shillings for each.
+fn converted(shillings: Int, kilograms: Int, rate: Int) -> UnitPrice {
+  asked = AskedPrice(amounts.Money.units(shillings * kilograms * 10_000))
+  size = Quantity(Quantity.units(kilograms * 10_000))
+  amounts.unit_price(asked, Rate(Rate.units(rate * 100_000_000)), size)
+    else panic("that's within the range")
+}
+
+type Shillings = Int where 1 <= it <= 10_000
+type Kilograms = Int where 1 <= it <= 100
+type PerDollar = Int where 1 <= it <= 30_000
+
+test "at any rate and in any measure, the limits count and a shilling more is a slip" (
+  shillings: Shillings,
+  kilograms: Kilograms,
+  rate: PerDollar,
+) {
+  price = converted(shillings, 1, rate)
+  expect screen([price, converted(3 * shillings, kilograms, rate)]).is_counted == [true, true]
+  expect screen([price, converted(3 * shillings + 1, kilograms, rate)]).median is none
+}
+
+// The market's price is rounded twice, since it's the median of two quotes.
+test "at any rate, a lone vendor counts at five times a market or a fifth, and no further" (
+  first: Shillings,
+  second: Shillings,
+  rate: PerDollar,
+) {
+  market = median_of([converted(10 * first, 1, rate), converted(10 * second, 1, rate)])
+    else panic("it has two prices")
+  middle = 5 * (first + second)
+  (shillings, is_counted) =
+    each((5 * middle, true), (5 * middle + 1, false), (middle / 5, true), (middle / 5 - 1, false))
+  lone = converted(shillings, 1, rate)
+  expect screen([lone], middle_of([market, lone])).is_counted == [is_counted]
+}
