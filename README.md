@@ -65,6 +65,8 @@ These four CSV files are read at startup, so restart after you edit one. sample/
   it. So two vendors who are that far apart are both set aside, until one is corrected or a third
   is quoted. The market's price is the median of the quotes that are left.
 - A lone vendor is compared in the same way with all the markets' prices, and may differ five times.
+- Each converted price and median is rounded to a millionth. Both limits allow three millionths
+  more, so that rounding can't make a slip.
 - Change is this week's cost over last week's, for just the items that a market has a price for in
   both. `compared` counts those.
 

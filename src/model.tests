@@ -152,8 +152,8 @@ fn Model.asked(self, monday: Int, market: Market, item: Item) -> List<Int> {
 }
 
 fn is_far(price: Int, all: [Int], times: Int) -> Bool {
-  2 * all.count(other => price > times * other) >= all.size
-    or 2 * all.count(other => times * price < other) >= all.size
+  2 * all.count(other => price - times * other > 3) >= all.size
+    or 2 * all.count(other => other - times * price > 3) >= all.size
 }
 
 fn median(prices: [Int]) -> Int? {

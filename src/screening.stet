@@ -9,6 +9,10 @@ type Tolerance = Int where 1 <= it <= 9
 const vendor_tolerance: Tolerance = 3
 const market_tolerance: Tolerance = 5
 
+// Prices and medians are rounded to millionths, which can take a price that's just at a limit this
+// many millionths past it.
+const leeway = 3
+
 // The two middle prices of a list, which are the same one if its size is odd.
 pub data Middle { low: UnitPrice, high: UnitPrice }
 
@@ -55,7 +59,7 @@ spec fn is_median_of(median: Int, prices: [UnitPrice]) -> Bool {
 // A price has to be near both middles. Being near their average wouldn't do, since of 100 and a
 // mistyped 1000, that would keep the slip and set aside the true price.
 fn Middle.is_near(self, price: UnitPrice, tolerance: Tolerance) -> Bool {
-  price <= tolerance * @low and tolerance * price >= @high
+  price <= tolerance * @low + leeway and tolerance * price + leeway >= @high
 }
 
 // What came of the prices that a market's vendors ask for one item.
@@ -91,7 +95,7 @@ pub fn screen(asked: [UnitPrice], across_markets: Middle? = none) -> Screened {
   // However they disagree, the rest can't drag it more than three times outside what most ask.
   claim every least: Int, most: Int {
     if result.median is some(median) and most_ask(asked, least, most) {
-      least <= 3 * median and median <= 3 * most
+      not is_over(least, 3, median) and not is_over(median, 3, most)
     }
   }
 
@@ -135,7 +139,7 @@ pub fn screen(asked: [UnitPrice], across_markets: Middle? = none) -> Screened {
 
   prove every least: Int, most: Int {
     if median is some(found) and most_ask(asked, least, most) {
-      least <= 3 * found and found <= 3 * most
+      not is_over(least, 3, found) and not is_over(found, 3, most)
     }
   } by {
     majority_holds_middles(asked, among_vendors, least, most)
@@ -160,9 +164,12 @@ spec fn is_slip(price: Int, asked: [UnitPrice]) -> Bool { is_far(price, asked, 3
 
 // Over that many times what at least half of the prices are, or under that part of it.
 spec fn is_far(price: Int, prices: [UnitPrice], times: Int) -> Bool {
-  2 * prices.count(other => price > times * other) >= prices.size
-    or 2 * prices.count(other => times * price < other) >= prices.size
+  2 * prices.count(other => is_over(price, times, other)) >= prices.size
+    or 2 * prices.count(other => is_over(other, times, price)) >= prices.size
 }
+
+// This has the leeway from README.md, and not the constant that it checks.
+spec fn is_over(price: Int, times: Int, other: Int) -> Bool { price > times * other + 3 }
 
 pub spec fn stands_for(middle: Middle?, prices: [UnitPrice]) -> Bool {
   if middle is some(known) { is_middle_of(known, prices) } else { prices.size == 0 }
@@ -170,7 +177,7 @@ pub spec fn stands_for(middle: Middle?, prices: [UnitPrice]) -> Bool {
 
 // More than half of the vendors ask from `least` to `most`, which is no more than three times that.
 spec fn most_agree(asked: [UnitPrice], least: Int, most: Int) -> Bool {
-  most <= 3 * least and most_ask(asked, least, most)
+  not is_over(most, 3, least) and most_ask(asked, least, most)
 }
 
 spec fn most_ask(asked: [UnitPrice], least: Int, most: Int) -> Bool {
@@ -193,7 +200,7 @@ spec fn Offer.is_within(self, times: Int, other: Offer) -> Bool {
 // If most vendors ask from one offer to another that's really no more than three times as much,
 // none of them is set aside, whatever the currencies and measures.
 pub proof fn rounding_makes_no_slip(cheap: Offer, dear: Offer, asked: [UnitPrice]) {
-  require dear.is_within(3, cheap)
+  require dear.is_within(3, cheap), asked.size <= Size.max_items()
   claim if cheap.converted() is some(least)
       and dear.converted() is some(most)
       and most_ask(asked, least, most) {
@@ -201,9 +208,34 @@ pub proof fn rounding_makes_no_slip(cheap: Offer, dear: Offer, asked: [UnitPrice
       if least <= price <= most { screen(asked).is_counted[i] }
     }
   }
+
+  if cheap.converted() is some(least) and dear.converted() is some(most) {
+    rounding_is_within_leeway(cheap, dear, least, most)
+    majority_has_no_slip(asked, least, most)
+  }
 }
 
 // ## Lemmas
+
+proof fn rounding_is_within_leeway(cheap: Offer, dear: Offer, least: Int, most: Int) {
+  require dear.is_within(3, cheap), cheap.converted() == least, dear.converted() == most
+  claim not is_over(most, 3, least)
+
+  order_of_fractions(
+    2 * most - 1,
+    200_000_000_000_000 * dear.asked.units,
+    dear.rate.units * dear.size.units,
+    600_000_000_000_000 * cheap.asked.units,
+    cheap.rate.units * cheap.size.units,
+    3 * (2 * least + 1),
+  )
+}
+
+// If low <= a/b <= c/d <= high, then low <= high.
+proof fn order_of_fractions(low: Int, a: Int, b: Int, c: Int, d: Int, high: Int) {
+  require b > 0, d > 0, low * b <= a, a * d <= c * b, c <= high * d
+  claim low <= high
+}
 
 pub proof fn order_is_ignored(a: [UnitPrice], b: [UnitPrice], markets: [UnitPrice]) {
   require is_permutation(a, b)
@@ -220,6 +252,15 @@ pub proof fn order_is_ignored(a: [UnitPrice], b: [UnitPrice], markets: [UnitPric
 proof fn slips_are_far(asked: [UnitPrice], middle: Middle, price: UnitPrice) {
   require is_middle_of(middle, asked)
   claim middle.is_near(price, vendor_tolerance) == not is_slip(price, asked)
+}
+
+proof fn majority_has_no_slip(asked: [UnitPrice], least: Int, most: Int) {
+  require asked.size <= Size.max_items(), not is_over(most, 3, least)
+  claim if most_ask(asked, least, most) {
+    every i, price in asked {
+      if least <= price <= most { screen(asked).is_counted[i] }
+    }
+  }
 }
 
 // Both middles are among the majority's prices, so none of those is set aside.

@@ -11,9 +11,10 @@ test "a misplaced digit is set aside, and doesn't move the median" {
     == Screened { is_counted: [true, false, true], median: 110 }
 }
 
-test "three times the middle price counts, and no more" {
+test "three times the middle price counts, and no more than rounding could add" {
   expect screen([100, 300, 900]).is_counted == [true, true, true]
-  expect screen([99, 300, 901]).is_counted == [false, true, false]
+  expect screen([99, 300, 903]).is_counted == [true, true, true]
+  expect screen([98, 300, 904]).is_counted == [false, true, false]
 }
 
 test "vendors who are evenly split give no price, since either side may be the slip" {
@@ -23,8 +24,8 @@ test "vendors who are evenly split give no price, since either side may be the s
 
 test "a lone vendor counts within five times the other markets" {
   elsewhere = Middle { low: 100, high: 100 }
-  expect screen([each(20, 500)], elsewhere).is_counted == [true]
-  expect screen([each(19, 501)], elsewhere) == Screened { is_counted: [false], median: none }
+  expect screen([each(20, 500, 503)], elsewhere).is_counted == [true]
+  expect screen([each(19, 504)], elsewhere) == Screened { is_counted: [false], median: none }
 }
 
 test "two vendors who agree are believed, however dear their market is" {
