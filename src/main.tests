@@ -1,7 +1,8 @@
 // These tests run the real main on a simulated network, disk and clock.
 import tasks
 import server/scenarios {
-  close, move_clock, power_loss, run_command, set_disk_fault, start, wait, write_bytes, write_file,
+  close, move_clock, power_loss, run_command, send_sigterm, set_disk_fault, start, wait,
+  write_bytes, write_bytes_until, write_file,
 }
 import ./fixtures { january, sample_sources }
 
@@ -137,6 +138,28 @@ test "ERR down closes the connection, and the lines after it aren't run" {
     reply = write_bytes("ann", "{request}\nBASKETS\n", 10s)
     expect reply.bytes() == "ERR down that may not have been saved, so send it again later\n"
     expect reply.is_closed()
+  })
+}
+
+test "a stop partway through a batch of reports confirms just those that were saved" {
+  with_server(() => {
+    expect send("ann", "LOGIN {token}") == "OK ann"
+    set_disk_fault(:slow(200ms))
+    batch = List.filled_by(90, n => "REPORT hola v{n} maize 1 USD kg\n").join("")
+    (replies, _) = tasks.all(
+      () => write_bytes_until("ann", batch, 30s, reply => reply.is_closed()).bytes().utf8_lossy(),
+      () => {
+        _ = tasks.sleep(1s)
+        send_sigterm()
+      },
+    )
+    confirmed = replies.count("OK counted ")
+    expect 0 < confirmed < 90
+
+    // Only the one that was being saved at that moment may be left unconfirmed.
+    set_disk_fault(:ok)
+    start([])
+    expect confirmed <= quoted("later", "hola maize").size <= confirmed + 1
   })
 }
 
