@@ -11,7 +11,10 @@ with scenarios
 const token = "a-token-for-the-tests"
 
 // Runs `scenario` against a new server, on Thursday, January 7, 2027.
-fn with_server(scenario: fn()) {
+fn with_server(scenario: fn()) { with_staff("ann:{token}", scenario) }
+
+// The same, with other STAFF_TOKENS.
+fn with_staff(tokens: Str, scenario: fn()) {
   sources = sample_sources()
   files: [(Str, [u8])] = [
     ("tables/markets.csv", sources.markets),
@@ -21,7 +24,7 @@ fn with_server(scenario: fn()) {
   ]
   scenarios.run(
     main,
-    settings: ["STAFF_TOKENS=ann:{token}", "--listen", "127.0.0.1:8090", "--tables", "tables"],
+    settings: ["STAFF_TOKENS={tokens}", "--listen", "127.0.0.1:8090", "--tables", "tables"],
     files: files,
     () => {
       move_clock(january(7).start_of_day() - Clock.now())
@@ -360,6 +363,15 @@ test "a buyer is told the same whatever the vendors are called" {
     }
 
     expect seen[0] == seen[1]
+  })
+}
+
+test "a token may be a phrase, and only all of it signs in" {
+  with_staff("ann:otter lamp gravel tuesday", () => {
+    expect send("ann", "LOGIN otter lamp gravel tuesday") == "OK ann"
+    for guess in ["otter", "otter lamp gravel tuesday too", "otter  lamp gravel tuesday"] {
+      expect send(guess, "LOGIN {guess}").starts_with("ERR token ")
+    }
   })
 }
 
