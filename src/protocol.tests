@@ -22,6 +22,13 @@ test "a price that could be misread is refused" {
   expect read("REPORT hola amina maize {price} kes tin") fails :price
 }
 
+// STAFF_TOKENS takes any token that has no line breaks, and no spaces around it.
+test "any token is passed on just as it was sent" (pieces: List<Text>) {
+  token = Text(pieces.join(each(" ", "  ", "\t")).replace("\n", "").replace("\r", "").trim())
+  line = each("LOGIN {token}", " login\t {token} ")
+  if token.is_empty() { expect read(line) fails :usage } else { expect read(line) == :login(token) }
+}
+
 test "a malformed line is told what's wrong" {
   expect read("HELLO") fails :command
   expect read("REPORT hola amina maize 120 kes") fails :usage
