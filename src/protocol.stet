@@ -28,7 +28,8 @@ pub fn parse(line: [u8], now: Moment) -> Request {
   words = text.words().list()
   command = words.first() else fail Rejection.command
   match (command.upper_ascii()[..], words[1..]) {
-    ("LOGIN", [token]) => :login(token)
+    // A token may have spaces in it, so it's the rest of the line.
+    ("LOGIN", [_, ..]) => :login(text.trim().trim_prefix(command).trim())
     ("REPORT", [market, vendor, item, price, currency, measure, ..]) => {
       stall = parse_stall(market, vendor, item)
       quote = Quote {
