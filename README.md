@@ -65,6 +65,7 @@ These four CSV files are read at startup, so restart after you edit one. sample/
   it. So two vendors who are that far apart are both set aside, until one is corrected or a third
   is quoted. The market's price is the median of the quotes that are left.
 - A lone vendor is compared in the same way with all the markets' prices, and may differ five times.
+  Those include their own and other lone vendors', even ones that end up set aside.
 - Each converted price and median is rounded to a millionth. Both limits allow three millionths
   more, so that rounding can't make a slip.
 - Change is this week's cost over last week's, for just the items that a market has a price for in
@@ -90,11 +91,14 @@ and are about calls that finish, so they don't rule out a panic.
 - **Slips** are exactly as described above, for a lone vendor too, who is compared with just the
   markets in markets.csv. If over half of two or more vendors ask within three times of each other,
   the market has a price within their range. If they're further apart, it's only proved that any
-  price is from a third of their lowest to three times their highest (see NOTES.md).
+  price is from about a third of their lowest to three times their highest (see NOTES.md).
+- **Rounding** never sets aside a vendor in a majority whose real prices are within three times of
+  each other, whatever their currencies and measures.
 - **Baskets.** Each market in markets.csv is listed once, with a line for every item in basket.csv,
   and a cost that's the exact sum of its prices times their quantities. It has a rank just if it has
   every price, and otherwise comes after all those that do. Of two ranked baskets, the cheaper comes
-  first and ranks higher, and equal ones share a rank.
+  first and ranks higher, and equal ones share a rank. That goes by the rounded prices, so two that
+  cost the same in a local currency may not tie (see NOTES.md).
 - **Change.** Last week's price is the same market's and item's, from the calendar week before. The
   two totals behind each change in BASKETS cover just the prices that both weeks have. They can't
   show a rise unless one of those rose, or a fall unless one fell.
@@ -110,6 +114,7 @@ and are about calls that finish, so they don't rule out a panic.
   query is given to the right code and its figures are printed correctly. That includes the
   percentages, the rounding of a cost, that ranks skip no number except after a tie, the verdicts in
   REPORT and QUOTES, and the change in PRICES.
+- That rounding doesn't set aside a lone vendor.
 - A confirmed report or withdrawal survives a crash, a power failure or a bad disk, and staff who
   write at the same time don't disturb each other's quotes.
 - Parsing, reading the CSV files, checking a token, and what closes a connection.
