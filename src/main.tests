@@ -1,7 +1,7 @@
 // These tests run the real main on a simulated network, disk and clock.
 import tasks
 import server/scenarios {
-  close, move_clock, power_loss, run_command, send_sigterm, set_disk_fault, start, wait,
+  close, kill, move_clock, power_loss, run_command, send_sigterm, set_disk_fault, start, wait,
   write_bytes, write_bytes_until, write_file,
 }
 import ./fixtures { january, sample_sources }
@@ -291,6 +291,31 @@ test "of staff who withdraw one quote at once, just one does, and a report besid
     expect replies.map(reply => reply.words().list()[..2].join(" ")).sorted()
       == ["ERR missing", "OK counted", "OK withdrawn"]
     expect quoted("ann", "hola maize") == ["amina counted price=1"]
+  })
+}
+
+test "after a measure is taken out of the tables, BASKETS shows what rested on it" {
+  with_server(() => {
+    for report in [
+      "hola amina beans 2 USD tin",
+      "garsen amina beans 2 USD tin",
+      "garsen baraka beans 1 USD kg",
+    ] {
+      expect send_as_staff("before", "REPORT {report} 2027-01-05").starts_with("OK counted ")
+    }
+
+    write_file("tables/measures.csv", sample_sources().measures.replace("beans,tin,,2\n", ""))
+    kill()
+    start([])
+    unranked = "rank=none cost=none change=none compared=0"
+    expect send("buyer", "BASKETS 2027-01-05").lines()[2..] == [
+      "garsen {unranked} partial=10.00 missing=maize,oil lone=beans",
+      "hola {unranked} partial=0.00 missing=maize,beans,oil aside=beans:unconverted",
+    ]
+
+    expect send_as_staff("after", "WITHDRAW hola amina beans 2027-01-05").starts_with("OK ")
+    expect send("buyer", "BASKETS 2027-01-05").lines()[3]
+      == "hola {unranked} partial=0.00 missing=maize,beans,oil"
   })
 }
 

@@ -216,3 +216,57 @@ test "a quote under a misspelled vendor can be withdrawn, from its own week only
   expect desk.send("WITHDRAW hola amna maize") fails :missing
   expect desk.lines("PRICES hola")[1] == "maize price=1 unit=USD/kg vendors=1 aside=0 change=-50.0%"
 }
+
+// ## Warnings in BASKETS
+
+const markets: List<Text> = ["garissa", "garsen", "hola"]
+const no_change = "change=none compared=0"
+
+// One vendor in each market asks 1 for beans and 2 for oil, beside these reports.
+fn usual_desk_after(reports: [Str]) -> Desk {
+  var desk = desk_after(reports)
+  for market in markets {
+    _ = desk.send("REPORT {market} amina beans 1 USD kg")
+    _ = desk.send("REPORT {market} amina oil 2 USD litre")
+  }
+
+  desk
+}
+
+test "a flooded market's last vendor shows as set aside, until a second one agrees" {
+  var desk = usual_desk_after([
+    "garissa amina maize 0.5 USD kg",
+    "garsen amina maize 0.5 USD kg",
+    "hola amina maize 3 USD kg",
+  ])
+  expect desk.lines("BASKETS")[1..] == [
+    "garissa rank=1 cost=43.00 {no_change} lone=maize,beans,oil",
+    "garsen rank=1 cost=43.00 {no_change} lone=maize,beans,oil",
+    "hola rank=none cost=none {no_change} partial=18.00 missing=maize lone=beans,oil aside=maize:high",
+  ]
+
+  _ = desk.send("REPORT hola baraka maize 3.2 USD kg")
+  expect desk.lines("BASKETS")[3] == "hola rank=3 cost=173.00 {no_change} lone=beans,oil"
+}
+
+test "a dropped digit that no other market can contradict shows as a lone price" {
+  var desk = usual_desk_after(["hola amina maize 0.05 USD kg"])
+  expect desk.lines("BASKETS")[1] == "hola rank=1 cost=20.50 {no_change} lone=maize,beans,oil"
+}
+
+test "each item that's set aside has its reason, and a price that's left with one vendor is lone" {
+  var desk = desk_after([
+    "garsen amina maize 0.5 USD kg",
+    "hola amina maize 0.05 USD kg",
+    "hola amina beans 1 USD kg",
+    "hola baraka beans 10 USD kg",
+    "hola amina oil 0.2 USD litre",
+    "hola baraka oil 2 USD litre",
+    "hola chege oil 20 USD litre",
+  ])
+  expect desk.lines("BASKETS")[1..] == [
+    "garissa rank=none cost=none {no_change} partial=0.00 missing=maize,beans,oil",
+    "garsen rank=none cost=none {no_change} partial=0.00 missing=maize,beans,oil aside=maize:high",
+    "hola rank=none cost=none {no_change} partial=8.00 missing=maize,beans lone=oil aside=maize:low,beans:split",
+  ]
+}
