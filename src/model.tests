@@ -167,9 +167,11 @@ fn without_slips(prices: [Int]) -> List<Int> { prices.filter(one => not is_far(o
 fn Model.counted(self, monday: Int, market: Market, item: Item) -> List<Int> {
   prices = @asked(monday, market, item)
   if prices.size != 1 { return without_slips(prices) }
-  everywhere =
-    @setup.markets.filter_map(other => median(without_slips(@asked(monday, other, item))))
-  prices.filter(price => not is_far(price, everywhere, 5))
+  prices.filter(price => not is_far(price, @everywhere(monday, item), 5))
+}
+
+fn Model.everywhere(self, monday: Int, item: Item) -> List<Int> {
+  @setup.markets.filter_map(market => median(without_slips(@asked(monday, market, item))))
 }
 
 fn Model.price(self, monday: Int, market: Market, item: Item) -> Int? {
@@ -258,6 +260,30 @@ fn Model.basket_change(self, monday: Int, markets: [Market]) -> Text {
   "change={percent} compared={compared}"
 }
 
+// Why an item that has quotes has no price.
+fn Model.reason(self, monday: Int, market: Market, item: Item) -> Str {
+  match @asked(monday, market, item) {
+    [] => "unconverted"
+    [price] => if price > (median(@everywhere(monday, item)) else price) { "high" } else { "low" }
+    else => "split"
+  }
+}
+
+fn Model.warnings(self, monday: Int, market: Market) -> Text {
+  var lone = List<Text>(), aside = List<Text>(), fields = ""
+  for (item, _) in @setup.basket {
+    vendors = @counted(monday, market, item).size
+    if vendors == 1 { lone.push(item.name) }
+    if vendors == 0 and not @latest(monday, market, item).is_empty() {
+      aside.push("{item.name}:{@reason(monday, market, item)}")
+    }
+  }
+
+  if not lone.is_empty() { fields.add(" lone={lone.join(",")}") }
+  if not aside.is_empty() { fields.add(" aside={aside.join(",")}") }
+  fields
+}
+
 fn Model.baskets(self, monday: Int) -> Text {
   var complete = List<(Int, Text, Text)>(), unranked = ""
   for market in @setup.markets {
@@ -265,11 +291,12 @@ fn Model.baskets(self, monday: Int) -> Text {
     shown = decimal((cost + 5_000) / 10_000)
     change = @basket_change(monday, [market])
     missing = @setup.basket.filter(row => @price(monday, market, row.0) is none)
+    warnings = @warnings(monday, market)
     if missing.is_empty() {
-      complete.push((cost, market.name, "cost={shown} {change}"))
+      complete.push((cost, market.name, "cost={shown} {change}{warnings}"))
     } else {
       unranked.add("\n{market.name} rank=none cost=none {change} partial={shown}")
-      unranked.add(" missing={missing.map(row => row.0.name).join(",")}")
+      unranked.add(" missing={missing.map(row => row.0.name).join(",")}{warnings}")
     }
   }
 
