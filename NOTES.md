@@ -15,11 +15,6 @@ SPEC.md is a brief, so these were decided here. Each is the owner's to overrule.
   and rule 5 can then fail. Of 100, 400 and a mistyped 1000, it's 100 that looks like the slip, and
   the price is 700. No screen can tell which was mistyped. The median of all the quotes would keep
   rule 5 here, but would let a slip that was set aside move the price.
-- **Should buyers be warned of a lone vendor?** BASKETS doesn't warn them now. If a flooded market's
-  last vendor really asks six times what other markets do, the item is just listed as missing, and
-  its rise is left out of the change. And a lone vendor with no other market to compare with is
-  counted, so a dropped digit can make theirs the cheapest basket. Only PRICES shows how many
-  vendors were counted or set aside. BASKETS could name such items too.
 - **Should baskets that show the same cost share a rank?** Now they only do if the sums of their
   rounded prices are equal. With maize at 60 shillings in one market, and at 50 and 70 in another,
   two equal baskets both show 41.08 and rank 1 and 2. Ranking by the cost as it's shown would tie
@@ -42,6 +37,8 @@ SPEC.md is a brief, so these were decided here. Each is the owner's to overrule.
 6. A report that was confirmed is never lost.
 7. A withdrawal removes that one quote and no other, and once it's confirmed the quote stays gone.
 8. Only staff can change a quote or learn a vendor's name.
+9. BASKETS names every item whose price rests on one vendor, and every item that was quoted but has
+   no price, and no others. It never names a vendor.
 
 ## Other rules
 - Of a vendor's two quotes on one day, the one that arrived last counts.

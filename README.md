@@ -27,9 +27,9 @@ Send these lines, with `nc 127.0.0.1 7000` for example:
 Chege's extra zero gets `OK slip week=2027-01-04 price=6 unit=USD/kg`, and the last reply is:
 
     OK 3 week=2027-01-04 currency=USD change=+20.0% compared=1
-    hola rank=1 cost=48.00 change=+20.0% compared=1
+    hola rank=1 cost=48.00 change=+20.0% compared=1 lone=beans,oil
     garissa rank=none cost=none change=none compared=0 partial=0.00 missing=maize,beans,oil
-    garsen rank=none cost=none change=none compared=0 partial=25.00 missing=beans,oil
+    garsen rank=none cost=none change=none compared=0 partial=25.00 missing=beans,oil lone=maize
 
 ## Commands
 
@@ -46,6 +46,16 @@ A date is today in UTC unless it's given, and picks a week from Monday to Sunday
 64 ASCII letters, digits and hyphens, in any case. A listing is `OK n` followed by n lines, and a
 refusal is `ERR word explanation`. If a report or a withdrawal gets `ERR down` or no reply, send it
 again. A withdrawal that had been saved after all then gets `ERR missing`.
+
+A market's line in BASKETS, ranked or not, ends with up to two warnings about the week that's asked
+for. They list items in the order of basket.csv, and alter no price, cost, rank or change.
+
+- `lone=maize,oil` names each item whose price rests on exactly one counted vendor, whether or not
+  others were set aside.
+- `aside=maize:high,beans:split` names each item that was quoted there but has no price, so it's in
+  `missing=` too. It's `high` or `low` if just one quote could be converted, and that's too dear or
+  too cheap beside the markets' prices. It's `split` if two or more could be and all are slips, and
+  `unconverted` if none could be.
 
 ## The tables
 

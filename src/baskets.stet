@@ -1,6 +1,7 @@
 // The cost of a household's basket, and the ranking of markets by it.
 import ./amounts { Quantity, UnitPrice }
 import ./names { Name }
+import ./screening { Reason }
 
 // A cost is exact, so it has the ten decimal places of a unit price times a quantity.
 const cost_per_hundredth = 100_000_000
@@ -12,7 +13,14 @@ pub fn cost_text(cost: i128) -> Text {
 }
 
 // One item of the basket, with its price in one market this week and last.
-pub data Line { item: Name, quantity: Quantity, price: UnitPrice?, last_price: UnitPrice? = none }
+pub data Line {
+  item: Name,
+  quantity: Quantity,
+  price: UnitPrice?,
+  last_price: UnitPrice? = none,
+  is_lone: Bool = false,  // This week's price rests on one counted vendor.
+  aside: Reason? = none,  // Why this week's quotes gave no price.
+}
 
 fn Line.cost(self) -> i128 {
   if @price is some(price) { i128(price) * @quantity.units } else { 0 }
@@ -35,6 +43,14 @@ pub fn Basket.new(market: Name, take lines: List<Line>) -> Basket {
 
 pub fn Basket.missing_items(self) -> List<Name> {
   @lines.filter(line => line.price is none).map(line => line.item)
+}
+
+pub fn Basket.lone_items(self) -> List<Name> {
+  @lines.filter(line => line.is_lone).map(line => line.item)
+}
+
+pub fn Basket.items_set_aside(self) -> List<(Name, Reason)> {
+  @lines.filter_map(line => line.aside.map(reason => (line.item, reason)))
 }
 
 // Puts the complete baskets first, from the cheapest. The others aren't ordered by cost, since they

@@ -132,14 +132,16 @@ fn compare(edit this_week: Survey, edit last_week: Survey, market: Name) -> List
       and every at, found in all { is_price_of(found, state, tables, week, market, items[at]) }
 
     current = this_week.price(market, item.name)
+    counted = current.counted_vendors()
     line = Line {
       item: item.name,
       quantity: item.quantity,
       price: current.median,
       last_price: last_week.price(market, item.name).median,
+      is_lone: counted == 1,
+      aside: current.aside,
     }
 
-    counted = current.counted_vendors()
     all.push(ItemPrice { item, line, quoted: current.findings.size, counted })
   }
 

@@ -31,10 +31,22 @@ fn basket_line(standing: Standing) -> Text {
   basket = standing.basket
   cost = baskets.cost_text(basket.cost)
   change = change_text(standing.change)
-  if standing.rank is some(rank) { return "{basket.market} rank={rank} cost={cost} {change}" }
+  figures = if standing.rank is some(rank) {
+    "rank={rank} cost={cost} {change}"
+  } else {
+    "rank=none cost=none {change} partial={cost} missing={basket.missing_items().join(",")}"
+  }
 
-  missing = basket.missing_items().join(",")
-  "{basket.market} rank=none cost=none {change} partial={cost} missing={missing}"
+  "{basket.market} {figures}{warnings_text(basket)}"
+}
+
+fn warnings_text(basket: Basket) -> Text {
+  lone = basket.lone_items()
+  aside = basket.items_set_aside().map(((item, reason)) => "{item}:{reason.name}")
+  var text = ""
+  if not lone.is_empty() { text.add(" lone={lone.join(",")}") }
+  if not aside.is_empty() { text.add(" aside={aside.join(",")}") }
+  text
 }
 
 fn change_text(change: Change) -> Text {

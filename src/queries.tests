@@ -162,15 +162,15 @@ test "a market that lacks an item, or has only slips for it, comes after every c
   ])
   expect desk.lines("BASKETS") == [
     "OK 3 week=2027-01-04 currency=USD change=none compared=0",
-    "hola rank=1 cost=82.00 change=none compared=0",
-    "garissa rank=none cost=none change=none compared=0 partial=35.00 missing=oil",
+    "hola rank=1 cost=82.00 change=none compared=0 lone=maize,beans,oil",
+    "garissa rank=none cost=none change=none compared=0 partial=35.00 missing=oil lone=maize,beans aside=oil:split",
     "garsen rank=none cost=none change=none compared=0 partial=0.00 missing=maize,beans,oil",
   ]
 
   _ = desk.send("REPORT garissa baraka oil 40 USD jerrycan")
   expect desk.lines("BASKETS")[1..3] == [
-    "garissa rank=1 cost=43.00 change=none compared=0",
-    "hola rank=2 cost=82.00 change=none compared=0",
+    "garissa rank=1 cost=43.00 change=none compared=0 lone=maize,beans",
+    "hola rank=2 cost=82.00 change=none compared=0 lone=maize,beans,oil",
   ]
 }
 
@@ -187,9 +187,9 @@ test "markets and items that drop in or out don't move the weekly change" {
   ])
   expect desk.lines("BASKETS") == [
     "OK 3 week=2027-01-04 currency=USD change=+21.4% compared=2",
-    "garissa rank=none cost=none change=+10.0% compared=1 partial=67.00 missing=beans",
+    "garissa rank=none cost=none change=+10.0% compared=1 partial=67.00 missing=beans lone=maize,oil",
     "garsen rank=none cost=none change=none compared=0 partial=0.00 missing=maize,beans,oil",
-    "hola rank=none cost=none change=+50.0% compared=1 partial=180.00 missing=oil",
+    "hola rank=none cost=none change=+50.0% compared=1 partial=180.00 missing=oil lone=maize,beans",
   ]
   expect desk.lines("PRICES hola")[2] == "beans price=3 unit=USD/kg vendors=1 aside=0 change=+50.0%"
 }
@@ -269,4 +269,33 @@ test "each item that's set aside has its reason, and a price that's left with on
     "garsen rank=none cost=none {no_change} partial=0.00 missing=maize,beans,oil aside=maize:high",
     "hola rank=none cost=none {no_change} partial=8.00 missing=maize,beans lone=oil aside=maize:low,beans:split",
   ]
+}
+
+test "README.md's example" {
+  var desk = desk_after([
+    "hola amina maize 125 KES tin 2026-12-30",
+    "hola amina maize 156 KES tin 2027-01-05",
+    "hola baraka maize 30 USD sack 2027-01-05",
+    "hola chege maize 1560 KES tin 2027-01-05",
+    "hola amina beans 260 KES tin 2027-01-05",
+    "hola amina oil 130 KES bottle 2027-01-05",
+    "garsen dida maize 65 KES kg 2027-01-06",
+  ])
+  expect desk.lines("BASKETS 2027-01-06") == [
+    "OK 3 week=2027-01-04 currency=USD change=+20.0% compared=1",
+    "hola rank=1 cost=48.00 change=+20.0% compared=1 lone=beans,oil",
+    "garissa rank=none cost=none {no_change} partial=0.00 missing=maize,beans,oil",
+    "garsen rank=none cost=none {no_change} partial=25.00 missing=beans,oil lone=maize",
+  ]
+}
+
+test "a price that two vendors back has no warning, even if one of them may be the slip" {
+  var desk = desk_after([
+    "hola amina maize 100 USD kg",
+    "hola baraka maize 400 USD kg",
+    "hola chege maize 1000 USD kg",
+  ])
+  expect desk.lines("PRICES hola")[1] == "maize price=700 unit=USD/kg vendors=2 aside=1 change=none"
+  expect desk.lines("BASKETS")[3]
+    == "hola rank=none cost=none {no_change} partial=35000.00 missing=beans,oil"
 }

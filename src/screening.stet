@@ -59,7 +59,11 @@ spec fn is_median_of(median: Int, prices: [UnitPrice]) -> Bool {
 // A price has to be near both middles. Being near their average wouldn't do, since of 100 and a
 // mistyped 1000, that would keep the slip and set aside the true price.
 fn Middle.is_near(self, price: UnitPrice, tolerance: Tolerance) -> Bool {
-  price <= tolerance * @low + leeway and tolerance * price + leeway >= @high
+  not @is_far_below(price, tolerance) and tolerance * price + leeway >= @high
+}
+
+fn Middle.is_far_below(self, price: UnitPrice, tolerance: Tolerance) -> Bool {
+  tolerance * @low + leeway < price
 }
 
 // What came of the prices that a market's vendors ask for one item.
@@ -182,6 +186,19 @@ spec fn most_agree(asked: [UnitPrice], least: Int, most: Int) -> Bool {
 
 spec fn most_ask(asked: [UnitPrice], least: Int, most: Int) -> Bool {
   2 * asked.count(price => least <= price <= most) > asked.size
+}
+
+// ## Why there's no price
+
+pub type Reason = high | low | split | unconverted
+
+// For a market that has quotes, where `screen` gave no price for the same arguments.
+pub fn reason_for_no_price(asked: [UnitPrice], across_markets: Middle?) -> Reason {
+  if asked.is_empty() { return :unconverted }
+  if asked.size > 1 { return :split }
+
+  is_dear = across_markets is some(middle) and middle.is_far_below(asked[0], market_tolerance)
+  if is_dear { :high } else { :low }
 }
 
 // ## Rounding

@@ -4,7 +4,7 @@ part proofs/survey
 
 import ./amounts { UnitPrice }
 import ./names { Name }
-import ./screening { Middle }
+import ./screening { Middle, Reason }
 import ./state { Quote, State }
 import ./tables { Tables }
 import ./weeks { Week }
@@ -23,7 +23,11 @@ pub fn Verdict.word(self) -> Str {
 pub data Finding { vendor: Name, quote: Quote, verdict: Verdict }
 
 // What's known of one item in one market.
-pub data MarketPrice { findings: List<Finding>, median: UnitPrice? }
+pub data MarketPrice {
+  findings: List<Finding>,
+  median: UnitPrice?,
+  aside: Reason?,  // if there are findings, but no median
+}
 
 pub fn MarketPrice.counted_vendors(self) -> Size {
   claim result == counted_prices(@findings).size
@@ -111,7 +115,9 @@ pub fn Survey.price(edit self, market: Name, item: Name) -> MarketPrice {
     findings.push(Finding { vendor, quote, verdict })
   }
 
-  MarketPrice { findings, median: screened.median }
+  is_aside = screened.median is none and not findings.is_empty()
+  aside = if is_aside { screening.reason_for_no_price(asked, across_markets) } else { none }
+  MarketPrice { findings, median: screened.median, aside }
 }
 
 fn convert(tables: Tables, market: Name, item: Name, quote: Quote) -> UnitPrice? {
