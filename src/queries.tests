@@ -299,3 +299,31 @@ test "a price that two vendors back has no warning, even if one of them may be t
   expect desk.lines("BASKETS")[3]
     == "hola rank=none cost=none {no_change} partial=35000.00 missing=beans,oil"
 }
+
+// ## Ties
+
+test "baskets that cost the same in shillings share a rank" {
+  var desk = usual_desk_after([
+    "hola amina maize 60 KES kg",
+    "garsen amina maize 50 KES kg",
+    "garsen baraka maize 70 KES kg",
+    "garissa amina maize 61 KES kg",
+  ])
+  expect desk.lines("BASKETS")[1..] == [
+    "garsen rank=1 cost=41.08 {no_change} lone=beans,oil",
+    "hola rank=1 cost=41.08 {no_change} lone=maize,beans,oil",
+    "garissa rank=3 cost=41.46 {no_change} lone=maize,beans,oil",
+  ]
+}
+
+test "baskets that show the same cost tie, and those on either side of half a cent don't" {
+  var desk = usual_desk_after([])
+  for market in markets { _ = desk.send("REPORT {market} amina maize 0.5 USD kg") }
+  _ = desk.send("REPORT garissa amina oil 2.001 USD litre")
+  _ = desk.send("REPORT garsen amina oil 2.0013 USD litre")
+  expect desk.lines("BASKETS")[1..] == [
+    "garissa rank=1 cost=43.00 {no_change} lone=maize,beans,oil",
+    "hola rank=1 cost=43.00 {no_change} lone=maize,beans,oil",
+    "garsen rank=3 cost=43.01 {no_change} lone=maize,beans,oil",
+  ]
+}
