@@ -35,6 +35,12 @@ pub type Basket {
   claim @cost == @lines.sum(line => (line.price else 0) * line.quantity.units)
   claim @is_complete == every line in @lines { line.price is not none }
 
+// The exact sum has the ten decimal places of a unit price times a quantity. It's shown in
+// hundredths, with a half going up.
+pub spec fn shown_cost(lines: [Line]) -> Int {
+  (lines.sum(line => (line.price else 0) * line.quantity.units) + 50_000_000) / 100_000_000
+}
+
 pub fn Basket.new(market: Name, take lines: List<Line>) -> Basket {
   cost = lines.sum(line => line.cost())
   is_complete = lines.all(line => line.price is not none)
@@ -78,9 +84,11 @@ pub fn Basket.rank_among(self, all: [Basket]) -> Int? {
   1 + all.count(other => other.is_complete and other.cost < @cost)
 }
 
-pub proof fn cheaper_ranks_higher(cheap: Basket, dear: Basket, all: [Basket]) {
-  require all.has(cheap), cheap.cost < dear.cost
+// Two baskets share a rank just if they show the same cost, and the one that shows less ranks
+// higher.
+pub proof fn ranks_follow_shown_costs(cheap: Basket, dear: Basket, all: [Basket]) {
+  require all.has(cheap), shown_cost(cheap.lines) <= shown_cost(dear.lines)
   claim if cheap.rank_among(all) is some(first) and dear.rank_among(all) is some(second) {
-    first < second
+    if shown_cost(cheap.lines) < shown_cost(dear.lines) { first < second } else { first == second }
   }
 }

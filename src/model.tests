@@ -288,12 +288,13 @@ fn Model.baskets(self, monday: Int) -> Text {
   var complete = List<(Int, Text, Text)>(), unranked = ""
   for market in @setup.markets {
     cost = @setup.basket.sum(((item, quantity)) => (@price(monday, market, item) else 0) * quantity)
-    shown = decimal((cost + 5_000) / 10_000)
+    cents = (cost + 5_000) / 10_000
+    shown = decimal(cents)
     change = @basket_change(monday, [market])
     missing = @setup.basket.filter(row => @price(monday, market, row.0) is none)
     warnings = @warnings(monday, market)
     if missing.is_empty() {
-      complete.push((cost, market.name, "cost={shown} {change}{warnings}"))
+      complete.push((cents, market.name, "cost={shown} {change}{warnings}"))
     } else {
       unranked.add("\n{market.name} rank=none cost=none {change} partial={shown}")
       unranked.add(" missing={missing.map(row => row.0.name).join(",")}{warnings}")
@@ -302,8 +303,8 @@ fn Model.baskets(self, monday: Int) -> Text {
 
   var reply = "OK {@setup.markets.size} week={week_text(monday)} currency=USD"
   reply.add(" {@basket_change(monday, @setup.markets)}")
-  for (cost, market, rest) in complete.sorted_by(entry => entry.0) {
-    reply.add("\n{market} rank={1 + complete.count(other => other.0 < cost)} {rest}")
+  for (cents, market, rest) in complete.sorted_by(entry => entry.0) {
+    reply.add("\n{market} rank={1 + complete.count(other => other.0 < cents)} {rest}")
   }
 
   reply + unranked

@@ -327,3 +327,25 @@ test "baskets that show the same cost tie, and those on either side of half a ce
     "garsen rank=3 cost=43.01 {no_change} lone=maize,beans,oil",
   ]
 }
+
+type Nudge = Int where 0 <= it <= 50
+
+// Each ten-thousandth on the price of oil adds a 25th of a cent, so the baskets are within two
+// cents. This goes by just what a buyer reads.
+test "each basket's rank and place follow from the costs that are shown" (nudges: [Nudge; 3]) {
+  var desk = usual_desk_after([])
+  for at, market in markets {
+    _ = desk.send("REPORT {market} amina maize 0.5 USD kg")
+    _ = desk.send("REPORT {market} amina oil 2.{nudges[at].zero_pad(4)} USD litre")
+  }
+
+  // The costs all have four digits, so they compare as text.
+  listed = desk.lines("BASKETS")[1..].map(line => line.words().map(word => Text(word)))
+  for words in listed {
+    expect words[1] == "rank={1 + listed.count(other => other[2] < words[2])}"
+  }
+
+  expect listed
+    .map(words => (words[2], markets.find(words[0]) else panic("it's a market")))
+    .is_sorted()
+}
