@@ -15,10 +15,6 @@ SPEC.md is a brief, so these were decided here. Each is the owner's to overrule.
   and rule 5 can then fail. Of 100, 400 and a mistyped 1000, it's 100 that looks like the slip, and
   the price is 700. No screen can tell which was mistyped. The median of all the quotes would keep
   rule 5 here, but would let a slip that was set aside move the price.
-- **Should baskets that show the same cost share a rank?** Now they only do if the sums of their
-  rounded prices are equal. With maize at 60 shillings in one market, and at 50 and 70 in another,
-  two equal baskets both show 41.08 and rank 1 and 2. Ranking by the cost as it's shown would tie
-  nearly all of those, but also baskets that really differ by under a cent.
 - **Does a basket with a missing item get a rank at all?** No. It's listed after the complete ones,
   and no price is made up for what's missing.
 - **Who may report?** Only staff with a token, since anyone else could steer the buyers. Prices are
@@ -39,6 +35,8 @@ SPEC.md is a brief, so these were decided here. Each is the owner's to overrule.
 8. Only staff can change a quote or learn a vendor's name.
 9. BASKETS names every item whose price rests on one vendor, and every item that was quoted but has
    no price, and no others. It never names a vendor.
+10. Two complete baskets share a rank just when they show the same cost, and the one that shows less
+    ranks higher.
 
 ## Other rules
 - Of a vendor's two quotes on one day, the one that arrived last counts.
@@ -54,8 +52,7 @@ SPEC.md is a brief, so these were decided here. Each is the owner's to overrule.
 - A currency's latest rate stays in force however old it is. A quote from before its first is
   refused.
 - A date is refused until it has begun somewhere, which is 14 hours before it does in UTC.
-- Costs are ranked before they're rounded to the two decimals that are shown. Equal costs share a
-  rank, and they and the incomplete baskets are listed in the order of markets.csv.
+- Incomplete baskets are listed in the order of markets.csv.
 - A price, a rate or a converted price may be up to 1,000,000,000, and a quantity or a size up to
   100,000. They have up to four decimals, but a rate has eight and a converted price six.
 - A week holds up to 200,000 quotes, and 200 vendors for one item in one market. Old weeks are never

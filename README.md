@@ -78,8 +78,12 @@ These four CSV files are read at startup, so restart after you edit one. sample/
   Those include their own and other lone vendors', even ones that end up set aside.
 - Each converted price and median is rounded to a millionth. Both limits allow three millionths
   more, so that rounding can't make a slip.
+- A basket's cost is the exact sum of its prices times their quantities, rounded once to two
+  decimals, and it's ranked by that. Baskets that show the same cost share a rank and are listed in
+  the order of markets.csv, and the next rank skips: 1, 1, 3. But two costs that are a hair apart,
+  on either side of half a cent, don't tie.
 - Change is this week's cost over last week's, for just the items that a market has a price for in
-  both. `compared` counts those.
+  both. `compared` counts those. It uses the exact sums.
 
 ## What's proved
 
@@ -105,10 +109,9 @@ and are about calls that finish, so they don't rule out a panic.
 - **Rounding** never sets aside a vendor in a majority whose real prices are within three times of
   each other, whatever their currencies and measures.
 - **Baskets.** Each market in markets.csv is listed once, with a line for every item in basket.csv,
-  and a cost that's the exact sum of its prices times their quantities. It has a rank just if it has
-  every price, and otherwise comes after all those that do. Of two ranked baskets, the cheaper comes
-  first and ranks higher, and equal ones share a rank. That goes by the rounded prices, so two that
-  cost the same in a local currency may not tie (see NOTES.md).
+  and a cost that's the exact sum of its prices times their quantities, rounded once. It has a rank
+  just if it has every price, and otherwise comes after all those that do. Of two ranked baskets,
+  the one that shows less comes first and ranks higher, and those that show the same share a rank.
 - **Change.** Last week's price is the same market's and item's, from the calendar week before. The
   two totals behind each change in BASKETS cover just the prices that both weeks have. They can't
   show a rise unless one of those rose, or a fall unless one fell.
@@ -122,7 +125,7 @@ and are about calls that finish, so they don't rule out a panic.
 - Every reply to REPORT, WITHDRAW, QUOTES, PRICES and BASKETS is compared with a plain model, over
   random reports, withdrawals and edits to the tables. Only that and some examples check that a
   query is given to the right code and its figures are printed correctly. That includes the
-  percentages, the rounding of a cost, that ranks skip no number except after a tie, the verdicts in
+  percentages, that ranks skip no number except after a tie, the verdicts in
   REPORT and QUOTES, and the change in PRICES.
 - That rounding doesn't set aside a lone vendor.
 - A confirmed report or withdrawal survives a crash, a power failure or a bad disk, and staff who

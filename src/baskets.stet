@@ -3,14 +3,8 @@ import ./amounts { Quantity, UnitPrice }
 import ./names { Name }
 import ./screening { Reason }
 
-// A cost is exact, so it has the ten decimal places of a unit price times a quantity.
+// A line's cost is exact, so it has the ten decimal places of a unit price times a quantity.
 const cost_per_hundredth = 100_000_000
-
-// Rounds to two decimal places, with a half going up.
-pub fn cost_text(cost: i128) -> Text {
-  hundredths = (cost + cost_per_hundredth / 2) / cost_per_hundredth
-  "{hundredths / 100}.{Int(hundredths % 100).zero_pad(2)}"
-}
 
 // One item of the basket, with its price in one market this week and last.
 pub data Line {
@@ -26,26 +20,28 @@ fn Line.cost(self) -> i128 {
   if @price is some(price) { i128(price) * @quantity.units } else { 0 }
 }
 
+// A basket keeps only its rounded cost, so it can't be ranked by anything that buyers aren't shown.
 pub type Basket {
   pub readonly market: Name,
   pub readonly lines: List<Line>,
-  pub readonly cost: i128,  // of the items that have a price
+  pub readonly cost: i128,  // in hundredths, of the items that have a price
   pub readonly is_complete: Bool,
 }
-  claim @cost == @lines.sum(line => (line.price else 0) * line.quantity.units)
+  claim @cost == shown_cost(@lines)
   claim @is_complete == every line in @lines { line.price is not none }
 
-// The exact sum has the ten decimal places of a unit price times a quantity. It's shown in
-// hundredths, with a half going up.
-pub spec fn shown_cost(lines: [Line]) -> Int {
+// The exact sum, rounded once to hundredths, with a half going up.
+spec fn shown_cost(lines: [Line]) -> Int {
   (lines.sum(line => (line.price else 0) * line.quantity.units) + 50_000_000) / 100_000_000
 }
 
 pub fn Basket.new(market: Name, take lines: List<Line>) -> Basket {
-  cost = lines.sum(line => line.cost())
+  cost = (lines.sum(line => line.cost()) + cost_per_hundredth / 2) / cost_per_hundredth
   is_complete = lines.all(line => line.price is not none)
   Basket { market, lines, cost, is_complete }
 }
+
+pub fn Basket.cost_text(self) -> Text { "{@cost / 100}.{Int(@cost % 100).zero_pad(2)}" }
 
 pub fn Basket.missing_items(self) -> List<Name> {
   @lines.filter(line => line.price is none).map(line => line.item)

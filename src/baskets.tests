@@ -7,16 +7,18 @@ fn basket(market: Name, maize: Int?, oil: Int?) -> Basket {
 }
 
 test "a basket costs the sum of each price times its quantity" {
-  expect cost_text(basket("a", 2, 3).cost) == "21.50"
-  expect cost_text(basket("a", none, 3).cost) == "1.50"
+  expect basket("a", 2, 3).cost_text() == "21.50"
+  expect basket("a", none, 3).cost_text() == "1.50"
   expect basket("a", none, 3).missing_items() == ["maize"]
 }
 
-test "a cost is rounded only when it's shown" {
-  expect cost_text(49_999_999) == "0.00"
-  expect cost_text(50_000_000) == "0.01"
+test "a cost is rounded once, after its items are added up" {
+  quarter_cent = Line { item: "maize", quantity: 0.0001, price: 25_000_000 }
+  expect Basket("a", [quarter_cent, Line { ..quarter_cent, price: 24_999_999 }]).cost_text()
+    == "0.00"
+  expect Basket("a", [quarter_cent, quarter_cent]).cost_text() == "0.01"
   dearest = Line { item: "maize", quantity: 100_000, price: amounts.max_unit_price }
-  expect cost_text(Basket("a", List.filled(1_000, dearest)).cost) == "100000000000000000.00"
+  expect Basket("a", List.filled(1_000, dearest)).cost_text() == "100000000000000000.00"
 }
 
 test "incomplete baskets come last with no rank, however cheap, and ties share a rank" {

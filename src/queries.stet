@@ -29,7 +29,7 @@ fn ranking(tables: Tables, week: Week, ranked: Ranking) -> Text {
 // What an incomplete basket comes to is never called its cost, so that it can't be taken for one.
 fn basket_line(standing: Standing) -> Text {
   basket = standing.basket
-  cost = baskets.cost_text(basket.cost)
+  cost = basket.cost_text()
   change = change_text(standing.change)
   figures = if standing.rank is some(rank) {
     "rank={rank} cost={cost} {change}"

@@ -349,3 +349,10 @@ test "each basket's rank and place follow from the costs that are shown" (nudges
     .map(words => (words[2], markets.find(words[0]) else panic("it's a market")))
     .is_sorted()
 }
+
+test "a change comes from the exact sums, even where the shown cost hasn't moved" {
+  var desk =
+    desk_after(["hola amina maize 0.0002 USD kg 2027-01-03", "hola amina maize 0.0001 USD kg"])
+  expect desk.lines("BASKETS 2027-01-03")[3].contains(" partial=0.01 ")
+  expect desk.lines("BASKETS")[3].contains(" change=-50.0% compared=1 partial=0.01 ")
+}
