@@ -131,6 +131,9 @@ and are about calls that finish, so they don't rule out a panic.
 - A confirmed report or withdrawal survives a crash, a power failure or a bad disk, and staff who
   write at the same time don't disturb each other's quotes.
 - Parsing, reading the CSV files, checking a token, and what closes a connection.
+- A full server tells a new client `ERR busy` and closes the connection, goes on serving those that
+  it has, and lets clients in again once others have left.
 - A full week on the built server, by slow/largest.stet, which you have to run by hand.
 
-Nothing tests `ERR busy`, or what happens when the memory is full.
+Nothing tests the `ERR busy` that answers too many queries at once or too many wrong tokens, or what
+happens when the memory is full.
