@@ -37,6 +37,7 @@ SPEC.md is a brief, so these were decided here. Each is the owner's to overrule.
    no price, and no others. It never names a vendor.
 10. Two complete baskets share a rank just when they show the same cost, and the one that shows less
     ranks higher.
+11. A client that the server has no room for is told `ERR busy`.
 
 ## Other rules
 - Of a vendor's two quotes on one day, the one that arrived last counts.
@@ -64,3 +65,6 @@ SPEC.md is a brief, so these were decided here. Each is the owner's to overrule.
   long batch isn't run.
 - Blank lines are ignored. An unknown command, a wrong token, a line over 1,024 bytes, `ERR down` or
   five minutes of silence closes the connection. So does a line that takes over a minute to arrive.
+- The server holds as many connections as its memory and its limit on open files allow. When it's
+  full, a client that hasn't sent its first line within five seconds may get `ERR busy` and be
+  closed, to make room for a new one.

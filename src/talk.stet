@@ -73,6 +73,9 @@ spec fn has_signed_in() -> Bool { auth_throttle.verify_token_text returned :vali
 fn error_line(reason: Rejection) -> Text { "ERR {reason.name} {reason.hint}" }
 
 pub fn send_goodbye(socket: net.Conn, reason: listener.EndReason) {
+  // A client that there's no room for is told to try again.
+  claim if reason is :full { Net.write(bytes: "ERR busy try again later\n") called }
+
   match reason {
     :full => _ = Net.write(socket, "{error_line(:busy)}\n")
     :too_long => _ = Net.write(socket, "ERR long a line has up to {max_line_size} bytes\n")

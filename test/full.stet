@@ -3,6 +3,7 @@ import exec
 import io
 import net
 import settings
+import tasks
 
 const login = "LOGIN a-token-for-the-tests"
 const busy = "ERR busy try again later"
@@ -67,7 +68,14 @@ fn main() {
   staff = net.connect("127.0.0.1", port)
   check(ask(staff, login), "OK ann\n")
 
+  // A client that hasn't sent a whole line after five seconds has to make way for a new one.
+  (silent, typing) = (net.connect("127.0.0.1", port), net.connect("127.0.0.1", port))
+  typing.add("LOGIN ".bytes)
+  _ = tasks.sleep(7s)
+
   var buyers = fill(port)
+  for client in [silent, typing] { check_turned_away(client, receive(client)) }
+
   late = net.connect("127.0.0.1", port)
   check_turned_away(late, ask(late, login))
   check(
