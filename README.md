@@ -11,6 +11,8 @@ read each market's cost for a household basket, and the change since last week.
 
 STAFF_TOKENS has `name:token` pairs, with commas between. Quotes are saved in ./data, or in the
 folder that `--data` names. Nothing is encrypted, so on an open network put a tunnel in front.
+A tunnel that strangers can reach must limit their connections. Staff and buyers share the one port,
+so anyone who keeps enough connections open leaves staff with `ERR busy`.
 
 Send these lines, with `nc 127.0.0.1 7000` for example:
 
@@ -45,7 +47,8 @@ Chege's extra zero gets `OK slip week=2027-01-04 price=6 unit=USD/kg`, and the l
 A date is today in UTC unless it's given, and picks a week from Monday to Sunday. A name has up to
 64 ASCII letters, digits and hyphens, in any case. A listing is `OK n` followed by n lines, and a
 refusal is `ERR word explanation`. If a report or a withdrawal gets `ERR down` or no reply, send it
-again. A withdrawal that had been saved after all then gets `ERR missing`.
+again. A withdrawal that had been saved after all then gets `ERR missing`. A client that the server
+has no room for gets `ERR busy` and is closed, and should try again later.
 
 A market's line in BASKETS, ranked or not, ends with up to two warnings about the week that's asked
 for. They list items in the order of basket.csv, and alter no price, cost, rank or change.
@@ -74,6 +77,9 @@ These four CSV files are read at startup, so restart after you edit one. sample/
 - A slip is over three times what at least half of the market's vendors ask, or under a third of
   it. So two vendors who are that far apart are both set aside, until one is corrected or a third
   is quoted. The market's price is the median of the quotes that are left.
+- If over half of a market's two or more vendors ask within three times of each other, its price is
+  within their range, whatever the others ask. Without such a majority, a slip can pass. Of 100, 400
+  and 1000, no screen can tell which was mistyped: 100 is set aside, and the price is 700.
 - A lone vendor is compared in the same way with all the markets' prices, and may differ five times.
   Those include their own and other lone vendors', even ones that end up set aside.
 - Each converted price and median is rounded to a millionth. Both limits allow three millionths
@@ -105,7 +111,7 @@ and are about calls that finish, so they don't rule out a panic.
 - **Slips** are exactly as described above, for a lone vendor too, who is compared with just the
   markets in markets.csv. If over half of two or more vendors ask within three times of each other,
   the market has a price within their range. If they're further apart, it's only proved that any
-  price is from about a third of their lowest to three times their highest (see NOTES.md).
+  price is from about a third of their lowest to three times their highest.
 - **Rounding** never sets aside a vendor in a majority whose real prices are within three times of
   each other, whatever their currencies and measures.
 - **Baskets.** Each market in markets.csv is listed once, with a line for every item in basket.csv,

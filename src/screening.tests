@@ -32,7 +32,7 @@ test "two vendors who agree are believed, however dear their market is" {
   expect screen([9_000, 11_000], Middle { low: 100, high: 100 }).median == 10_000
 }
 
-// NOTES.md has this as an open question.
+// README.md gives this as the limit of the screening.
 test "where most vendors don't agree, a slip can pass for the true price" {
   expect screen([100, 400, 1_000]) == Screened { is_counted: [false, true, true], median: 700 }
 }
