@@ -74,7 +74,8 @@ fn main() {
   _ = tasks.sleep(7s)
 
   var buyers = fill(port)
-  for client in [silent, typing] { check_turned_away(client, receive(client)) }
+  check_turned_away(silent, receive(silent))
+  check_turned_away(typing, receive(typing))
 
   late = net.connect("127.0.0.1", port)
   check_turned_away(late, ask(late, login))
