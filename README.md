@@ -118,21 +118,25 @@ and are about calls that finish, so they don't rule out a panic.
   and a cost that's the exact sum of its prices times their quantities, rounded once. It has a rank
   just if it has every price, and otherwise comes after all those that do. Of two ranked baskets,
   the one that shows less comes first and ranks higher, and those that show the same share a rank.
+- **Warnings.** A basket's lone items are just those with one counted vendor that week. Its items
+  that are set aside are just those that were quoted there that week and have no price, and each
+  has the reason described above.
 - **Change.** Last week's price is the same market's and item's, from the calendar week before. The
   two totals behind each change in BASKETS cover just the prices that both weeks have. They can't
   show a rise unless one of those rose, or a fall unless one fell.
 - **Vendors' names.** Until a connection has given a token that the library accepts, it can't change
   the quotes, or read them except by a query that's open to anyone. Those queries get the same
   reply or refusal, to the byte, whatever the vendors are called. That says nothing of timing. Nor
-  does it hide a price: where a market has one vendor, its price is that vendor's.
+  does it hide a price: where a market has one vendor, its price is that vendor's, and BASKETS
+  says that there's only one.
 
 ## What's only tested
 
 - Every reply to REPORT, WITHDRAW, QUOTES, PRICES and BASKETS is compared with a plain model, over
   random reports, withdrawals and edits to the tables. Only that and some examples check that a
   query is given to the right code and its figures are printed correctly. That includes the
-  percentages, that ranks skip no number except after a tie, the verdicts in
-  REPORT and QUOTES, and the change in PRICES.
+  percentages, that ranks skip no number except after a tie, the order of tied baskets and of the
+  items in a warning, the verdicts in REPORT and QUOTES, and the change in PRICES.
 - That rounding doesn't set aside a lone vendor.
 - A confirmed report or withdrawal survives a crash, a power failure or a bad disk, and staff who
   write at the same time don't disturb each other's quotes.

@@ -48,10 +48,18 @@ pub fn Basket.missing_items(self) -> List<Name> {
 }
 
 pub fn Basket.lone_items(self) -> List<Name> {
+  claim every item: Name {
+    result.has(item) == any line in @lines { line.item == item and line.is_lone }
+  }
+
   @lines.filter(line => line.is_lone).map(line => line.item)
 }
 
 pub fn Basket.items_set_aside(self) -> List<(Name, Reason)> {
+  claim every item: Name, reason: Reason {
+    result.has((item, reason)) == any line in @lines { line.item == item and line.aside == reason }
+  }
+
   @lines.filter_map(line => line.aside.map(reason => (line.item, reason)))
 }
 

@@ -195,6 +195,8 @@ spec fn line_of(state: State, tables: Tables, week: Week, market: Name, item: It
     quantity: item.quantity,
     price: survey.price_of(state, tables, week, market, item.name),
     last_price: survey.price_of(state, tables, week.week_before(), market, item.name),
+    is_lone: survey.prices_that_count(state, tables, week, market, item.name).size == 1,
+    aside: survey.reason_of(state, tables, week, market, item.name),
   }
 }
 

@@ -168,8 +168,15 @@ spec fn is_slip(price: Int, asked: [UnitPrice]) -> Bool { is_far(price, asked, 3
 
 // Over that many times what at least half of the prices are, or under that part of it.
 spec fn is_far(price: Int, prices: [UnitPrice], times: Int) -> Bool {
+  is_far_over(price, prices, times) or is_far_under(price, prices, times)
+}
+
+spec fn is_far_over(price: Int, prices: [UnitPrice], times: Int) -> Bool {
   2 * prices.count(other => is_over(price, times, other)) >= prices.size
-    or 2 * prices.count(other => is_over(other, times, price)) >= prices.size
+}
+
+spec fn is_far_under(price: Int, prices: [UnitPrice], times: Int) -> Bool {
+  2 * prices.count(other => is_over(other, times, price)) >= prices.size
 }
 
 // This has the leeway from README.md, and not the constant that it checks.
@@ -194,11 +201,36 @@ pub type Reason = high | low | split | unconverted
 
 // For a market that has quotes, where `screen` gave no price for the same arguments.
 pub fn reason_for_no_price(asked: [UnitPrice], across_markets: Middle?) -> Reason {
+  claim every markets: List<UnitPrice> {
+    if asked.size != 1 or stands_for(across_markets, markets) {
+      result == reason_among(asked, markets)
+    }
+  }
+
   if asked.is_empty() { return :unconverted }
   if asked.size > 1 { return :split }
 
   is_dear = across_markets is some(middle) and middle.is_far_below(asked[0], market_tolerance)
   if is_dear { :high } else { :low }
+}
+
+pub spec fn reason_among(asked: [UnitPrice], markets: [UnitPrice]) -> Reason {
+  match asked.size {
+    0 => :unconverted
+    1 => if markets.size > 0 and is_far_over(asked[0], markets, 5) { :high } else { :low }
+    else => :split
+  }
+}
+
+// Where nothing counts, the reason that buyers are given is so.
+pub proof fn reason_is_true(asked: [UnitPrice], markets: [UnitPrice]) {
+  require every price in asked { not counts(price, asked, markets) }
+  claim match reason_among(asked, markets) {
+    :high => asked.size == 1 and is_far_over(asked[0], markets, 5)
+    :low => asked.size == 1 and is_far_under(asked[0], markets, 5)
+    :split => asked.size > 1 and every price in asked { is_slip(price, asked) }
+    :unconverted => asked.size == 0
+  }
 }
 
 // ## Rounding

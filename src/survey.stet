@@ -77,6 +77,7 @@ pub fn Survey.price(edit self, market: Name, item: Name) -> MarketPrice {
   claim counted_prices(result.findings) == prices_that_count(state, tables, week, market, item)
   claim result.findings.size == state.quotes_for(week, market, item).size
   claim result.median == price_of(state, tables, week, market, item)
+  claim result.aside == reason_of(state, tables, week, market, item)
 
   quotes = @state.quotes_for(@week, market, item)
   converted = quotes.map(((_, quote)) => convert(@tables, market, item, quote))
@@ -165,6 +166,21 @@ pub spec fn price_of(
   screening.exact_median(prices_that_count(state, tables, week, market, item))
 }
 
+pub spec fn reason_of(
+  state: State,
+  tables: Tables,
+  week: Week,
+  market: Name,
+  item: Name,
+) -> Reason? {
+  if state.quotes_for(week, market, item).size == 0 { return none }
+  if price_of(state, tables, week, market, item) is not none { return none }
+  screening.reason_among(
+    asked_prices(state, tables, week, market, item),
+    market_prices(state, tables, week, item),
+  )
+}
+
 pub spec fn prices_that_count(
   state: State,
   tables: Tables,
@@ -235,4 +251,18 @@ pub proof fn price_needs_a_quote(
   claim if price_of(state, tables, week, market, item) is not none {
     any vendor: Name { state.quote_of(week, market, item, vendor) is not none }
   }
+}
+
+// A market where somebody was quoted never looks like one that nobody went to, or the other way
+// around.
+pub proof fn quoted_is_priced_or_aside(
+  state: State,
+  tables: Tables,
+  week: Week,
+  market: Name,
+  item: Name,
+) {
+  spec is_quoted = any vendor: Name { state.quote_of(week, market, item, vendor) is not none }
+  claim (reason_of(state, tables, week, market, item) is not none)
+    == (is_quoted and price_of(state, tables, week, market, item) is none)
 }
