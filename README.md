@@ -117,7 +117,8 @@ and are about calls that finish, so they don't rule out a panic.
 - **Baskets.** Each market in markets.csv is listed once, with a line for every item in basket.csv,
   and a cost that's the exact sum of its prices times their quantities, rounded once. It has a rank
   just if it has every price, and otherwise comes after all those that do. Of two ranked baskets,
-  the one that shows less comes first and ranks higher, and those that show the same share a rank.
+  the one that shows less comes first and ranks higher. If they show the same, they share a rank and
+  come in the order of markets.csv.
 - **Warnings.** A basket's lone items are just those with one counted vendor that week. Its items
   that are set aside are just those that were quoted there that week and have no price, and each
   has the reason described above.
@@ -135,8 +136,8 @@ and are about calls that finish, so they don't rule out a panic.
 - Every reply to REPORT, WITHDRAW, QUOTES, PRICES and BASKETS is compared with a plain model, over
   random reports, withdrawals and edits to the tables. Only that and some examples check that a
   query is given to the right code and its figures are printed correctly. That includes the
-  percentages, that ranks skip no number except after a tie, the order of tied baskets and of the
-  items in a warning, the verdicts in REPORT and QUOTES, and the change in PRICES.
+  percentages, that ranks skip no number except after a tie, the order of the items in a warning,
+  the verdicts in REPORT and QUOTES, and the change in PRICES.
 - That rounding doesn't set aside a lone vendor.
 - A confirmed report or withdrawal survives a crash, a power failure or a bad disk, and staff who
   write at the same time don't disturb each other's quotes.

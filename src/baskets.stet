@@ -75,6 +75,15 @@ pub fn in_order(baskets: [Basket]) -> List<Basket> {
     }
   }
 
+  // Those that cost the same stay in the order that they came in.
+  claim every later, basket in result {
+    every earlier in 0..later {
+      if basket.is_complete and result[earlier].cost == basket.cost {
+        appears_before(baskets, result[earlier], basket)
+      }
+    }
+  }
+
   baskets.sorted_by(
     basket => (not basket.is_complete, if basket.is_complete { basket.cost } else { 0 })
   )

@@ -37,6 +37,7 @@ pub fn ranking(state: State, tables: Tables, week: Week) -> Ranking fails Reject
   }
 
   claim if succeeds { is_in_rank_order(result.standings) }
+  claim if succeeds { lists_ties_as_in(result.standings, tables.markets.keys()) }
 
   // Each market's change is over its own lines, and the overall one is over all of theirs.
   claim if succeeds {
@@ -58,6 +59,7 @@ fn rank(all: [Basket]) -> Ranking {
   }
 
   claim is_in_rank_order(result.standings)
+  claim lists_ties_as_in(result.standings, all.map(basket => basket.market))
   claim changes.is_over(result.overall, all.flat_map(basket => basket.lines))
 
   standings = baskets.in_order(all).map(basket => Standing {
@@ -215,6 +217,16 @@ spec fn is_in_rank_order(standings: [Standing]) -> Bool {
         earlier.rank is some(first)
           and earlier.basket.cost <= later.basket.cost
           and if earlier.basket.cost < later.basket.cost { first < second } else { first == second }
+      }
+    }
+  }
+}
+
+spec fn lists_ties_as_in(standings: [Standing], markets: [Name]) -> Bool {
+  every at, later in standings {
+    every earlier in standings[..at] {
+      if later.rank is not none and earlier.rank == later.rank {
+        appears_before(markets, earlier.basket.market, later.basket.market)
       }
     }
   }
