@@ -17,7 +17,8 @@ None.
    no price, and no others. It never names a vendor.
 10. Two complete baskets share a rank just when they show the same cost, and the one that shows less
     ranks higher.
-11. A client that the server has no room for is told `ERR busy`.
+11. A client that the server has no room for is told `ERR busy`, short of a rush so large that the
+    listener resets some.
 
 ## Other rules
 - A vendor is a stall, so the same name in two markets is two vendors.

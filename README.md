@@ -48,7 +48,8 @@ A date is today in UTC unless it's given, and picks a week from Monday to Sunday
 64 ASCII letters, digits and hyphens, in any case. A listing is `OK n` followed by n lines, and a
 refusal is `ERR word explanation`. If a report or a withdrawal gets `ERR down` or no reply, send it
 again. A withdrawal that had been saved after all then gets `ERR missing`. A client that the server
-has no room for gets `ERR busy` and is closed, and should try again later.
+has no room for gets `ERR busy` and is closed, and should try again later. If very many are turned
+away at the same moment, some may just be reset.
 
 A market's line in BASKETS, ranked or not, ends with up to two warnings about the week that's asked
 for. They list items in the order of basket.csv, and alter no price, cost, rank or change.
@@ -128,8 +129,7 @@ and are about calls that finish, so they don't rule out a panic.
 - **Vendors' names.** Until a connection has given a token that the library accepts, it can't change
   the quotes, or read them except by a query that's open to anyone. Those queries get the same
   reply or refusal, to the byte, whatever the vendors are called. That says nothing of timing. Nor
-  does it hide a price: where a market has one vendor, its price is that vendor's, and BASKETS
-  says that there's only one.
+  does it hide a price: where a market has one vendor, its price is that vendor's.
 
 ## What's only tested
 
