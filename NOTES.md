@@ -19,6 +19,11 @@ None.
     ranks higher.
 11. A client that the server has no room for is told `ERR busy`, short of a rush so large that the
     listener resets some.
+12. A rise compares an item only with itself in the same market, so whatever drops in or out never
+    makes a rise or a fall.
+13. An old price never passes for a new one: it's marked, and is never used in place of a newer
+    week's quotes.
+14. RISES and ITEM change nothing, and answer even when all seven of their weeks are full.
 
 ## Other rules
 - A vendor is a stall, so the same name in two markets is two vendors.
@@ -34,6 +39,13 @@ None.
   vendor in either is set aside.
 - An item whose quotes are all set aside is missing, both from the basket and from the change.
 - Last week is the calendar week before. A market that skipped it has no change.
+- In RISES and ITEM, a slip or an unconverted quote is still a quote. So a week that has only those
+  hides an older price, until they're corrected or withdrawn.
+- `lone=` and `vendors=` are about the latest price alone. Nothing marks a baseline that rests on
+  one vendor or one week.
+- `driver=` goes by the items, so a market whose rise is 0.0% or negative has one if any item rose.
+- `since` is refused as any date is, so one that hasn't begun gets `ERR future`, not `ERR since`.
+  `ERR since` is only given once every word is good.
 - Quotes are saved as they were sent, so editing a table changes past weeks too. To keep them as
   they are, add a dated rate or a new measure. A quote that the tables no longer cover is shown as
   `unconverted` and set aside, or left out if its market or item has gone.
