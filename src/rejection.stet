@@ -8,6 +8,7 @@ pub table Rejection | hint: Str {
   price             | "a price is like 1250.50, above 0 and up to 1000000000, with up to 4 decimals"
   date              | "a date is like 2027-01-07"
   future            | "that day hasn't begun"
+  since             | "the week of since has to be before the week that's asked for"
   market            | "that market isn't in the tables"
   item              | "that item isn't in the basket"
   measure           | "the tables have no such measure of that item in that market"

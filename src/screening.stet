@@ -34,7 +34,7 @@ spec fn is_middle_of(middle: Middle, prices: [UnitPrice]) -> Bool {
 }
 
 // Halfway between the two middles, where half of a millionth is rounded up.
-fn median_of(prices: [UnitPrice]) -> UnitPrice? {
+pub fn median_of(prices: [UnitPrice]) -> UnitPrice? {
   claim (result is none) == prices.is_empty()
   claim if result is some(median) { is_median_of(median, prices) }
   claim result == exact_median(prices)

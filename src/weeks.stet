@@ -28,6 +28,16 @@ pub spec fn Week.week_before(self) -> Week {
   Week(time.date_of_epoch_day(time.epoch_day(@value) - 7))
 }
 
+// That many weeks, going back from this one. There are fewer at the start of the calendar.
+pub fn Week.going_back(self, count: u8) -> List<Week> {
+  var all = List<Week>()
+  for back in 0..Int(count) {
+    if @value.plus_days(-7 * back) is some(monday) { all.push(Week(monday)) }
+  }
+
+  all
+}
+
 // Staff write their local date, which may already be tomorrow in UTC.
 pub fn has_begun_somewhere(day: Date, now: Moment) -> Bool {
   day <= time.date(now + furthest_ahead_of_utc)
