@@ -6,14 +6,14 @@ import ./screening { Reason }
 // A line's cost is exact, so it has the ten decimal places of a unit price times a quantity.
 const cost_per_hundredth = 100_000_000
 
-// One item of the basket, with its price in one market this week and last.
+// One item of the basket, with its price in one market and the earlier one that it's compared with.
 pub data Line {
   item: Name,
   quantity: Quantity,
   price: UnitPrice?,
-  last_price: UnitPrice? = none,
-  is_lone: Bool = false,  // This week's price rests on one counted vendor.
-  aside: Reason? = none,  // Why this week's quotes gave no price.
+  last_price: UnitPrice? = none,  // Last week's, or for a rise the baseline.
+  is_lone: Bool = false,  // The price rests on one counted vendor.
+  aside: Reason? = none,  // Why the week's quotes gave no price.
 }
 
 fn Line.cost(self) -> i128 {

@@ -23,6 +23,12 @@ test "a change is rounded to a tenth, and has no sign if that's zero" {
   expect percent([line(10_000, 9_995)]) == "-0.1%"
 }
 
+test "changes that are shown the same are the same number of tenths" {
+  expect over([line(10_000, each(9_996, 10_004))]).tenths() == 0
+  expect over([line(10_000, each(9_986, 9_995))]).tenths() == -1
+  expect over([line(none, 10_000)]).tenths() is none
+}
+
 test "the largest week's change doesn't overflow" {
   dearest = amounts.max_unit_price
   expect percent(List.filled(200_000, line(1, dearest, quantity: 100_000)))
