@@ -1,5 +1,6 @@
 // The two prices behind a rise: what an item normally cost in a market, and its latest price there.
 import ./amounts { UnitPrice }
+import ./baskets { Line }
 import ./names { Name }
 import ./rejection { Rejection }
 import ./screening { Reason }
@@ -26,6 +27,13 @@ pub data Newest {
 // One item in one market.
 pub data Trend { item: Item, baseline: UnitPrice?, newest: Newest? }
 
+pub fn Trend.latest(self) -> UnitPrice? { @newest?.price }
+
+// The two prices, as a change is worked out from them.
+pub fn Trend.line(self) -> Line {
+  Line { item: @item.name, quantity: @item.quantity, price: @latest(), last_price: @baseline }
+}
+
 // A survey of each week that a period reads, from the newest. They're kept from one market to the
 // next, so that each works out the middle of all the markets' prices just once.
 pub type History { normal: List<Survey>, recent: List<Survey> }
@@ -41,8 +49,14 @@ pub fn History.new(state: State, tables: Tables, period: Period) -> History fail
   }
 }
 
-pub fn History.trend(edit self, market: Name, item: Item) -> Trend {
-  Trend { item, baseline: @baseline(market, item.name), newest: @newest(market, item.name) }
+pub fn History.trends(edit self, market: Name, items: [Item]) -> List<Trend> {
+  var all = List<Trend>()
+  for item in items {
+    baseline = @baseline(market, item.name)
+    all.push(Trend { item, baseline, newest: @newest(market, item.name) })
+  }
+
+  all
 }
 
 fn History.baseline(edit self, market: Name, item: Name) -> UnitPrice? {

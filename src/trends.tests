@@ -17,7 +17,7 @@ fn trend_after(quotes: [(Str, Str, Str)], since: Str, asked: Str = "2027-01-04")
   }
 
   var history = History(saved, supplied, Period { since: week_of(since), week: week_of(asked) })
-  history.trend("hola", supplied.item("maize"))
+  history.trends("hola", [supplied.item("maize")])[0]
 }
 
 test "a baseline is the median of four weeks' prices, however many vendors each week had" {
