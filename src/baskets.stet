@@ -12,8 +12,8 @@ pub data Line {
   quantity: Quantity,
   price: UnitPrice?,
   last_price: UnitPrice? = none,  // Last week's, or for a rise the baseline.
-  is_lone: Bool = false,  // The price rests on one counted vendor.
-  aside: Reason? = none,  // Why the week's quotes gave no price.
+  is_lone: Bool = false,          // The price rests on one counted vendor.
+  aside: Reason? = none,          // Why the week's quotes gave no price.
 }
 
 fn Line.cost(self) -> i128 {

@@ -319,6 +319,45 @@ test "after a measure is taken out of the tables, BASKETS shows what rested on i
   })
 }
 
+test "another vendor and measure make no rise, and taking the measure out leaves no price" {
+  with_server(() => {
+    for report in ["amina maize 125 KES tin 2026-12-07", "baraka maize 3250 KES sack 2027-01-04"] {
+      expect send_as_staff("ann", "REPORT hola {report}").starts_with("OK counted ")
+    }
+
+    request = "ITEM maize 2026-12-07 2027-01-04"
+    expect send("buyer", request).lines()[1]
+      == "hola rank=1 rise=0.0% baseline=0.5 price=0.5 week=2027-01-04 vendors=1"
+
+    rows = sample_sources().measures.lines().filter(row => not row.contains("sack")).join("\n")
+    write_file("tables/measures.csv", rows)
+    kill()
+    start([])
+    expect send("later-buyer", request).lines()[3]
+      == "hola rank=none rise=none baseline=0.5 price=none week=2027-01-04 vendors=0 aside=unconverted"
+  })
+}
+
+test "a buyer's bad words about a rise are refused, and the connection stays open" {
+  with_server(() => {
+    for (request, word) in [
+      ("ITEM maize 2027-01-05 2026-12-07", "since"),
+      ("ITEM", "usage"),
+      ("ITEM maize", "usage"),
+      ("ITEM maize 2026-12-07 2027-01-04 extra", "usage"),
+      ("ITEM ma/ze 2026-12-07", "name"),
+      ("ITEM gold 2026-12-07", "item"),
+      ("ITEM gold 2027-01-05", "item"),
+    ] {
+      expect send("buyer", request).starts_with("ERR {word} ")
+      expect not is_closed("buyer")
+    }
+
+    expect send("buyer", "item Oil 2026-12-07").lines()[0]
+      == "OK 3 since=2026-12-07 week=2027-01-04 rise=none compared=0 unit=USD/litre"
+  })
+}
+
 test "only a connection that has signed in may write, or see vendors' names" {
   with_server(() => {
     expect send_as_staff("ann", "REPORT hola amina maize 1 USD kg").starts_with("OK counted ")
@@ -341,10 +380,12 @@ test "signing in on one connection doesn't sign in another, or the next one from
 // All that a buyer gets back for each command, right or wrong, and for each guess at a vendor.
 fn replies_to_buyer() -> List<Text> {
   var requests: List<Text> = ["BASKETS", "BASKETS 2027-01-03", "BASKETS 0000-01-01"]
+  requests.push("ITEM maize 2027-01-03")
   for name in ["hola", "garsen", "amina", "zawadi"] {
     requests.append([
       "PRICES {name}",
       "PRICES hola {name}",
+      "ITEM {name} 2027-01-03",
       "QUOTES {name} maize",
       "QUOTES hola {name}",
       "REPORT hola {name} maize 1 USD kg 2027-01-04",

@@ -4,6 +4,7 @@ import ./amounts { AskedPrice, Money }
 import ./names { Name }
 import ./rejection { Rejection }
 import ./state { Quote, Stall }
+import ./trends { Period }
 import ./weeks { Week }
 
 pub type Request = login(token: Text) | command(Command) | query(Query)
@@ -13,13 +14,14 @@ pub type Command = report(stall: Stall, quote: Quote) | withdraw(stall: Stall, w
 pub type Query =
   | baskets(week: Week)
   | prices(market: Name, week: Week)
+  | item(item: Name, period: Period)
   | quotes(market: Name, item: Name, week: Week)
 
 // Anyone may read prices, but only staff may write, or see which vendor asks what.
 pub fn Request.is_for_staff(self) -> Bool {
   match self {
     :command(_) | :query(:quotes(_, _, _)) => true
-    :login(_) | :query(:baskets(_) | :prices(_, _)) => false
+    :login(_) | :query(:baskets(_) | :prices(_, _) | :item(_, _)) => false
   }
 }
 
@@ -45,14 +47,20 @@ pub fn parse(line: [u8], now: Moment) -> Request {
       :command(:withdraw(parse_stall(market, vendor, item), parse_week(words[4..], now)))
     ("BASKETS", rest) => :query(:baskets(parse_week(rest, now)))
     ("PRICES", [market, ..]) => :query(:prices(parse_name(market), parse_week(words[2..], now)))
+    ("ITEM", [item, since, ..]) =>
+      :query(:item(parse_name(item), parse_period(since, words[3..], now)))
     ("QUOTES", [market, item, ..]) =>
       :query(:quotes(parse_name(market), parse_name(item), parse_week(words[3..], now)))
-    ("LOGIN" | "REPORT" | "WITHDRAW" | "PRICES" | "QUOTES", _) => fail Rejection.usage
+    ("LOGIN" | "REPORT" | "WITHDRAW" | "PRICES" | "ITEM" | "QUOTES", _) => fail Rejection.usage
     else => fail Rejection.command
   }
 }
 
 fn parse_week(rest: [Str], now: Moment) -> Week { weeks.of(parse_day(rest, now)) }
+
+fn parse_period(since: Str, rest: [Str], now: Moment) -> Period {
+  Period { since: parse_week([since], now), week: parse_week(rest, now) }
+}
 
 fn parse_stall(market: Str, vendor: Str, item: Str) -> Stall {
   Stall { market: parse_name(market), vendor: parse_name(vendor), item: parse_name(item) }

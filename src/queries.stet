@@ -5,9 +5,11 @@ import ./changes { Change }
 import ./comparison { ItemPrice, Ranking, Standing }
 import ./names { Name }
 import ./protocol { Query }
+import ./rises
 import ./state { State }
 import ./survey { Finding, Survey }
 import ./tables { Item, Tables }
+import ./trends { Period }
 import ./weeks { Week }
 
 pub fn run(state: State, tables: Tables, query: Query) -> Text {
@@ -15,6 +17,10 @@ pub fn run(state: State, tables: Tables, query: Query) -> Text {
     :baskets(week) => ranking(tables, week, comparison.ranking(state, tables, week))
     :prices(market, week) =>
       prices(tables, week, comparison.item_prices(state, tables, market, week))
+    :item(name, period) => {
+      item = tables.item(name)
+      item_rises(tables, item, period, rises.ranking(state, tables, [item], period))
+    }
     :quotes(market, item, week) => quotes(state, tables, market, item, week)
   }
 }
@@ -62,6 +68,36 @@ fn price_line(tables: Tables, found: ItemPrice) -> Text {
   price = "price={price_text(line.price)} unit={tables.price_unit(item)}"
   change = changes.over([line]).percent_text()
   "{item.name} {price} vendors={counted} aside={quoted - counted} change={change}"
+}
+
+fn item_rises(tables: Tables, item: Item, period: Period, ranked: rises.Ranking) -> Text {
+  listing(
+    "{rise_heading(period, ranked.overall)} unit={tables.price_unit(item)}",
+    ranked.standings.map(item_line),
+  )
+}
+
+fn item_line(standing: rises.Standing) -> Text {
+  trend = standing.rise.trends[0]
+  both_prices = "baseline={price_text(trend.baseline)} price={price_text(trend.latest())}"
+  source = if trend.newest is some(newest) {
+    aside = newest.aside.map(reason => " aside={reason.name}") else ""
+    "week={newest.week} vendors={newest.vendors}{aside}"
+  } else {
+    "week=none vendors=0"
+  }
+
+  "{rise_text(standing)} {both_prices} {source}"
+}
+
+fn rise_heading(period: Period, overall: Change) -> Text {
+  dates = "since={period.since} week={period.week}"
+  "{dates} rise={overall.percent_text()} compared={overall.compared}"
+}
+
+fn rise_text(standing: rises.Standing) -> Text {
+  rank = standing.rank.map(known => "{known}") else "none"
+  "{standing.rise.market} rank={rank} rise={standing.rise.change.percent_text()}"
 }
 
 fn quotes(state: State, tables: Tables, market: Name, item: Name, week: Week) -> Text {

@@ -271,8 +271,8 @@ test "each item that's set aside has its reason, and a price that's left with on
   ]
 }
 
-test "README.md's example" {
-  var desk = desk_after([
+fn readme_desk() -> Desk {
+  desk_after([
     "hola amina maize 125 KES tin 2026-12-30",
     "hola amina maize 156 KES tin 2027-01-05",
     "hola baraka maize 30 USD sack 2027-01-05",
@@ -281,6 +281,10 @@ test "README.md's example" {
     "hola amina oil 130 KES bottle 2027-01-05",
     "garsen dida maize 65 KES kg 2027-01-06",
   ])
+}
+
+test "README.md's example" {
+  var desk = readme_desk()
   expect desk.lines("BASKETS 2027-01-06") == [
     "OK 3 week=2027-01-04 currency=USD change=+20.0% compared=1",
     "hola rank=1 cost=48.00 change=+20.0% compared=1 lone=beans,oil",
@@ -355,4 +359,65 @@ test "a change comes from the exact sums, even where the shown cost hasn't moved
     desk_after(["hola amina maize 0.0002 USD kg 2027-01-03", "hola amina maize 0.0001 USD kg"])
   expect desk.lines("BASKETS 2027-01-03")[3].contains(" partial=0.01 ")
   expect desk.lines("BASKETS")[3].contains(" change=-50.0% compared=1 partial=0.01 ")
+}
+
+// ## Rises
+
+const then = "2026-12-07"
+const now = "2027-01-04"
+const dates = "{then} {now}"
+
+// One vendor asks these prices, in dollars for a kilogram or a litre, in the order of the basket.
+fn Desk.quote(edit self, market: Str, date: Str, prices: [Str]) {
+  for at, price in prices {
+    item = @tables.basket.values()[at]
+    _ = @send("REPORT {market} amina {item.name} {price} USD {item.unit} {date}")
+  }
+}
+
+test "ITEM shows what it has of each market, even one that it can't compare" {
+  var desk = readme_desk()
+  expect desk.lines("ITEM maize 2026-12-30 2027-01-06") == [
+    "OK 3 since=2026-12-28 week=2027-01-04 rise=+20.0% compared=1 unit=USD/kg",
+    "hola rank=1 rise=+20.0% baseline=0.5 price=0.6 week=2027-01-04 vendors=2",
+    "garissa rank=none rise=none baseline=none price=none week=none vendors=0",
+    "garsen rank=none rise=none baseline=none price=0.5 week=2027-01-04 vendors=1",
+  ]
+}
+
+test "a baseline is the median of the normal week and the three before" {
+  var desk = desk_after([])
+  desk.quote("hola", "2026-11-09", ["0.1"])
+  desk.quote("hola", "2026-11-16", ["0.4"])
+  desk.quote("hola", "2026-11-23", ["0.5"])
+  desk.quote("hola", "2026-11-30", ["0.9"])
+  desk.quote("hola", now, ["1"])
+  expect desk.lines("ITEM maize {dates}")[1]
+    == "hola rank=1 rise=+100.0% baseline=0.5 price=1 week=2027-01-04 vendors=1"
+
+  desk.quote("hola", then, ["0.6"])
+  expect desk.lines("ITEM maize {dates}")[1]
+    == "hola rank=1 rise=+81.8% baseline=0.55 price=1 week=2027-01-04 vendors=1"
+}
+
+test "a price from an earlier week is marked, and one that's three weeks old isn't used" {
+  var desk = desk_after(["hola amina oil 4 USD litre 2026-12-14"])
+  desk.quote("hola", then, ["0.5", "1", "2"])
+  desk.quote("hola", "2026-12-21", ["0.9", "2"])
+  desk.quote("hola", "2026-12-28", ["0.6"])
+  expect desk.lines("ITEM beans {dates}")[1]
+    == "hola rank=1 rise=+100.0% baseline=1 price=2 week=2026-12-21 vendors=1"
+  expect desk.lines("ITEM oil {dates}")[3]
+    == "hola rank=none rise=none baseline=2 price=none week=none vendors=0"
+}
+
+test "last week's price doesn't hide a jump that was set aside" {
+  var desk = desk_after([])
+  for market in markets {
+    for date in [then, "2026-12-28", now] { desk.quote(market, date, ["0.5"]) }
+  }
+
+  desk.quote("hola", now, ["3"])
+  expect desk.lines("ITEM maize {dates}")[3]
+    == "hola rank=none rise=none baseline=0.5 price=none week=2027-01-04 vendors=0 aside=high"
 }
