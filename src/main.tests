@@ -341,6 +341,13 @@ test "another vendor and measure make no rise, and taking the measure out leaves
 test "a buyer's bad words about a rise are refused, and the connection stays open" {
   with_server(() => {
     for (request, word) in [
+      ("RISES 2027-01-04 2027-01-06", "since"),
+      ("RISES 2027-01-04", "since"),
+      ("RISES", "usage"),
+      ("RISES 2026-12-07 2027-01-04 extra", "usage"),
+      ("RISES 2026-02-30", "date"),
+      ("RISES 2026-12-07 2999-01-01", "future"),
+      ("RISES 2999-01-01", "future"),
       ("ITEM maize 2027-01-05 2026-12-07", "since"),
       ("ITEM", "usage"),
       ("ITEM maize", "usage"),
@@ -353,6 +360,10 @@ test "a buyer's bad words about a rise are refused, and the connection stays ope
       expect not is_closed("buyer")
     }
 
+    expect send("buyer", "RISES 2027-01-03 2027-01-04").lines()[0]
+      == "OK 3 since=2026-12-28 week=2027-01-04 rise=none compared=0"
+    expect send("buyer", "RISES 2026-12-07").lines()[0]
+      == "OK 3 since=2026-12-07 week=2027-01-04 rise=none compared=0"
     expect send("buyer", "item Oil 2026-12-07").lines()[0]
       == "OK 3 since=2026-12-07 week=2027-01-04 rise=none compared=0 unit=USD/litre"
   })
@@ -380,7 +391,7 @@ test "signing in on one connection doesn't sign in another, or the next one from
 // All that a buyer gets back for each command, right or wrong, and for each guess at a vendor.
 fn replies_to_buyer() -> List<Text> {
   var requests: List<Text> = ["BASKETS", "BASKETS 2027-01-03", "BASKETS 0000-01-01"]
-  requests.push("ITEM maize 2027-01-03")
+  requests.append(["RISES 2027-01-03", "RISES 2027-01-04", "ITEM maize 2027-01-03"])
   for name in ["hola", "garsen", "amina", "zawadi"] {
     requests.append([
       "PRICES {name}",

@@ -14,6 +14,7 @@ pub type Command = report(stall: Stall, quote: Quote) | withdraw(stall: Stall, w
 pub type Query =
   | baskets(week: Week)
   | prices(market: Name, week: Week)
+  | rises(period: Period)
   | item(item: Name, period: Period)
   | quotes(market: Name, item: Name, week: Week)
 
@@ -21,7 +22,7 @@ pub type Query =
 pub fn Request.is_for_staff(self) -> Bool {
   match self {
     :command(_) | :query(:quotes(_, _, _)) => true
-    :login(_) | :query(:baskets(_) | :prices(_, _) | :item(_, _)) => false
+    :login(_) | :query(:baskets(_) | :prices(_, _) | :rises(_) | :item(_, _)) => false
   }
 }
 
@@ -47,11 +48,13 @@ pub fn parse(line: [u8], now: Moment) -> Request {
       :command(:withdraw(parse_stall(market, vendor, item), parse_week(words[4..], now)))
     ("BASKETS", rest) => :query(:baskets(parse_week(rest, now)))
     ("PRICES", [market, ..]) => :query(:prices(parse_name(market), parse_week(words[2..], now)))
+    ("RISES", [since, ..]) => :query(:rises(parse_period(since, words[2..], now)))
     ("ITEM", [item, since, ..]) =>
       :query(:item(parse_name(item), parse_period(since, words[3..], now)))
     ("QUOTES", [market, item, ..]) =>
       :query(:quotes(parse_name(market), parse_name(item), parse_week(words[3..], now)))
-    ("LOGIN" | "REPORT" | "WITHDRAW" | "PRICES" | "ITEM" | "QUOTES", _) => fail Rejection.usage
+    ("LOGIN" | "REPORT" | "WITHDRAW" | "PRICES" | "RISES" | "ITEM" | "QUOTES", _) =>
+      fail Rejection.usage
     else => fail Rejection.command
   }
 }

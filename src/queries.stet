@@ -6,6 +6,7 @@ import ./comparison { ItemPrice, Ranking, Standing }
 import ./names { Name }
 import ./protocol { Query }
 import ./rises
+import ./screening { Reason }
 import ./state { State }
 import ./survey { Finding, Survey }
 import ./tables { Item, Tables }
@@ -17,6 +18,8 @@ pub fn run(state: State, tables: Tables, query: Query) -> Text {
     :baskets(week) => ranking(tables, week, comparison.ranking(state, tables, week))
     :prices(market, week) =>
       prices(tables, week, comparison.item_prices(state, tables, market, week))
+    :rises(period) =>
+      basket_rises(period, rises.ranking(state, tables, tables.basket.values(), period))
     :item(name, period) => {
       item = tables.item(name)
       item_rises(tables, item, period, rises.ranking(state, tables, [item], period))
@@ -43,16 +46,17 @@ fn basket_line(standing: Standing) -> Text {
     "rank=none cost=none {change} partial={cost} missing={basket.missing_items().join(",")}"
   }
 
-  "{basket.market} {figures}{warnings_text(basket)}"
+  "{basket.market} {figures}{warnings_text(basket.lone_items(), basket.items_set_aside())}"
 }
 
-fn warnings_text(basket: Basket) -> Text {
-  lone = basket.lone_items()
-  aside = basket.items_set_aside().map(((item, reason)) => "{item}:{reason.name}")
-  var text = ""
-  if not lone.is_empty() { text.add(" lone={lone.join(",")}") }
-  if not aside.is_empty() { text.add(" aside={aside.join(",")}") }
-  text
+fn warnings_text(lone: [Name], aside: [(Name, Reason)]) -> Text {
+  reasons = aside.map(((item, reason)) => "{item}:{reason.name}")
+  field("lone", lone.join(",")) + field("aside", reasons.join(","))
+}
+
+// A field at the end of a line, which is left out if it's empty.
+fn field(name: Str, value: Str) -> Text {
+  if value.is_empty() { "" } else { " {name}={value}" }
 }
 
 fn change_text(change: Change) -> Text {
@@ -70,6 +74,20 @@ fn price_line(tables: Tables, found: ItemPrice) -> Text {
   "{item.name} {price} vendors={counted} aside={quoted - counted} change={change}"
 }
 
+fn basket_rises(period: Period, ranked: rises.Ranking) -> Text {
+  listing(rise_heading(period, ranked.overall), ranked.standings.map(rise_line))
+}
+
+fn rise_line(standing: rises.Standing) -> Text {
+  rise = standing.rise
+  stale = rise.stale_items().map(((item, weeks_old)) => "{item}:{weeks_old}")
+  "{rise_text(standing)} compared={rise.change.compared}"
+    + field("driver", rise.driver() else "")
+    + field("missing", rise.missing_items().join(","))
+    + field("stale", stale.join(","))
+    + warnings_text(rise.lone_items(), rise.items_set_aside())
+}
+
 fn item_rises(tables: Tables, item: Item, period: Period, ranked: rises.Ranking) -> Text {
   listing(
     "{rise_heading(period, ranked.overall)} unit={tables.price_unit(item)}",
@@ -81,7 +99,7 @@ fn item_line(standing: rises.Standing) -> Text {
   trend = standing.rise.trends[0]
   both_prices = "baseline={price_text(trend.baseline)} price={price_text(trend.latest())}"
   source = if trend.newest is some(newest) {
-    aside = newest.aside.map(reason => " aside={reason.name}") else ""
+    aside = field("aside", newest.aside?.name else "")
     "week={newest.week} vendors={newest.vendors}{aside}"
   } else {
     "week=none vendors=0"

@@ -375,13 +375,33 @@ fn Desk.quote(edit self, market: Str, date: Str, prices: [Str]) {
   }
 }
 
-test "ITEM shows what it has of each market, even one that it can't compare" {
+test "RISES and ITEM show what they have of each market, even one that they can't compare" {
   var desk = readme_desk()
+  expect desk.lines("RISES 2026-12-30 2027-01-06") == [
+    "OK 3 since=2026-12-28 week=2027-01-04 rise=+20.0% compared=1",
+    "hola rank=1 rise=+20.0% compared=1 driver=maize missing=beans,oil",
+    "garissa rank=none rise=none compared=0 missing=maize,beans,oil",
+    "garsen rank=none rise=none compared=0 missing=maize,beans,oil",
+  ]
   expect desk.lines("ITEM maize 2026-12-30 2027-01-06") == [
     "OK 3 since=2026-12-28 week=2027-01-04 rise=+20.0% compared=1 unit=USD/kg",
     "hola rank=1 rise=+20.0% baseline=0.5 price=0.6 week=2027-01-04 vendors=2",
     "garissa rank=none rise=none baseline=none price=none week=none vendors=0",
     "garsen rank=none rise=none baseline=none price=0.5 week=2027-01-04 vendors=1",
+  ]
+}
+
+test "a market that lacks an item is ranked by the rise in those that it has" {
+  var desk = desk_after([])
+  for market in markets { desk.quote(market, then, ["0.5", "1", "2"]) }
+  desk.quote("garissa", now, ["0.45", "1", "2"])
+  desk.quote("garsen", now, ["0.6", "1", "3"])
+  desk.quote("hola", now, ["1", "1.5"])
+  expect desk.lines("RISES {dates}") == [
+    "OK 3 since=2026-12-07 week=2027-01-04 rise=+30.2% compared=8",
+    "hola rank=1 rise=+85.7% compared=2 driver=maize missing=oil lone=maize,beans",
+    "garsen rank=2 rise=+20.9% compared=3 driver=maize lone=maize,beans,oil",
+    "garissa rank=3 rise=-5.8% compared=3 lone=maize,beans,oil",
   ]
 }
 
@@ -405,6 +425,9 @@ test "a price from an earlier week is marked, and one that's three weeks old isn
   desk.quote("hola", then, ["0.5", "1", "2"])
   desk.quote("hola", "2026-12-21", ["0.9", "2"])
   desk.quote("hola", "2026-12-28", ["0.6"])
+  expect desk.lines("RISES {dates}")[1]
+    == "hola rank=1 rise=+42.9% compared=2 driver=beans missing=oil stale=maize:1,beans:2 lone=maize,beans"
+  expect desk.lines("RISES 2026-12-28 {now}")[0].ends_with(" rise=none compared=0")
   expect desk.lines("ITEM beans {dates}")[1]
     == "hola rank=1 rise=+100.0% baseline=1 price=2 week=2026-12-21 vendors=1"
   expect desk.lines("ITEM oil {dates}")[3]
@@ -420,4 +443,52 @@ test "last week's price doesn't hide a jump that was set aside" {
   desk.quote("hola", now, ["3"])
   expect desk.lines("ITEM maize {dates}")[3]
     == "hola rank=none rise=none baseline=0.5 price=none week=2027-01-04 vendors=0 aside=high"
+  expect desk.lines("RISES {dates}") == [
+    "OK 3 since=2026-12-07 week=2027-01-04 rise=0.0% compared=2",
+    "garissa rank=1 rise=0.0% compared=1 missing=beans,oil lone=maize",
+    "garsen rank=1 rise=0.0% compared=1 missing=beans,oil lone=maize",
+    "hola rank=none rise=none compared=0 missing=maize,beans,oil aside=maize:high",
+  ]
+
+  _ = desk.send("REPORT hola baraka maize 3.2 USD kg {now}")
+  expect desk.lines("RISES {dates}")[1..] == [
+    "hola rank=1 rise=+520.0% compared=1 driver=maize missing=beans,oil",
+    "garissa rank=2 rise=0.0% compared=1 missing=beans,oil lone=maize",
+    "garsen rank=2 rise=0.0% compared=1 missing=beans,oil lone=maize",
+  ]
+
+  for vendor in ["amina", "baraka"] { _ = desk.send("WITHDRAW hola {vendor} maize {now}") }
+  expect desk.lines("RISES {dates}")[3]
+    == "hola rank=1 rise=0.0% compared=1 missing=beans,oil stale=maize:1 lone=maize"
+}
+
+test "rises that show the same share a rank, but the driver goes by exact sums" {
+  var desk = desk_after([])
+  for market in markets { desk.quote(market, then, ["0.5", "1"]) }
+  desk.quote("garissa", now, ["0.5", "1"])
+  desk.quote("garsen", now, ["0.6", "1.5"])
+  desk.quote("hola", now, ["0.6", "1.501"])
+  expect desk.lines("RISES {dates}") == [
+    "OK 3 since=2026-12-07 week=2027-01-04 rise=+19.1% compared=6",
+    "garsen rank=1 rise=+28.6% compared=2 driver=maize missing=oil lone=maize,beans",
+    "hola rank=1 rise=+28.6% compared=2 driver=beans missing=oil lone=maize,beans",
+    "garissa rank=3 rise=0.0% compared=2 missing=oil lone=maize,beans",
+  ]
+}
+
+test "a basket that fell has a driver if an item rose, and only compared items are stale or lone" {
+  var desk = desk_after(["hola amina oil 9 USD litre 2026-12-28"])
+  desk.quote("hola", then, ["1", "1"])
+  desk.quote("hola", now, ["0.5", "2"])
+  expect desk.lines("RISES {dates}")[1]
+    == "hola rank=1 rise=-25.0% compared=2 driver=beans missing=oil lone=maize,beans"
+}
+
+test "an earlier week's reason is given, even for an item with no baseline" {
+  var desk =
+    desk_after(["hola amina oil 2 USD litre 2026-12-21", "hola baraka oil 9 USD litre 2026-12-21"])
+  expect desk.lines("RISES {dates}")[3]
+    == "hola rank=none rise=none compared=0 missing=maize,beans,oil aside=oil:split"
+  expect desk.lines("ITEM oil {dates}")[3]
+    == "hola rank=none rise=none baseline=none price=none week=2026-12-21 vendors=0 aside=split"
 }

@@ -3,6 +3,7 @@ import ./baskets { Line }
 import ./changes { Change }
 import ./names { Name }
 import ./rejection { Rejection }
+import ./screening { Reason }
 import ./state { State }
 import ./tables { Item, Tables }
 import ./trends { History, Period, Trend }
@@ -17,6 +18,35 @@ pub type Rise {
 fn Rise.new(market: Name, take trends: List<Trend>) -> Rise {
   change = changes.over(trends.map(trend => trend.line()))
   Rise { market, trends, change }
+}
+
+// The item that added the most money to the basket, if any rose. The first wins a tie.
+pub fn Rise.driver(self) -> Name? {
+  top = try @trends.max_by(trend => trend.added_cost())
+  if top.added_cost() > 0 { top.item.name } else { none }
+}
+
+pub fn Rise.missing_items(self) -> List<Name> {
+  @trends.filter(trend => not trend.is_compared()).map(trend => trend.item.name)
+}
+
+// Each comes with how many weeks old its latest price is.
+pub fn Rise.stale_items(self) -> List<(Name, Size)> {
+  @trends.filter_map(trend => {
+    newest = try trend.newest
+    is_stale = trend.is_compared() and newest.weeks_old > 0
+    if is_stale { (trend.item.name, newest.weeks_old) } else { none }
+  })
+}
+
+pub fn Rise.lone_items(self) -> List<Name> {
+  @trends
+    .filter(trend => trend.is_compared() and trend.newest?.vendors == 1)
+    .map(trend => trend.item.name)
+}
+
+pub fn Rise.items_set_aside(self) -> List<(Name, Reason)> {
+  @trends.filter_map(trend => (trend.newest?.aside).map(reason => (trend.item.name, reason)))
 }
 
 pub data Standing { rise: Rise, rank: Int? }

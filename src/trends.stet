@@ -29,6 +29,15 @@ pub data Trend { item: Item, baseline: UnitPrice?, newest: Newest? }
 
 pub fn Trend.latest(self) -> UnitPrice? { @newest?.price }
 
+pub fn Trend.is_compared(self) -> Bool { @baseline is not none and @latest() is not none }
+
+// How much more the basket's quantity costs than at the baseline, exactly. It's 0 unless compared.
+pub fn Trend.added_cost(self) -> i128 {
+  baseline = @baseline else return 0
+  latest = @latest() else return 0
+  i128(latest - baseline) * @item.quantity.units
+}
+
 // The two prices, as a change is worked out from them.
 pub fn Trend.line(self) -> Line {
   Line { item: @item.name, quantity: @item.quantity, price: @latest(), last_price: @baseline }
