@@ -1,6 +1,7 @@
 // Compares every command's reply with a plain model, which keeps every report as it was sent and
 // follows the words of README.md and NOTES.md.
 import sim
+import time { Date }
 import ./commands
 import ./fixtures { january }
 import ./protocol
@@ -16,7 +17,7 @@ type Measure = kg | tin | sack
 
 data MeasureRow { item: Item, measure: Measure, market: Market?, kilograms: Int }
 
-// Days are those of January 2027, so the weeks begin on -3, 4 and 11.
+// Day 1 is January 1, 2027, so the weeks begin on -3, 4, 11 and so on.
 data RateRow { from: Int, shillings: Int }
 
 data Setup {
@@ -101,9 +102,9 @@ data Report {
 }
 
 // Under the first tables, the prices tie, and fall on and just past the limits of a slip.
-fn random_report(vendor_count: Int) -> Report {
+fn random_report(vendor_count: Int, days: [Int]) -> Report {
   (market, item, measure) = (sim.one_of(Market.all), sim.one_of(Item.all), sim.one_of(Measure.all))
-  (day, is_in_shillings) = (sim.one_of([1, 3, 4, 7, 10, 11]), Sim.below(2) == 0)
+  (day, is_in_shillings) = (sim.one_of(days), Sim.below(2) == 0)
   cents = sim.one_of([10, 100, 100, 120, 150, 300, 301, 500, 501, 1_000])
     * (Setup {}.kilograms(market, item, measure) else 1)
     * if is_in_shillings { Setup {}.shillings(day) else 1 } else { 1 }
@@ -116,13 +117,11 @@ fn Report.currency(self) -> Str {
   if @is_in_shillings { "KES" } else { "USD" }
 }
 
-fn monday_of(day: Int) -> Int {
-  if day < 4 { -3 } else if day < 11 { 4 } else { 11 }
-}
+fn date_of(day: Int) -> Date { january(1).plus_days(day - 1) else panic("that's a date") }
 
-fn week_text(monday: Int) -> Text {
-  if monday < 1 { "2026-12-28" } else { "{january(monday)}" }
-}
+fn monday_of(day: Int) -> Int { day - (day + 3) % 7 }
+
+fn week_text(monday: Int) -> Text { "{date_of(monday)}" }
 
 fn decimal(cents: Int) -> Text { "{cents / 100}.{(cents % 100).zero_pad(2)}" }
 
@@ -198,9 +197,14 @@ fn Model.change(self, monday: Int, markets: [Market], basket: [(Item, Int)]) -> 
   }
 
   if compared == 0 { return ("none", 0) }
-  tenths = (F64(1_000 * (now - before)) / F64(before)).round()
+  (percent_text(in_tenths(before, now)), compared)
+}
+
+fn in_tenths(before: Int, now: Int) -> F64 { (F64(1_000 * (now - before)) / F64(before)).round() }
+
+fn percent_text(tenths: F64) -> Text {
   sign = if tenths > 0.0 { "+" } else if tenths < 0.0 { "-" } else { "" }
-  ("{sign}{(tenths.abs() / 10.0).to_fixed(1)}%", compared)
+  "{sign}{(tenths.abs() / 10.0).to_fixed(1)}%"
 }
 
 // ## Replies
@@ -310,13 +314,120 @@ fn Model.baskets(self, monday: Int) -> Text {
   reply + unranked
 }
 
+// ## Rises
+
+// What's known of one item in one market. `newest` is the Monday of the newest week with a quote.
+data Pair { item: Item, quantity: Int, baseline: Int?, newest: Int?, latest: Int? }
+
+fn Model.pair(self, since: Int, monday: Int, market: Market, item: Item, quantity: Int) -> Pair {
+  baseline = median([0, 7, 14, 21].filter_map(days => @price(since - days, market, item)))
+  newest = @log
+    .filter(report => report.market == market and report.item == item)
+    .map(report => monday_of(report.day))
+    .filter(week => week > since and monday - 14 <= week <= monday)
+    .max()
+  latest = if newest is some(week) { @price(week, market, item) } else { none }
+  Pair { item, quantity, baseline, newest, latest }
+}
+
+fn Pair.is_compared(self) -> Bool { @baseline is not none and @latest is not none }
+
+fn rise_of(pairs: [Pair]) -> F64? {
+  compared = pairs.filter(pair => pair.is_compared())
+  if compared.is_empty() { return none }
+  in_tenths(
+    compared.sum(pair => (pair.baseline else 0) * pair.quantity),
+    compared.sum(pair => (pair.latest else 0) * pair.quantity),
+  )
+}
+
+fn rise_text(pairs: [Pair]) -> Text { "rise={rise_of(pairs).map(percent_text) else "none"}" }
+
+// What RISES and ITEM have in common. `rest` gives the end of a market's line.
+fn Model.by_rise(
+  self,
+  since: Int,
+  monday: Int,
+  basket: [(Item, Int)],
+  heading_end: Str,
+  rest: fn(Market, [Pair]) -> Text,
+) -> Text {
+  if since >= monday { return "ERR since" }
+
+  var all = List<Pair>(), ranked = List<(F64, Market, Text)>(), unranked = ""
+  for market in @setup.markets {
+    pairs = basket.map(((item, quantity)) => @pair(since, monday, market, item, quantity))
+    all.extend(pairs)
+    figures = "{rise_text(pairs)} {rest(market, pairs)}"
+    if rise_of(pairs) is some(rise) {
+      ranked.insert(ranked.count(other => other.0 >= rise), (rise, market, figures))
+    } else {
+      unranked.add("\n{market.name} rank=none {figures}")
+    }
+  }
+
+  var reply = "OK {@setup.markets.size} since={week_text(since)} week={week_text(monday)}"
+  reply.add(" {rise_text(all)} compared={all.count(pair => pair.is_compared())}{heading_end}")
+  for (rise, market, figures) in ranked {
+    reply.add("\n{market.name} rank={1 + ranked.count(other => other.0 > rise)} {figures}")
+  }
+
+  reply + unranked
+}
+
+fn Model.rises(self, since: Int, monday: Int) -> Text {
+  @by_rise(since, monday, @setup.basket, "", (market, pairs) => {
+    var fields = Map<Text, List<Text>>(), most_added = 0
+    for name in ["driver", "missing", "stale", "lone", "aside"] { fields[name] = [] }
+    for pair in pairs {
+      name = pair.item.name
+      if not pair.is_compared() { fields.get_or_insert("missing", []).push(name) }
+      week = pair.newest else continue
+      if pair.latest is none {
+        fields.get_or_insert("aside", []).push("{name}:{@reason(week, market, pair.item)}")
+      }
+
+      added = ((pair.latest else continue) - (pair.baseline else continue)) * pair.quantity
+      if added > most_added {
+        most_added = added
+        fields["driver"] = [name]
+      }
+
+      if week < monday {
+        fields.get_or_insert("stale", []).push("{name}:{(monday - week) / 7}")
+      }
+
+      if @counted(week, market, pair.item).size == 1 { fields.get_or_insert("lone", []).push(name) }
+    }
+
+    var text = "compared={pairs.count(pair => pair.is_compared())}"
+    for name, items in fields {
+      if not items.is_empty() { text.add(" {name}={items.join(",")}") }
+    }
+
+    text
+  })
+}
+
+fn Model.item(self, since: Int, monday: Int, item: Item) -> Text {
+  if not @setup.has_item(item) { return "ERR item" }
+
+  @by_rise(since, monday, [(item, 1)], " unit=USD/kg", (market, pairs) => {
+    pair = pairs[0]
+    prices = "baseline={price_text(pair.baseline)} price={price_text(pair.latest)}"
+    week = pair.newest else return "{prices} week=none vendors=0"
+    aside = if pair.latest is none { " aside={@reason(week, market, item)}" } else { "" }
+    "{prices} week={week_text(week)} vendors={@counted(week, market, item).size}{aside}"
+  })
+}
+
 // ## The comparison
 
 type Server { saved: State = State(), supplied: Tables }
 
 fn Server.send(edit self, line: Str) -> Text {
   {
-    match protocol.parse(line, january(11).start_of_day()) {
+    match protocol.parse(line, date_of(70).start_of_day()) {
       :login(_) => panic("main.tests has the tests of signing in")
       :query(query) => queries.run(@saved, @supplied, query)
       :command(command) => commands.run(edit @saved, @supplied, command)
@@ -332,7 +443,7 @@ test "every reply agrees with a plain model, as quotes come and go and the table
   simulate(() => {
     var model = Model {}, server = Server { supplied: Setup {}.supplied() }
     for _ in 0..100 {
-      report = random_report(vendor_count)
+      report = random_report(vendor_count, [1, 3, 4, 7, 10, 11])
       (market, item) = (report.market, report.item)
       (date, monday) = (january(report.day), monday_of(report.day))
       match Sim.below(12) {
@@ -353,6 +464,40 @@ test "every reply agrees with a plain model, as quotes come and go and the table
       expect server.send("PRICES {market.name} {date}") == model.prices(monday, market)
       expect server.send("BASKETS {date}") == model.baskets(monday)
       if monday != 4 { expect server.send("BASKETS 2027-01-10") == model.baskets(4) }
+    }
+  })
+}
+
+// The quotes are spread over nine weeks, so that some lie on each side of every edge.
+test "RISES and ITEM agree with a plain model, as quotes come and go and the tables are edited" {
+  vendor_count = each(1, 3)
+  days = List.filled_by(59, n => n + 1)
+  simulate(() => {
+    var model = Model {}, server = Server { supplied: Setup {}.supplied() }
+    for _ in 0..12 {
+      for _ in 0..12 {
+        report = random_report(vendor_count, days)
+        (stall, date) = (report.stall(), date_of(report.day))
+        if Sim.below(6) == 0 {
+          expect server.send("WITHDRAW {stall} {date}")
+            == model.withdraw(stall, monday_of(report.day))
+        } else {
+          asked = "{decimal(report.cents)} {report.currency()} {report.measure.name}"
+          expect server.send("REPORT {stall} {asked} {date}") == model.report(report)
+        }
+      }
+
+      if Sim.below(3) == 0 {
+        model.setup = random_setup()
+        server.supplied = model.setup.supplied()
+      }
+
+      (first, item) = (1 + Sim.below(35), sim.one_of(Item.all))
+      last = max(first - 3 + Sim.below(39), 1)
+      dates = "{date_of(first)} {date_of(last)}"
+      (since, monday) = (monday_of(first), monday_of(last))
+      expect server.send("RISES {dates}") == model.rises(since, monday)
+      expect server.send("ITEM {item.name} {dates}") == model.item(since, monday, item)
     }
   })
 }
