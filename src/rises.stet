@@ -11,13 +11,13 @@ import ./trends { History, Period, Trend }
 // One market's rise, over the whole basket or over one item.
 pub type Rise {
   pub readonly market: Name,
-  pub readonly trends: List<Trend>,
+  pub readonly trends: Frozen<List<Trend>>,  // so that ranking the markets doesn't copy them
   pub readonly change: Change,
 }
 
 fn Rise.new(market: Name, take trends: List<Trend>) -> Rise {
   change = changes.over(trends.map(trend => trend.line()))
-  Rise { market, trends, change }
+  Rise { market, trends: Frozen.of(trends), change }
 }
 
 // The item that added the most money to the basket, if any rose. The first wins a tie.
