@@ -1,8 +1,8 @@
-// Runs the built server on real sockets. 100 clients fill a week to its quota of 200,000 quotes,
-// and the answers have to be right, and the same after the server is killed.
+// Runs the built server on real sockets. 100 clients fill seven weeks to their quota of 200,000
+// quotes each, and the answers have to be right, and the same after the server is killed.
 //
-// It can take over a minute. Run it in an empty folder, with the server's path in PROGRAM and a
-// free port in PORT.
+// It takes a few minutes. Run it in an empty folder, with the server's path in PROGRAM and a free
+// port in PORT.
 import exec
 import io
 import net
@@ -15,6 +15,10 @@ const token = "a-token-for-the-tests"
 const market_count = 100
 const item_count = 10
 const vendor_count = 200
+
+const later_weeks: List<Text> = [
+  "2024-01-15", "2024-01-22", "2024-01-29", "2024-02-05", "2024-02-12", "2024-02-19",
+]
 
 fn write_tables() {
   markets = List.filled_by(market_count, n => "m{n}").join("\n")
@@ -50,6 +54,7 @@ fn check(line: Str, beginning: Str) {
 }
 
 // Market n asks 100 + n dollars for everything, which is twice what one vendor did the week before.
+// In each later week it asks 100 more.
 fn fill_market(port: net.Port, market: Int) {
   for item in 0..item_count {
     var reports = List.filled_by(
@@ -57,11 +62,38 @@ fn fill_market(port: net.Port, market: Int) {
       vendor => "REPORT m{market} v{vendor} i{item} {100 + market} USD kg 2024-01-08",
     )
     reports.push("REPORT m{market} v0 i{item} {F64(100 + market) / 2.0} USD kg 2024-01-01")
+    for at, date in later_weeks {
+      price = 200 + 100 * at + market
+      for vendor in 0..vendor_count {
+        reports.push("REPORT m{market} v{vendor} i{item} {price} USD kg {date}")
+      }
+    }
+
     for reply in ask(port, reports, reports.size) { check(reply, "OK counted ") }
   }
 }
 
+// Market n's baseline is 250 + n, and its latest price is 700 + n.
+fn check_rises(port: net.Port) {
+  rises = ask(port, ["RISES 2024-01-29 2024-02-19"], market_count + 2)
+  item = ask(port, ["ITEM i9 2024-01-29 2024-02-19"], market_count + 2)
+  heading = "OK 101 since=2024-01-29 week=2024-02-19 rise=+150.3%"
+  check(rises[0], "{heading} compared=1000")
+  check(item[0], "{heading} compared=100 unit=USD/kg")
+  for n in 0..market_count {
+    tenths = (900_000 / (250 + n) + 1) / 2
+    start = "m{n} rank={n + 1} rise=+{tenths / 10}.{tenths % 10}%"
+    check(rises[n + 1], "{start} compared=10 driver=i0")
+    check(item[n + 1], "{start} baseline={250 + n} price={700 + n} week=2024-02-19 vendors=200")
+  }
+
+  check(rises[market_count + 1], "late rank=none rise=none compared=0 missing=i0,")
+  check(item[market_count + 1], "late rank=none rise=none baseline=none price=none week=none ")
+}
+
 fn check_answers(port: net.Port) {
+  check_rises(port)
+
   baskets = ask(port, ["BASKETS 2024-01-08"], market_count + 2)
   check(baskets[0], "OK 101 week=2024-01-08 currency=USD change=+100.0% compared=1000")
   for n in 0..market_count {
