@@ -1,4 +1,5 @@
 // The two prices behind a rise: what an item normally cost in a market, and its latest price there.
+import time
 import ./amounts { UnitPrice }
 import ./baskets { Line }
 import ./names { Name }
@@ -45,22 +46,48 @@ pub fn Trend.line(self) -> Line {
 
 // A survey of each week that a period reads, from the newest. They're kept from one market to the
 // next, so that each works out the middle of all the markets' prices just once.
-pub type History { normal: List<Survey>, recent: List<Survey> }
+pub type History {
+  pub readonly state: read State,
+  pub readonly tables: read Tables,
+  pub readonly period: Period,
+  normal: List<Survey>,
+  recent: List<Survey>,
+}
+  claim are_surveys_of(@normal, @state, @tables, weeks_of_baseline(@period))
+  claim are_surveys_of(@recent, @state, @tables, weeks_of_latest(@period))
 
 pub fn History.new(state: State, tables: Tables, period: Period) -> History fails Rejection {
+  claim if period.since.value < period.week.value {
+    succeeds and result.is_of(state, tables, period)
+  } else {
+    fails :since
+  }
+
   if period.since.value >= period.week.value { fail Rejection.since }
 
   normal = period.since.going_back(baseline_weeks)
   recent = period.week.going_back(recent_weeks).filter(week => week.value > period.since.value)
   History {
+    state,
+    tables,
+    period,
     normal: normal.map(week => Survey(state, tables, week)),
     recent: recent.map(week => Survey(state, tables, week)),
   }
 }
 
 pub fn History.trends(edit self, market: Name, items: [Item]) -> List<Trend> {
+  spec state = old @state
+  spec tables = old @tables
+  spec period = old @period
+  claim @is_of(state, tables, period)
+  claim result == trends_of(state, tables, period, market, items)
+
   var all = List<Trend>()
-  for item in items {
+  for done, item in items {
+    invariant @is_of(state, tables, period)
+    invariant all == trends_of(state, tables, period, market, items[..done])
+
     baseline = @baseline(market, item.name)
     all.push(Trend { item, baseline, newest: @newest(market, item.name) })
   }
@@ -69,8 +96,19 @@ pub fn History.trends(edit self, market: Name, items: [Item]) -> List<Trend> {
 }
 
 fn History.baseline(edit self, market: Name, item: Name) -> UnitPrice? {
+  spec state = old @state
+  spec tables = old @tables
+  spec period = old @period
+  claim @is_of(state, tables, period)
+  claim result == baseline_of(state, tables, period, market, item)
+
+  spec normal = weeks_of_baseline(period)
   var prices = List<UnitPrice>()
-  for edit one_week in @normal {
+  for done, edit one_week in @normal {
+    invariant are_surveys_of(@normal, state, tables, normal)
+    invariant prices
+      == normal[..done].filter_map(week => survey.price_of(state, tables, week, market, item))
+
     if one_week.price(market, item).median is some(price) { prices.push(price) }
   }
 
@@ -80,7 +118,17 @@ fn History.baseline(edit self, market: Name, item: Name) -> UnitPrice? {
 // This stops at the first week with a quote, even if that gives no price, since an older price
 // could hide the jump.
 fn History.newest(edit self, market: Name, item: Name) -> Newest? {
+  spec state = old @state
+  spec tables = old @tables
+  spec period = old @period
+  claim @is_of(state, tables, period)
+  claim result == newest_of(state, tables, period, market, item)
+
+  spec recent = weeks_of_latest(period)
   for weeks_old, edit one_week in @recent {
+    invariant are_surveys_of(@recent, state, tables, recent)
+    invariant every week in recent[..weeks_old] { not is_quoted(state, week, market, item) }
+
     found = one_week.price(market, item)
     if found.findings.is_empty() { continue }
 
@@ -94,4 +142,96 @@ fn History.newest(edit self, market: Name, item: Name) -> Newest? {
   }
 
   none
+}
+
+// ## What the claims mean by the two prices
+
+pub spec fn History.is_of(self, state: State, tables: Tables, period: Period) -> Bool {
+  identical(@state, state) and identical(@tables, tables) and @period == period
+}
+
+spec fn are_surveys_of(surveys: [Survey], state: State, tables: Tables, all: [Week]) -> Bool {
+  surveys.size == all.size
+    and every at, one_week in surveys { one_week.is_of(state, tables, all[at]) }
+}
+
+// These two have the numbers from README.md, and not the constants that they check.
+spec fn weeks_of_baseline(period: Period) -> [Week] { period.since.going_back(4) }
+
+spec fn weeks_of_latest(period: Period) -> [Week] {
+  period.week.going_back(3).filter(week => week.value > period.since.value)
+}
+
+// Both of an item's prices are its own, in that one market.
+pub spec fn trends_of(
+  state: State,
+  tables: Tables,
+  period: Period,
+  market: Name,
+  items: [Item],
+) -> [Trend] {
+  items.map(item => Trend {
+    item,
+    baseline: baseline_of(state, tables, period, market, item.name),
+    newest: newest_of(state, tables, period, market, item.name),
+  })
+}
+
+spec fn baseline_of(
+  state: State,
+  tables: Tables,
+  period: Period,
+  market: Name,
+  item: Name,
+) -> UnitPrice? {
+  screening.exact_median(
+    weeks_of_baseline(period).filter_map(week => survey.price_of(state, tables, week, market, item))
+  )
+}
+
+spec fn newest_of(
+  state: State,
+  tables: Tables,
+  period: Period,
+  market: Name,
+  item: Name,
+) -> Newest? {
+  recent = weeks_of_latest(period)
+  weeks_old = try recent.find_where(week => is_quoted(state, week, market, item))
+  found = recent[weeks_old]
+  Newest {
+    week: found,
+    weeks_old,
+    price: survey.price_of(state, tables, found, market, item),
+    vendors: survey.prices_that_count(state, tables, found, market, item).size,
+    aside: survey.reason_of(state, tables, found, market, item),
+  }
+}
+
+spec fn is_quoted(state: State, week: Week, market: Name, item: Name) -> Bool {
+  any vendor: Name { state.quote_of(week, market, item, vendor) is not none }
+}
+
+// An old price never passes for a new one. It's marked with its true age, and no vendor was quoted
+// in any week from then to the asked one.
+pub proof fn no_newer_quote_is_passed_over(
+  state: State,
+  tables: Tables,
+  period: Period,
+  market: Name,
+  item: Name,
+) {
+  spec asked_day = time.epoch_day(period.week.value)
+  claim if newest_of(state, tables, period, market, item) is some(newest) {
+    newest.week.value > period.since.value
+      and newest.weeks_old <= 2
+      and time.epoch_day(newest.week.value) == asked_day - 7 * newest.weeks_old
+      and every back in 0..newest.weeks_old {
+        every week: Week, vendor: Name {
+          if time.epoch_day(week.value) == asked_day - 7 * back {
+            state.quote_of(week, market, item, vendor) is none
+          }
+        }
+      }
+  }
 }

@@ -30,13 +30,27 @@ pub spec fn Week.week_before(self) -> Week {
 
 // That many weeks, going back from this one. There are fewer at the start of the calendar.
 pub fn Week.going_back(self, count: u8) -> List<Week> {
+  claim never panics
+  claim result.size == min(Int(count), @weeks_so_far())
+  claim every back, week in result {
+    time.epoch_day(week.value) == time.epoch_day(@value) - 7 * back
+  }
+
   var all = List<Week>()
   for back in 0..Int(count) {
+    invariant all.size == min(back, @weeks_so_far())
+    invariant every at, week in all {
+      time.epoch_day(week.value) == time.epoch_day(@value) - 7 * at
+    }
+
     if @value.plus_days(-7 * back) is some(monday) { all.push(Week(monday)) }
   }
 
   all
 }
+
+// The calendar begins 719,528 days before 1970.
+pub spec fn Week.weeks_so_far(self) -> Int { (time.epoch_day(@value) + 719_528) / 7 + 1 }
 
 // Staff write their local date, which may already be tomorrow in UTC.
 pub fn has_begun_somewhere(day: Date, now: Moment) -> Bool {
