@@ -47,11 +47,33 @@ spec fn has_fallen(line: Line) -> Bool {
 
 // The change as it's shown, in tenths of a percent, with a half rounded away from zero.
 pub fn Change.tenths(self) -> i128? {
+  claim result == in_tenths(self)
+  claim if result is some(shown) and @before > 0 {
+    twice_the_error = 2 * (shown * @before - 1_000 * (@after - @before))
+    if @after < @before {
+      -@before <= twice_the_error < @before
+    } else {
+      -@before < twice_the_error <= @before
+    }
+  }
+
   if @compared == 0 { return none }
 
   difference = max(@after, @before) - min(@after, @before)
   size = (2_000 * difference + @before) / (2 * @before)
   if @after < @before { -size } else { size }
+}
+
+pub spec fn in_tenths(change: Change) -> Int? {
+  opaque
+
+  claim (result is none) == (change.compared == 0)
+
+  if change.compared == 0 { return none }
+  if change.before == 0 { return 0 }  // No price is 0, but a spec needs a value for every input.
+  difference = max(change.after - change.before, change.before - change.after)
+  size = (2_000 * difference + change.before) / (2 * change.before)
+  if change.after < change.before { -size } else { size }
 }
 
 // As in +12.5%. With nothing to compare it's "none", and not 0.

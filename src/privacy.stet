@@ -4,8 +4,10 @@ import ./names { Name }
 import ./protocol { Query, Request }
 import ./queries
 import ./rejection { Rejection }
+import ./rises
 import ./state { State }
 import ./tables { Tables }
+import ./trends { Period }
 import ./weeks { Week }
 
 type Outcome = replied(Text) | refused(Rejection)
@@ -18,22 +20,55 @@ fn outcome_of(state: State, tables: Tables, query: Query) -> Outcome fails nothi
 // need a LOGIN gets the same reply, or the same refusal.
 pub proof fn names_change_no_reply(a: State, b: State, tables: Tables, query: Query) {
   require a.differs_only_in_names(b), not Request.query(query).is_for_staff()
-  claim outcome_of(a, tables, query) == outcome_of(b, tables, query)
+  claim if outcome_of(a, tables, query) returns first
+      and outcome_of(b, tables, query) returns second {
+    first == second
+  }
 
   if query is :baskets(week) { baskets_ignore_names(a, b, tables, week) }
   if query is :prices(market, week) { prices_ignore_names(a, b, tables, market, week) }
+  if query is :rises(period) { rises_ignore_names(a, b, tables, period) }
+  if query is :item(name, period) { item_ignores_names(a, b, tables, name, period) }
 }
 
 proof fn baskets_ignore_names(a: State, b: State, tables: Tables, week: Week) {
   require a.differs_only_in_names(b)
-  claim outcome_of(a, tables, :baskets(week)) == outcome_of(b, tables, :baskets(week))
+  claim if outcome_of(a, tables, :baskets(week)) returns first
+      and outcome_of(b, tables, :baskets(week)) returns second {
+    first == second
+  }
 
   comparison.ranking_ignores_names(a, b, tables, week)
 }
 
 proof fn prices_ignore_names(a: State, b: State, tables: Tables, market: Name, week: Week) {
   require a.differs_only_in_names(b)
-  claim outcome_of(a, tables, :prices(market, week)) == outcome_of(b, tables, :prices(market, week))
+  claim if outcome_of(a, tables, :prices(market, week)) returns first
+      and outcome_of(b, tables, :prices(market, week)) returns second {
+    first == second
+  }
 
   comparison.item_prices_ignore_names(a, b, tables, market, week)
+}
+
+proof fn rises_ignore_names(a: State, b: State, tables: Tables, period: Period) {
+  require a.differs_only_in_names(b)
+  claim if outcome_of(a, tables, :rises(period)) returns first
+      and outcome_of(b, tables, :rises(period)) returns second {
+    first == second
+  }
+
+  rises.ranking_ignores_names(a, b, tables, tables.basket.values(), period)
+}
+
+proof fn item_ignores_names(a: State, b: State, tables: Tables, name: Name, period: Period) {
+  require a.differs_only_in_names(b)
+  claim if outcome_of(a, tables, :item(name, period)) returns first
+      and outcome_of(b, tables, :item(name, period)) returns second {
+    first == second
+  }
+
+  if tables.basket.get(name) is some(item) {
+    rises.ranking_ignores_names(a, b, tables, [item], period)
+  }
 }

@@ -1,4 +1,6 @@
 // Ranks the markets by how far their prices have risen since a normal week.
+part proofs/rises
+
 import ./baskets { Line }
 import ./changes { Change }
 import ./names { Name }
@@ -13,25 +15,49 @@ pub type Rise {
   pub readonly market: Name,
   pub readonly trends: Frozen<List<Trend>>,  // so that ranking the markets doesn't copy them
   pub readonly change: Change,
+  shown: i128?,  // in tenths of a percent
 }
+  claim @shown == changes.in_tenths(@change)
+  claim changes.is_over(@change, lines_of(@trends))
 
-fn Rise.new(market: Name, take trends: List<Trend>) -> Rise {
-  change = changes.over(trends.map(trend => trend.line()))
-  Rise { market, trends: Frozen.of(trends), change }
+fn Rise.new(market: Name, take all: List<Trend>) -> Rise {
+  change = changes.over(all.map(trend => trend.line()))
+  Rise { market, trends: Frozen.of(all), change, shown: change.tenths() }
 }
 
 // The item that added the most money to the basket, if any rose. The first wins a tie.
 pub fn Rise.driver(self) -> Name? {
+  claim if result is some(name) {
+    any at, top in @trends {
+      top.item.name == name
+        and has_risen(top)
+        and (every other in @trends { added_by(other) <= added_by(top) })
+        and every other in @trends[..at] { added_by(other) < added_by(top) }
+    }
+  } else {
+    not any trend in @trends { has_risen(trend) }
+  }
+
   top = try @trends.max_by(trend => trend.added_cost())
   if top.added_cost() > 0 { top.item.name } else { none }
 }
 
 pub fn Rise.missing_items(self) -> List<Name> {
+  claim every item: Name {
+    result.has(item) == any trend in @trends { trend.item.name == item and not has_both(trend) }
+  }
+
   @trends.filter(trend => not trend.is_compared()).map(trend => trend.item.name)
 }
 
 // Each comes with how many weeks old its latest price is.
 pub fn Rise.stale_items(self) -> List<(Name, Size)> {
+  claim every item: Name, age: Size {
+    result.has((item, age)) == any trend in @trends {
+      trend.item.name == item and has_both(trend) and trend.newest?.weeks_old == age and age > 0
+    }
+  }
+
   @trends.filter_map(trend => {
     newest = try trend.newest
     is_stale = trend.is_compared() and newest.weeks_old > 0
@@ -40,12 +66,23 @@ pub fn Rise.stale_items(self) -> List<(Name, Size)> {
 }
 
 pub fn Rise.lone_items(self) -> List<Name> {
+  claim every item: Name {
+    result.has(item) == any trend in @trends {
+      trend.item.name == item and has_both(trend) and trend.newest?.vendors == 1
+    }
+  }
+
   @trends
     .filter(trend => trend.is_compared() and trend.newest?.vendors == 1)
     .map(trend => trend.item.name)
 }
 
 pub fn Rise.items_set_aside(self) -> List<(Name, Reason)> {
+  claim every item: Name, reason: Reason {
+    result.has((item, reason))
+      == any trend in @trends { trend.item.name == item and trend.newest?.aside == reason }
+  }
+
   @trends.filter_map(trend => (trend.newest?.aside).map(reason => (trend.item.name, reason)))
 }
 
@@ -56,33 +93,186 @@ pub data Ranking { standings: List<Standing>, overall: Change }
 
 pub fn ranking(state: State, tables: Tables, items: [Item], period: Period) -> Ranking
     fails Rejection {
-  rank(all_rises(state, tables, items, period))
+  claim if period.since.value < period.week.value { succeeds } else { fails :since }
+
+  // Every market is listed once, with its own two prices for each item.
+  claim if succeeds {
+    is_permutation(result.standings.map(standing => standing.rise.market), tables.markets.keys())
+      and every standing in result.standings {
+        is_rise_of(standing.rise, state, tables, items, period)
+      }
+  }
+
+  claim if succeeds { is_ranked(result.standings) }
+  claim if succeeds {
+    lists_ties_as_in(result.standings.map(standing => standing.rise), tables.markets.keys())
+  }
+
+  // The overall rise is over all of the markets' items, each set against its own baseline.
+  claim if succeeds {
+    changes.is_over(
+      result.overall,
+      tables.markets.keys()
+        .flat_map(market => lines_of(trends.trends_of(state, tables, period, market, items))),
+    )
+  }
+
+  all = all_rises(state, tables, items, period)
+  ranked = rank(all)
+  proof permutation_map(ranked.standings.map(standing => standing.rise), all, rise => rise.market)
+  ranked
 }
 
 fn all_rises(state: State, tables: Tables, items: [Item], period: Period) -> List<Rise>
     fails Rejection {
+  claim if period.since.value < period.week.value { succeeds } else { fails :since }
+  claim if succeeds {
+    result.map(rise => rise.market) == tables.markets.keys()
+      and every rise in result { is_rise_of(rise, state, tables, items, period) }
+  }
+
   var history = History(state, tables, period), all = List<Rise>()
-  for market in tables.markets.keys() { all.push(Rise(market, history.trends(market, items))) }
+  markets = tables.markets.keys()
+  for done, market in markets {
+    invariant history.is_of(state, tables, period)
+    invariant all.map(rise => rise.market) == markets[..done]
+    invariant every rise in all { is_rise_of(rise, state, tables, items, period) }
+
+    all.push(Rise(market, history.trends(market, items)))
+  }
+
   all
 }
 
 fn rank(all: [Rise]) -> Ranking {
-  listed = all.sorted_by(rise => rise.place())
+  claim is_permutation(result.standings.map(standing => standing.rise), all)
+  claim is_ranked(result.standings)
+  claim lists_ties_as_in(
+    result.standings.map(standing => standing.rise),
+    all.map(rise => rise.market),
+  )
+  claim changes.is_over(result.overall, all.flat_map(rise => lines_of(rise.trends)))
+
+  listed = in_order(all)
   standings = listed.map(rise => Standing { rise, rank: rise.rank_among(listed) })
+  prove standings.map(standing => standing.rise) == listed
+  prove every rise in listed {
+    standings.count(other => shows_more(other.rise, rise))
+      == listed.count(other => shows_more(other, rise))
+  }
+
   Ranking { standings, overall: changes.over(all.flat_map(rise => rise.lines())) }
 }
 
-fn Rise.lines(self) -> List<Line> { @trends.map(trend => trend.line()) }
+fn Rise.lines(self) -> List<Line> {
+  claim result == lines_of(@trends)
+
+  @trends.map(trend => trend.line())
+}
+
+fn in_order(all: [Rise]) -> List<Rise> {
+  claim is_permutation(result, all) and is_in_order(result)
+  claim lists_ties_as_in(result, all.map(rise => rise.market))
+
+  listed = all.sorted_by(rise => rise.place())
+  prove every at, later in listed {
+    every earlier in 0..at {
+      if listed[earlier].shown == later.shown { appears_before(all, listed[earlier], later) }
+    }
+  }
+
+  listed
+}
 
 // The highest rise as it's shown comes first, and a market with nothing compared comes last.
 fn Rise.place(self) -> (Bool, i128) {
-  if @change.tenths() is some(tenths) { (false, -tenths) } else { (true, 0) }
+  if @shown is some(tenths) { (false, -tenths) } else { (true, 0) }
 }
 
 // This is a binary search, since a full week may have 200,000 markets.
 fn Rise.rank_among(self, listed: [Rise]) -> Int? {
-  if @change.compared == 0 { return none }
+  proved require is_in_order(listed)
+  claim (result is none) == (@change.compared == 0)
+  claim if result is some(own) { own == 1 + listed.count(other => shows_more(other, self)) }
+
+  if @shown is none { return none }
 
   place = @place()
-  1 + listed.partition_point(other => other.place() < place)
+  higher = listed.partition_point(other => other.place() < place)
+  prove every other in listed[..higher] { shows_more(other, self) }
+  prove every other in listed[higher..] { not shows_more(other, self) }
+  prove listed.count(other => shows_more(other, self))
+    == listed[..higher].count(other => shows_more(other, self))
+      + listed[higher..].count(other => shows_more(other, self))
+  1 + higher
+}
+
+// ## What the claims mean by a rise
+
+spec fn is_rise_of(
+  rise: Rise,
+  state: State,
+  tables: Tables,
+  items: [Item],
+  period: Period,
+) -> Bool {
+  rise.trends[..] == trends.trends_of(state, tables, period, rise.market, items)
+}
+
+spec fn lines_of(all: [Trend]) -> [Line] {
+  all.map(trend => Line {
+    item: trend.item.name,
+    quantity: trend.item.quantity,
+    price: trend.newest?.price,
+    last_price: trend.baseline,
+  })
+}
+
+spec fn has_both(trend: Trend) -> Bool {
+  trend.baseline is not none and trend.newest?.price is not none
+}
+
+spec fn has_risen(trend: Trend) -> Bool {
+  trend.baseline is some(baseline) and trend.newest?.price is some(latest) and latest > baseline
+}
+
+spec fn added_by(trend: Trend) -> Int {
+  if trend.baseline is some(baseline) and trend.newest?.price is some(latest) {
+    latest * trend.item.quantity.units - baseline * trend.item.quantity.units
+  } else {
+    0
+  }
+}
+
+// A rank is one more than the number of markets that show a higher rise, and no market comes
+// before one of those. A market with no rise has no rank, and comes after all that do.
+spec fn is_ranked(standings: [Standing]) -> Bool {
+  every at, standing in standings {
+    (standing.rank is none) == (standing.rise.change.compared == 0)
+      and (every earlier in standings[..at] { not shows_more(standing.rise, earlier.rise) })
+      and if standing.rank is some(own) {
+        own == 1 + standings.count(other => shows_more(other.rise, standing.rise))
+      }
+  }
+}
+
+spec fn is_in_order(listed: [Rise]) -> Bool {
+  every at, later in listed {
+    every earlier in listed[..at] { not shows_more(later, earlier) }
+  }
+}
+
+spec fn shows_more(rise: Rise, other: Rise) -> Bool {
+  own = rise.shown else return false
+  others = other.shown else return true
+  own > others
+}
+
+// That includes the markets with no rise.
+spec fn lists_ties_as_in(listed: [Rise], markets: [Name]) -> Bool {
+  every at, later in listed {
+    every earlier in listed[..at] {
+      if earlier.shown == later.shown { appears_before(markets, earlier.market, later.market) }
+    }
+  }
 }

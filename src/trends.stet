@@ -1,4 +1,6 @@
 // The two prices behind a rise: what an item normally cost in a market, and its latest price there.
+part proofs/trends
+
 import time
 import ./amounts { UnitPrice }
 import ./baskets { Line }
@@ -209,11 +211,11 @@ spec fn newest_of(
 }
 
 spec fn is_quoted(state: State, week: Week, market: Name, item: Name) -> Bool {
-  any vendor: Name { state.quote_of(week, market, item, vendor) is not none }
+  state.quotes_for(week, market, item).size > 0
 }
 
-// An old price never passes for a new one. It's marked with its true age, and no vendor was quoted
-// in any week from then to the asked one.
+// An old price never passes for a new one. It's marked with its true age, and there's no quote in
+// any week from then to the asked one.
 pub proof fn no_newer_quote_is_passed_over(
   state: State,
   tables: Tables,
@@ -227,11 +229,13 @@ pub proof fn no_newer_quote_is_passed_over(
       and newest.weeks_old <= 2
       and time.epoch_day(newest.week.value) == asked_day - 7 * newest.weeks_old
       and every back in 0..newest.weeks_old {
-        every week: Week, vendor: Name {
+        every week: Week {
           if time.epoch_day(week.value) == asked_day - 7 * back {
-            state.quote_of(week, market, item, vendor) is none
+            not is_quoted(state, week, market, item)
           }
         }
       }
   }
+
+  recent_weeks_have_no_gap(period)
 }

@@ -1,0 +1,77 @@
+// The lemmas of trends.stet. Most are steps toward the claim in privacy.stet.
+part of trends
+
+pub proof fn trends_ignore_names(
+  a: State,
+  b: State,
+  tables: Tables,
+  period: Period,
+  market: Name,
+  items: [Item],
+) {
+  require a.differs_only_in_names(b)
+  claim trends_of(a, tables, period, market, items) == trends_of(b, tables, period, market, items)
+
+  prove every item in items {
+    baseline_of(a, tables, period, market, item.name)
+        == baseline_of(b, tables, period, market, item.name)
+      and newest_of(a, tables, period, market, item.name)
+        == newest_of(b, tables, period, market, item.name)
+  } by {
+    both_prices_ignore_names(a, b, tables, period, market, item.name)
+  }
+}
+
+proof fn both_prices_ignore_names(
+  a: State,
+  b: State,
+  tables: Tables,
+  period: Period,
+  market: Name,
+  item: Name,
+) {
+  require a.differs_only_in_names(b)
+  claim baseline_of(a, tables, period, market, item) == baseline_of(b, tables, period, market, item)
+  claim newest_of(a, tables, period, market, item) == newest_of(b, tables, period, market, item)
+
+  prove every week: Week {
+    survey.price_of(a, tables, week, market, item) == survey.price_of(b, tables, week, market, item)
+      and survey.prices_that_count(a, tables, week, market, item).size
+        == survey.prices_that_count(b, tables, week, market, item).size
+      and survey.reason_of(a, tables, week, market, item)
+        == survey.reason_of(b, tables, week, market, item)
+      and is_quoted(a, week, market, item) == is_quoted(b, week, market, item)
+  } by {
+    survey.prices_ignore_names(a, b, tables, week, market, item)
+  }
+
+  same_first(
+    weeks_of_latest(period),
+    week => is_quoted(a, week, market, item),
+    week => is_quoted(b, week, market, item),
+  )
+}
+
+proof fn same_first(all: [Week], one: fn(Week) -> Bool, other: fn(Week) -> Bool) {
+  require every week in all { one(week) == other(week) }
+  claim all.find_where(one) == all.find_where(other)
+}
+
+proof fn recent_weeks_have_no_gap(period: Period) {
+  claim weeks_of_latest(period).size <= 3
+  claim every back, week in weeks_of_latest(period) {
+    time.epoch_day(week.value) == time.epoch_day(period.week.value) - 7 * back
+  }
+
+  spec all = period.week.going_back(3)
+  prove every week in all {
+    (week.value > period.since.value)
+      == (time.epoch_day(week.value) > time.epoch_day(period.since.value))
+  } by {
+    time.epoch_day_is_monotonic(period.since.value, week.value)
+  }
+
+  prove all.size == 1 and all == [all[0]]
+    or all.size == 2 and all == [all[0], all[1]]
+    or all.size == 3 and all == [all[0], all[1], all[2]]
+}
