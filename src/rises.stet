@@ -19,6 +19,7 @@ pub type Rise {
 }
   claim @shown == changes.in_tenths(@change)
   claim changes.is_over(@change, lines_of(@trends))
+  claim has_a_cause(@change, @trends)
 
 fn Rise.new(market: Name, take all: List<Trend>) -> Rise {
   change = changes.over(all.map(trend => trend.line()))
@@ -117,6 +118,19 @@ pub fn ranking(state: State, tables: Tables, items: [Item], period: Period) -> R
     )
   }
 
+  // Whatever drops in or out, neither the heading nor a line can show a rise or a fall unless an
+  // item has moved that way from its own baseline in its own market.
+  claim if succeeds {
+    has_a_cause(
+      result.overall,
+      tables.markets.keys()
+        .flat_map(market => trends.trends_of(state, tables, period, market, items)),
+    )
+      and every standing in result.standings {
+        has_a_cause(standing.rise.change, standing.rise.trends)
+      }
+  }
+
   all = all_rises(state, tables, items, period)
   ranked = rank(all)
   proof permutation_map(ranked.standings.map(standing => standing.rise), all, rise => rise.market)
@@ -152,6 +166,7 @@ fn rank(all: [Rise]) -> Ranking {
     all.map(rise => rise.market),
   )
   claim changes.is_over(result.overall, all.flat_map(rise => lines_of(rise.trends)))
+  claim has_a_cause(result.overall, all.flat_map(rise => rise.trends[..]))
 
   listed = in_order(all)
   standings = listed.map(rise => Standing { rise, rank: rise.rank_among(listed) })
@@ -161,6 +176,7 @@ fn rank(all: [Rise]) -> Ranking {
       == listed.count(other => shows_more(other, rise))
   }
 
+  proof lines_of_all(all)
   Ranking { standings, overall: changes.over(all.flat_map(rise => rise.lines())) }
 }
 
@@ -234,6 +250,19 @@ spec fn has_both(trend: Trend) -> Bool {
 
 spec fn has_risen(trend: Trend) -> Bool {
   trend.baseline is some(baseline) and trend.newest?.price is some(latest) and latest > baseline
+}
+
+spec fn has_fallen(trend: Trend) -> Bool {
+  trend.baseline is some(baseline) and trend.newest?.price is some(latest) and latest < baseline
+}
+
+spec fn has_a_cause(change: Change, all: [Trend]) -> Bool {
+  (if change.after > change.before {
+    any trend in all { has_risen(trend) }
+  })
+    and if change.after < change.before {
+      any trend in all { has_fallen(trend) }
+    }
 }
 
 spec fn added_by(trend: Trend) -> Int {

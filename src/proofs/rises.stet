@@ -1,4 +1,4 @@
-// The lemma of rises.stet, which is a step toward the claim in privacy.stet.
+// The lemmas of rises.stet. The first is a step toward the claim in privacy.stet.
 part of rises
 
 pub proof fn ranking_ignores_names(
@@ -25,4 +25,11 @@ pub proof fn ranking_ignores_names(
       and all_rises(b, tables, items, period) returns second {
     (every at, rise in first { identical(rise, second[at]) }) and identical(first, second)
   }
+}
+
+proof fn lines_of_all(all: [Rise]) {
+  claim all.flat_map(rise => lines_of(rise.trends))
+    == lines_of(all.flat_map(rise => rise.trends[..]))
+
+  if all.size > 0 { lines_of_all(all[..all.size - 1]) }
 }
