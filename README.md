@@ -2,7 +2,8 @@
 
 A TCP server for relief buyers. Field staff send it prices in local measures and currencies. It
 converts them with your tables, sets aside likely slips and takes the median across vendors. Buyers
-read each market's cost for a household basket, and the change since last week.
+read each market's cost for a household basket, the change since last week, and where prices have
+risen most since before the flood.
 
 ## Running it
 
@@ -39,6 +40,8 @@ Chege's extra zero gets `OK slip week=2027-01-04 price=6 unit=USD/kg`, and the l
 |-|-|-|
 | `BASKETS [date]` | anyone | Each market's rank, cost and change, under the change over all markets |
 | `PRICES market [date]` | anyone | Each item's price and change, and how many vendors were counted and set aside |
+| `RISES since [date]` | anyone | Each market's rank and rise since a normal week, and the item that drove it |
+| `ITEM item since [date]` | anyone | The same ranking for one item, with its baseline and latest price |
 | `LOGIN token` | staff | `OK name` |
 | `REPORT market vendor item price currency measure [date]` | staff | `OK counted`, `OK slip`, or `OK superseded` if the vendor has a quote from later that week, and then the converted price |
 | `WITHDRAW market vendor item [date]` | staff | `OK withdrawn`, once that week's quote is removed |
@@ -60,6 +63,49 @@ for. They list items in the order of basket.csv, and alter no price, cost, rank 
   `missing=` too. It's `high` or `low` if just one quote could be converted, and that's too dear or
   too cheap beside the markets' prices. It's `split` if two or more could be and all are slips, and
   `unconverted` if none could be.
+
+## Rises
+
+`since` is a date in the last normal week. That has to be before the asked week, or the reply is
+`ERR since`. After the reports above, `RISES 2026-12-30 2027-01-06` gives:
+
+    OK 3 since=2026-12-28 week=2027-01-04 rise=+20.0% compared=1
+    hola rank=1 rise=+20.0% compared=1 driver=maize missing=beans,oil
+    garissa rank=none rise=none compared=0 missing=maize,beans,oil
+    garsen rank=none rise=none compared=0 missing=maize,beans,oil
+
+It goes by two prices for each item in each market, from the weekly prices that PRICES gives.
+
+- The **baseline** is the median of the prices in the `since` week and the three before. Each week
+  counts once, and one with no price is left out.
+- The **latest** is the price in the newest week that has a quote, of the asked week and the two
+  before, and only after the `since` week. If that week's quotes give no price there's no latest,
+  since an older price could hide the jump.
+
+An item is compared if it has both. A rise is the compared items' exact cost at their latest prices
+over that at their baselines, and the heading's is over all the markets' together. The highest rise
+as it's shown comes first. Those that show the same share a rank and are in the order of
+markets.csv, and the next rank skips. Markets with nothing compared come last, in that order too.
+
+A line ends with those of these fields that aren't empty. Items are in the order of basket.csv.
+
+| Field | Names |
+|-|-|
+| `driver=maize` | The compared item that added the most money, if any rose. The first wins a tie |
+| `missing=oil` | The items that aren't compared |
+| `stale=maize:1` | The compared items whose latest is from before the asked week, and by how many weeks |
+| `lone=maize` | The compared items whose latest rests on one counted vendor |
+| `aside=oil:high` | The items whose newest week gave no price, with that week's reason as in BASKETS |
+
+`ITEM maize 2026-12-30 2027-01-06` ranks the markets in the same way, by that item alone:
+
+    OK 3 since=2026-12-28 week=2027-01-04 rise=+20.0% compared=1 unit=USD/kg
+    hola rank=1 rise=+20.0% baseline=0.5 price=0.6 week=2027-01-04 vendors=2
+    garissa rank=none rise=none baseline=none price=none week=none vendors=0
+    garsen rank=none rise=none baseline=none price=0.5 week=2027-01-04 vendors=1
+
+`price` is the latest, `week` is that newest week, and `vendors` is how many counted in it. If that
+week gave no price, the line ends with the reason, as in `aside=high`.
 
 ## The tables
 
@@ -126,6 +172,14 @@ and are about calls that finish, so they don't rule out a panic.
 - **Change.** Last week's price is the same market's and item's, from the calendar week before. The
   two totals behind each change in BASKETS cover just the prices that both weeks have. They can't
   show a rise unless one of those rose, or a fall unless one fell.
+- **Baselines and latest prices** are as described above, and are that item's own in that market. A
+  latest price has its true age in weeks, and no week from then to the asked one has a quote.
+- **Rises.** The two totals behind each rise cover just the items that have both prices. They can't
+  show a rise unless one of those is above its baseline, or a fall unless one is below. Each market
+  in markets.csv is listed once, and has a rank just if it has an item compared. That's one more
+  than the number of markets whose rise is higher to the nearest tenth of a percent, and the order
+  is as described above. Ranking is refused just if the `since` week isn't before the asked one.
+  The driver, and which items are missing, stale, lone or set aside, are as in the table above.
 - **Vendors' names.** Until a connection has given a token that the library accepts, it can't change
   the quotes, or read them except by a query that's open to anyone. Those queries get the same
   reply or refusal, to the byte, whatever the vendors are called. That says nothing of timing. Nor
@@ -133,18 +187,19 @@ and are about calls that finish, so they don't rule out a panic.
 
 ## What's only tested
 
-- Every reply to REPORT, WITHDRAW, QUOTES, PRICES and BASKETS is compared with a plain model, over
-  random reports, withdrawals and edits to the tables. Only that and some examples check that a
-  query is given to the right code and its figures are printed correctly. That includes the
-  percentages, that ranks skip no number except after a tie, the order of the items in a warning,
-  the verdicts in REPORT and QUOTES, and the change in PRICES.
+- Every reply to REPORT, WITHDRAW, QUOTES, PRICES, BASKETS, RISES and ITEM is compared with a plain
+  model, over random reports, withdrawals and edits to the tables. Only that and some examples check
+  that a query is given to the right code and its figures are printed correctly. That includes the
+  percentages, that ranks in BASKETS skip no number except after a tie, the order of the items in a
+  field, the verdicts in REPORT and QUOTES, the change in PRICES, and that RISES is given the whole
+  basket and ITEM the item that was named.
 - That rounding doesn't set aside a lone vendor.
 - A confirmed report or withdrawal survives a crash, a power failure or a bad disk, and staff who
   write at the same time don't disturb each other's quotes.
 - Parsing, reading the CSV files, checking a token, and what closes a connection.
 - A full server tells a new client `ERR busy` and closes the connection, goes on serving those that
   it has, and lets clients in again once others have left.
-- A full week on the built server, by slow/largest.stet, which you have to run by hand.
+- Seven full weeks on the built server, by slow/largest.stet, which you have to run by hand.
 
 Nothing tests the `ERR busy` that answers too many queries at once or too many wrong tokens, or what
 happens when the memory is full.
