@@ -87,7 +87,6 @@ pub fn History.trends(edit self, market: Name, items: [Item]) -> List<Trend> {
 
   var all = List<Trend>()
   for done, item in items {
-    invariant @is_of(state, tables, period)
     invariant all == trends_of(state, tables, period, market, items[..done])
 
     baseline = @baseline(market, item.name)

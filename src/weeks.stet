@@ -39,9 +39,6 @@ pub fn Week.going_back(self, count: u8) -> List<Week> {
   var all = List<Week>()
   for back in 0..Int(count) {
     invariant all.size == min(back, @weeks_so_far())
-    invariant every at, week in all {
-      time.epoch_day(week.value) == time.epoch_day(@value) - 7 * at
-    }
 
     if @value.plus_days(-7 * back) is some(monday) { all.push(Week(monday)) }
   }

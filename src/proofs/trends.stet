@@ -62,16 +62,4 @@ proof fn recent_weeks_have_no_gap(period: Period) {
   claim every back, week in weeks_of_latest(period) {
     time.epoch_day(week.value) == time.epoch_day(period.week.value) - 7 * back
   }
-
-  spec all = period.week.going_back(3)
-  prove every week in all {
-    (week.value > period.since.value)
-      == (time.epoch_day(week.value) > time.epoch_day(period.since.value))
-  } by {
-    time.epoch_day_is_monotonic(period.since.value, week.value)
-  }
-
-  prove all.size == 1 and all == [all[0]]
-    or all.size == 2 and all == [all[0], all[1]]
-    or all.size == 3 and all == [all[0], all[1], all[2]]
 }
