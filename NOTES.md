@@ -1,11 +1,16 @@
 # Notes
 
 ## Open questions
-None.
+- Should an estimate ever rank above a complete basket? ESTIMATES is "BASKETS with those gaps
+  filled", which would put an estimate of 40.00 above a cost of 43.00. But that basket still has a
+  missing item, so SPEC.md and rule 2 forbid it, and the ticket doesn't lift them. For now, if any
+  estimate is below a complete basket's cost, all the estimates rank after all the complete baskets.
+  So the lowest figure isn't always at the top.
 
 ## Rules that must always hold
 1. Each vendor counts once per item per week, however often they are quoted.
-2. A basket with a missing item is never ranked as cheaper than a complete one.
+2. A basket with a missing item is never ranked as cheaper than a complete one, even if it has an
+   estimate.
 3. Weekly change compares only items and markets reported in both weeks.
 4. A sack and a tin, in any currency, are compared at what they really cost for the same amount.
 5. If over half of a market's two or more vendors ask within three times of each other, its price is
@@ -24,6 +29,8 @@ None.
 13. An old price never passes for a new one: it's marked, and is never used in place of a newer
     week's quotes.
 14. RISES and ITEM change nothing, and answer even when all seven of their weeks are full.
+15. An estimate never passes for a cost, and its line names every item that has last week's price.
+16. An estimate uses only that market's own prices, from the asked week and the one before.
 
 ## Other rules
 - A vendor is a stall, so the same name in two markets is two vendors.
@@ -52,8 +59,13 @@ None.
 - A currency's latest rate stays in force however old it is. A quote from before its first is
   refused.
 - A date is refused until it has begun somewhere, which is 14 hours before it does in UTC.
-- An incomplete basket has no rank, and no price is made up for what it lacks. Such baskets are
-  listed after the complete ones, in the order of markets.csv.
+- In BASKETS, an incomplete basket has no rank, and no price is made up for what it lacks. Such
+  baskets are listed after the complete ones, in the order of markets.csv.
+- An estimate that shows the same as the dearest complete basket shares its rank, since that doesn't
+  rank it as cheaper. It doesn't if another estimate is lower, as they then all come after.
+- In ESTIMATES, an unconverted quote is still a quote, so its item isn't filled.
+- `lone=` in ESTIMATES is about the asked week alone. Nothing marks a price from last week that
+  rests on one vendor.
 - A price, a rate or a converted price may be up to 1,000,000,000, and a quantity or a size up to
   100,000. They have up to four decimals, but a rate has eight and a converted price six.
 - A week holds up to 200,000 quotes, and 200 vendors for one item in one market. Old weeks are never
