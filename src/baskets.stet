@@ -20,12 +20,20 @@ fn Line.cost(self) -> i128 {
   if @price is some(price) { i128(price) * @quantity.units } else { 0 }
 }
 
-// A basket keeps only its rounded cost, so it can't be ranked by anything that buyers aren't shown.
+// An item that was quoted and set aside is never filled, since an older price could hide a jump.
+fn Line.filled_cost(self) -> i128? {
+  if @price is not none { return @cost() }
+  if @aside is not none { return none }
+  i128(try @last_price) * @quantity.units
+}
+
+// A basket keeps only its rounded sums, so it can't be ranked by anything that buyers aren't shown.
 pub type Basket {
   pub readonly market: Name,
   pub readonly lines: List<Line>,
   pub readonly cost: i128,  // in hundredths, of the items that have a price
   pub readonly is_complete: Bool,
+  pub readonly estimate: i128?,  // in hundredths, with last week's prices for the other items
 }
   claim @cost == shown_cost(@lines)
   claim @is_complete == every line in @lines { line.price is not none }
@@ -36,12 +44,27 @@ spec fn shown_cost(lines: [Line]) -> Int {
 }
 
 pub fn Basket.new(market: Name, take lines: List<Line>) -> Basket {
-  cost = (lines.sum(line => line.cost()) + cost_per_hundredth / 2) / cost_per_hundredth
+  cost = in_hundredths(lines.sum(line => line.cost()))
   is_complete = lines.all(line => line.price is not none)
-  Basket { market, lines, cost, is_complete }
+  estimate = if is_complete { none } else { estimate_of(lines) }
+  Basket { market, lines, cost, is_complete, estimate }
 }
 
-pub fn Basket.cost_text(self) -> Text { "{@cost / 100}.{Int(@cost % 100).zero_pad(2)}" }
+fn estimate_of(lines: [Line]) -> i128? {
+  if 2 * lines.count(line => line.price is not none) < lines.size { return none }
+
+  var exact: i128 = 0
+  for line in lines { exact += try line.filled_cost() }
+  in_hundredths(exact)
+}
+
+fn in_hundredths(exact: i128) -> i128 { (exact + cost_per_hundredth / 2) / cost_per_hundredth }
+
+pub fn Basket.cost_text(self) -> Text { money_text(@cost) }
+
+pub fn Basket.estimate_text(self) -> Text? { @estimate.map(money_text) }
+
+fn money_text(hundredths: i128) -> Text { "{hundredths / 100}.{Int(hundredths % 100).zero_pad(2)}" }
 
 pub fn Basket.missing_items(self) -> List<Name> {
   @lines.filter(line => line.price is none).map(line => line.item)

@@ -32,3 +32,39 @@ test "incomplete baskets come last with no rank, however cheap, and ties share a
   expect all.map(found => found.market) == ["tie-1", "tie-2", "dear", "no-oil", "silent"]
   expect all.map(found => found.rank_among(all)) == [1, 1, 3, none, none]
 }
+
+// ## Estimates
+
+const priced = Line { item: "maize", quantity: 1, price: 2_000_000, last_price: 1_000_000 }
+const unquoted = Line { item: "oil", quantity: 10, price: none, last_price: 3_000_000 }
+
+test "an incomplete basket has an estimate if at least half of its items have a price" {
+  (priced_count, unquoted_count, shown) = each(
+    (1, 1, "32.00"),
+    (2, 1, "34.00"),
+    (2, 2, "64.00"),
+    (0, 1, "none"),
+    (1, 2, "none"),
+    (2, 3, "none"),
+    (2, 0, "none"),
+  )
+  lines = List.filled(priced_count, priced) + List.filled(unquoted_count, unquoted)
+  expect (Basket("a", lines).estimate_text() else "none") == shown
+}
+
+test "one gap that was set aside, or had no price last week, leaves a basket with no estimate" {
+  gap = each(Line { ..unquoted, aside: each(Reason.all) }, Line { ..unquoted, last_price: none })
+  expect Basket("a", [priced, priced, unquoted, gap]).estimate is none
+}
+
+test "an estimate is rounded once, after both weeks' items are added up" {
+  now = Line { item: "maize", quantity: 0.0001, price: 25_000_000 }
+  earlier = Line { ..now, price: none, last_price: 25_000_000 }
+  expect Basket("a", [now, earlier]).estimate_text() == "0.01"
+  expect Basket("a", [now, Line { ..earlier, last_price: 24_999_999 }]).estimate_text() == "0.00"
+
+  dearest = Line { item: "maize", quantity: 100_000, price: amounts.max_unit_price }
+  filled = Line { ..dearest, price: none, last_price: amounts.max_unit_price }
+  expect Basket("a", List.filled(500, dearest) + List.filled(500, filled)).estimate_text()
+    == "100000000000000000.00"
+}
