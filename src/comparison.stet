@@ -71,7 +71,7 @@ fn rank(all: [Basket]) -> Ranking {
   Ranking { standings, overall: changes.over(all.flat_map(basket => basket.lines)) }
 }
 
-fn all_baskets(state: State, tables: Tables, week: Week) -> List<Basket> fails Rejection {
+pub fn all_baskets(state: State, tables: Tables, week: Week) -> List<Basket> fails Rejection {
   claim if week.previous() is none { fails :date } else { succeeds }
 
   // Each market in markets.csv has a basket, with a line for every item in basket.csv.

@@ -369,6 +369,46 @@ test "a buyer's bad words about a rise are refused, and the connection stays ope
   })
 }
 
+test "a buyer's bad words about an estimate are refused, and the connection stays open" {
+  with_server(() => {
+    for (request, word) in [
+      ("ESTIMATES 2026-02-30", "date"),
+      ("ESTIMATES 0000-01-01", "date"),
+      ("ESTIMATES 2999-01-01", "future"),
+      ("ESTIMATES hola 2027-01-04", "usage"),
+    ] {
+      expect send("buyer", request).starts_with("ERR {word} ")
+      expect not is_closed("buyer")
+    }
+
+    expect send("buyer", "estimates").lines()[0]
+      == "OK 3 week=2027-01-04 currency=USD change=none compared=0"
+  })
+}
+
+test "an item whose quote is unconverted isn't filled, until that quote is withdrawn" {
+  with_server(() => {
+    for report in [
+      "oil 2 USD litre 2026-12-28",
+      "maize 0.5 USD kg",
+      "beans 1 USD kg",
+      "oil 4 USD bottle",
+    ] {
+      expect send_as_staff("before", "REPORT hola amina {report}").starts_with("OK counted ")
+    }
+
+    write_file("tables/measures.csv", sample_sources().measures.replace("oil,bottle,,0.5\n", ""))
+    kill()
+    start([])
+    rest = "change=none compared=0 partial=35.00 missing=oil lone=maize,beans"
+    expect send("buyer", "ESTIMATES").lines()[3]
+      == "hola rank=none cost=none {rest} aside=oil:unconverted"
+
+    expect send_as_staff("after", "WITHDRAW hola amina oil").starts_with("OK ")
+    expect send("buyer", "ESTIMATES").lines()[1] == "hola rank=1 estimate=43.00 {rest}"
+  })
+}
+
 test "only a connection that has signed in may write, or see vendors' names" {
   with_server(() => {
     expect send_as_staff("ann", "REPORT hola amina maize 1 USD kg").starts_with("OK counted ")
@@ -391,6 +431,7 @@ test "signing in on one connection doesn't sign in another, or the next one from
 // All that a buyer gets back for each command, right or wrong, and for each guess at a vendor.
 fn replies_to_buyer() -> List<Text> {
   var requests: List<Text> = ["BASKETS", "BASKETS 2027-01-03", "BASKETS 0000-01-01"]
+  requests.append(["ESTIMATES", "ESTIMATES 2027-01-03", "ESTIMATES 0000-01-01"])
   requests.append(["RISES 2027-01-03", "RISES 2027-01-04", "ITEM maize 2027-01-03"])
   for name in ["hola", "garsen", "amina", "zawadi"] {
     requests.append([

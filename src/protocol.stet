@@ -13,6 +13,7 @@ pub type Command = report(stall: Stall, quote: Quote) | withdraw(stall: Stall, w
 
 pub type Query =
   | baskets(week: Week)
+  | estimates(week: Week)
   | prices(market: Name, week: Week)
   | rises(period: Period)
   | item(item: Name, period: Period)
@@ -22,7 +23,8 @@ pub type Query =
 pub fn Request.is_for_staff(self) -> Bool {
   match self {
     :command(_) | :query(:quotes(_, _, _)) => true
-    :login(_) | :query(:baskets(_) | :prices(_, _) | :rises(_) | :item(_, _)) => false
+    :login(_) | :query(:baskets(_) | :estimates(_) | :prices(_, _) | :rises(_) | :item(_, _)) =>
+      false
   }
 }
 
@@ -47,6 +49,7 @@ pub fn parse(line: [u8], now: Moment) -> Request {
     ("WITHDRAW", [market, vendor, item, ..]) =>
       :command(:withdraw(parse_stall(market, vendor, item), parse_week(words[4..], now)))
     ("BASKETS", rest) => :query(:baskets(parse_week(rest, now)))
+    ("ESTIMATES", rest) => :query(:estimates(parse_week(rest, now)))
     ("PRICES", [market, ..]) => :query(:prices(parse_name(market), parse_week(words[2..], now)))
     ("RISES", [since, ..]) => :query(:rises(parse_period(since, words[2..], now)))
     ("ITEM", [item, since, ..]) =>

@@ -3,6 +3,7 @@ import ./amounts { UnitPrice }
 import ./baskets { Basket, Line }
 import ./changes { Change }
 import ./comparison { ItemPrice, Ranking, Standing }
+import ./estimates
 import ./names { Name }
 import ./protocol { Query }
 import ./rises
@@ -16,6 +17,7 @@ import ./weeks { Week }
 pub fn run(state: State, tables: Tables, query: Query) -> Text {
   match query {
     :baskets(week) => ranking(tables, week, comparison.ranking(state, tables, week))
+    :estimates(week) => ranking(tables, week, estimates.ranking(state, tables, week))
     :prices(market, week) =>
       prices(tables, week, comparison.item_prices(state, tables, market, week))
     :rises(period) =>
@@ -40,10 +42,11 @@ fn basket_line(standing: Standing) -> Text {
   basket = standing.basket
   cost = basket.cost_text()
   change = change_text(standing.change)
-  figures = if standing.rank is some(rank) {
-    "rank={rank} cost={cost} {change}"
-  } else {
-    "rank=none cost=none {change} partial={cost} missing={basket.missing_items().join(",")}"
+  gaps = "partial={cost} missing={basket.missing_items().join(",")}"
+  figures = match (standing.rank, basket.estimate_text()) {
+    (some(rank), some(estimate)) => "rank={rank} estimate={estimate} {change} {gaps}"
+    (some(rank), none) => "rank={rank} cost={cost} {change}"
+    (none, _) => "rank=none cost=none {change} {gaps}"
   }
 
   "{basket.market} {figures}{warnings_text(basket.lone_items(), basket.items_set_aside())}"

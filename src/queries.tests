@@ -492,3 +492,123 @@ test "an earlier week's reason is given, even for an item with no baseline" {
   expect desk.lines("ITEM oil {dates}")[3]
     == "hola rank=none rise=none baseline=none price=none week=2026-12-21 vendors=0 aside=split"
 }
+
+// ## Estimates
+
+const last_week = "2026-12-28"
+const usual: [Str] = ["0.5", "1", "2"]
+
+test "a market that lacks an item gets an estimate, until the item is quoted" {
+  var desk = desk_after([])
+  desk.quote("garsen", last_week, usual)
+  desk.quote("garissa", now, usual)
+  desk.quote("garsen", now, ["0.6", "1.5"])
+  expect desk.lines("ESTIMATES {now}") == [
+    "OK 3 week=2027-01-04 currency=USD change=+28.6% compared=2",
+    "garissa rank=1 cost=43.00 {no_change} lone=maize,beans,oil",
+    "garsen rank=2 estimate=53.00 change=+28.6% compared=2 partial=45.00 missing=oil lone=maize,beans",
+    "hola rank=none cost=none {no_change} partial=0.00 missing=maize,beans,oil",
+  ]
+  expect desk.lines("BASKETS {now}")[2]
+    == "garsen rank=none cost=none change=+28.6% compared=2 partial=45.00 missing=oil lone=maize,beans"
+
+  _ = desk.send("REPORT garsen amina oil 3 USD litre {now}")
+  reply = desk.lines("ESTIMATES {now}")
+  expect reply == desk.lines("BASKETS {now}")
+  expect reply[2] == "garsen rank=2 cost=57.00 change=+32.6% compared=3 lone=maize,beans,oil"
+}
+
+test "estimates that show the same share a rank, whichever items they lack" {
+  var desk = desk_after([
+    "garsen amina maize 0.6 USD kg",
+    "garsen amina oil 2 USD litre",
+    "hola amina beans 1.5 USD kg",
+    "hola amina oil 2 USD litre",
+  ])
+  for market in markets { desk.quote(market, last_week, usual) }
+  desk.quote("garissa", now, ["0.7", "1"])
+  expect desk.lines("ESTIMATES {now}") == [
+    "OK 3 week=2027-01-04 currency=USD change=+23.3% compared=6",
+    "garsen rank=1 estimate=48.00 change=+15.2% compared=2 partial=38.00 missing=beans lone=maize,oil",
+    "hola rank=1 estimate=48.00 change=+27.8% compared=2 partial=23.00 missing=maize lone=beans,oil",
+    "garissa rank=3 estimate=53.00 change=+28.6% compared=2 partial=45.00 missing=oil lone=maize,beans",
+  ]
+}
+
+test "there's no estimate from under half of the items, an older week or another market" {
+  var desk = desk_after(["hola amina oil 2 USD litre 2026-12-21"])
+  for market in ["garissa", "garsen"] { desk.quote(market, last_week, usual) }
+  desk.quote("garsen", now, ["0.5"])
+  desk.quote("hola", now, ["0.5", "1"])
+  expect desk.lines("ESTIMATES {now}") == [
+    "OK 3 week=2027-01-04 currency=USD change=0.0% compared=1",
+    "garissa rank=none cost=none {no_change} partial=0.00 missing=maize,beans,oil",
+    "garsen rank=none cost=none change=0.0% compared=1 partial=25.00 missing=beans,oil lone=maize",
+    "hola rank=none cost=none {no_change} partial=35.00 missing=oil lone=maize,beans",
+  ]
+}
+
+const without_oil = "{no_change} partial=35.00 missing=oil lone=maize,beans"
+
+test "an item that was set aside in either week isn't filled" {
+  var desk = desk_after([
+    "hola amina oil 2 USD litre {last_week}",
+    "hola amina oil 2 USD litre",
+    "hola baraka oil 20 USD litre",
+  ])
+  desk.quote("hola", now, ["0.5", "1"])
+  expect desk.lines("ESTIMATES {now}")[3]
+    == "hola rank=none cost=none {without_oil} aside=oil:split"
+
+  for vendor in ["amina", "baraka"] { _ = desk.send("WITHDRAW hola {vendor} oil {now}") }
+  expect desk.lines("ESTIMATES {now}")[1] == "hola rank=1 estimate=43.00 {without_oil}"
+
+  _ = desk.send("REPORT hola baraka oil 20 USD litre {last_week}")
+  expect desk.lines("ESTIMATES {now}")[3] == "hola rank=none cost=none {without_oil}"
+}
+
+test "last week's price is screened, and converted at last week's rate" {
+  var desk = desk_after([
+    "hola amina oil 125 KES bottle {last_week}",
+    "hola baraka oil 150 KES bottle {last_week}",
+    "hola chege oil 1500 KES bottle {last_week}",
+    "hola amina maize 130 KES tin {now}",
+    "hola amina beans 260 KES tin {now}",
+  ])
+  expect desk.lines("ESTIMATES {now}")[1] == "hola rank=1 estimate=43.80 {without_oil}"
+}
+
+test "an estimate comes from the exact sum, and not from the partial cost that's shown" {
+  var desk = desk_after(["hola amina oil 2.001 USD litre {last_week}"])
+  desk.quote("hola", now, ["0.5", "1.0004"])
+  expect desk.lines("ESTIMATES {now}")[1] == "hola rank=1 estimate=43.01 {without_oil}"
+}
+
+// Each market has these prices now, and had the usual ones last week. Returns how its line begins.
+fn ranks_with(garissa: [Str], garsen: [Str], hola: [Str]) -> List<Text> {
+  var desk = desk_after([])
+  for at, prices in [garissa, garsen, hola] {
+    desk.quote(markets[at], last_week, usual)
+    desk.quote(markets[at], now, prices)
+  }
+
+  desk.lines("ESTIMATES {now}")[1..].map(line => line.words().list()[..3].join(" "))
+}
+
+test "an estimate is never ranked as cheaper than a complete basket" {
+  expect ranks_with(["0.44", "1"], usual, ["0.6", "1", "2"])
+    == ["garsen rank=1 cost=43.00", "hola rank=2 cost=48.00", "garissa rank=3 estimate=40.00"]
+  expect ranks_with(["0.54", "1"], usual, ["0.6", "1", "2"])
+    == ["garsen rank=1 cost=43.00", "hola rank=2 cost=48.00", "garissa rank=3 estimate=45.00"]
+
+  // To share garsen's rank would put it above hola.
+  expect ranks_with(["0.5", "1"], usual, ["0.6", "1", "2"])
+    == ["garsen rank=1 cost=43.00", "hola rank=2 cost=48.00", "garissa rank=3 estimate=43.00"]
+}
+
+test "an estimate shares the rank of the dearest complete basket, unless another is lower" {
+  expect ranks_with(["0.5", "1"], ["0.6", "1"], usual)
+    == ["garissa rank=1 estimate=43.00", "hola rank=1 cost=43.00", "garsen rank=3 estimate=48.00"]
+  expect ranks_with(["0.5", "1"], ["0.44", "1"], usual)
+    == ["hola rank=1 cost=43.00", "garsen rank=2 estimate=40.00", "garissa rank=3 estimate=43.00"]
+}
