@@ -314,6 +314,81 @@ fn Model.baskets(self, monday: Int) -> Text {
   reply + unranked
 }
 
+// ## Estimates
+
+// A market's cost or estimate in cents, and its line after the rank.
+data Entry { market: Market, cents: Int?, is_estimate: Bool, rest: Text }
+
+fn Model.entry(self, monday: Int, market: Market) -> Entry {
+  var partial = 0, filled = 0, missing = List<Text>(), can_fill = true
+  for (item, quantity) in @setup.basket {
+    if @price(monday, market, item) is some(price) {
+      partial += price * quantity
+      continue
+    }
+
+    missing.push(item.name)
+    if @latest(monday, market, item).is_empty()
+        and @price(monday - 7, market, item) is some(price) {
+      filled += price * quantity
+    } else {
+      can_fill = false
+    }
+  }
+
+  cents = (partial + filled + 5_000) / 10_000
+  (change, warnings) = (@basket_change(monday, [market]), @warnings(monday, market))
+  if missing.is_empty() {
+    return Entry {
+      market,
+      cents,
+      is_estimate: false,
+      rest: "cost={decimal(cents)} {change}{warnings}",
+    }
+  }
+
+  end =
+    "{change} partial={decimal((partial + 5_000) / 10_000)} missing={missing.join(",")}{warnings}"
+  if can_fill and missing.size <= @setup.basket.size / 2 {
+    Entry { market, cents, is_estimate: true, rest: "estimate={decimal(cents)} {end}" }
+  } else {
+    Entry { market, cents: none, is_estimate: false, rest: "cost=none {end}" }
+  }
+}
+
+fn Entry.is_cheaper_than(self, other: Entry) -> Bool {
+  @cents is some(own) and other.cents is some(others) and own < others
+}
+
+fn Model.estimates(self, monday: Int) -> Text {
+  all = @setup.markets.map(market => @entry(monday, market))
+  breaks_rule_2 = all.any(
+    one => one.is_estimate
+      and all.any(other => not other.is_estimate and one.is_cheaper_than(other))
+  )
+
+  var reply = "OK {all.size} week={week_text(monday)} currency=USD"
+  reply.add(" {@basket_change(monday, @setup.markets)}")
+  ranked = all.filter(entry => entry.cents is not none)
+  for rank in 1..=ranked.size {
+    for own in ranked {
+      ahead = ranked.count(other => if breaks_rule_2 and other.is_estimate != own.is_estimate {
+        own.is_estimate
+      } else {
+        other.is_cheaper_than(own)
+      })
+
+      if rank == 1 + ahead { reply.add("\n{own.market.name} rank={rank} {own.rest}") }
+    }
+  }
+
+  for own in all {
+    if own.cents is none { reply.add("\n{own.market.name} rank=none {own.rest}") }
+  }
+
+  reply
+}
+
 // ## Rises
 
 // What's known of one item in one market. `newest` is the Monday of the newest week with a quote.
@@ -498,6 +573,41 @@ test "RISES and ITEM agree with a plain model, as quotes come and go and the tab
       (since, monday) = (monday_of(first), monday_of(last))
       expect server.send("RISES {dates}") == model.rises(since, monday)
       expect server.send("ITEM {item.name} {dates}") == model.item(since, monday, item)
+    }
+  })
+}
+
+// Most stalls have one vendor or none, and half of the prices are the same, so that there are gaps
+// to fill, and ties. The quotes are spread over four weeks.
+test "ESTIMATES agrees with a plain model, as quotes come and go and the tables are edited" {
+  vendor_count = each(1, 2)
+  simulate(() => {
+    var model = Model {}, server = Server { supplied: Setup {}.supplied() }
+    for _ in 0..8 {
+      for _ in 0..10 {
+        var report = random_report(vendor_count, [3, 4, 10, 11, 17, 18])
+        if Sim.below(2) == 0 {
+          report = Report { ..report, cents: 100, is_in_shillings: false, measure: :kg }
+        }
+
+        (stall, date) = (report.stall(), january(report.day))
+        if Sim.below(4) == 0 {
+          expect server.send("WITHDRAW {stall} {date}")
+            == model.withdraw(stall, monday_of(report.day))
+        } else {
+          asked = "{decimal(report.cents)} {report.currency()} {report.measure.name}"
+          expect server.send("REPORT {stall} {asked} {date}") == model.report(report)
+        }
+      }
+
+      if Sim.below(4) == 0 {
+        model.setup = random_setup()
+        server.supplied = model.setup.supplied()
+      }
+
+      for monday in [4, 11, 18] {
+        expect server.send("ESTIMATES {january(monday)}") == model.estimates(monday)
+      }
     }
   })
 }
