@@ -107,6 +107,28 @@ fn check_answers(port: net.Port) {
   check(ask(port, ["REPORT m0 v0 i0 100 USD kg 2024-01-08"], 1)[0], "OK counted ")
 }
 
+// The first 20 markets lose i0 in the last week, when market n asks 700 + n. With the week before's
+// price for it they'd be the cheapest, so they have to come after the 80 complete baskets.
+fn check_estimates(port: net.Port) {
+  _ = tasks.map_index(20, market => {
+    withdrawals =
+      List.filled_by(vendor_count, vendor => "WITHDRAW m{market} v{vendor} i0 2024-02-19")
+    for reply in ask(port, withdrawals, vendor_count) { check(reply, "OK withdrawn ") }
+  })
+
+  estimates = ask(port, ["ESTIMATES 2024-02-19"], market_count + 2)
+  check(estimates[0], "OK 101 week=2024-02-19 currency=USD change=+15.4% compared=980")
+  for n in 0..20 {
+    check(estimates[81 + n], "m{n} rank={81 + n} estimate={690 + n}000000.00 ")
+  }
+
+  for n in 20..market_count {
+    check(estimates[n - 19], "m{n} rank={n - 19} cost={700 + n}000000.00 ")
+  }
+
+  check(estimates[market_count + 1], "late rank=none cost=none ")
+}
+
 fn main() {
   port = settings.port("PORT") else panic("PORT isn't set")
   write_tables()
@@ -117,6 +139,7 @@ fn main() {
 
   second = start_server(port)
   check_answers(port)
+  check_estimates(port)
 
   // On Windows, :term is a kill.
   stopped = exec.stop(second, :term, 10s)
