@@ -37,10 +37,23 @@ pub type Basket {
 }
   claim @cost == shown_cost(@lines)
   claim @is_complete == every line in @lines { line.price is not none }
+  claim (@estimate is not none) == (not @is_complete and can_be_filled(@lines))
+  claim if @estimate is some(estimate) { estimate == shown_estimate(@lines) }
 
 // The exact sum, rounded once to hundredths, with a half going up.
 spec fn shown_cost(lines: [Line]) -> Int {
   (lines.sum(line => (line.price else 0) * line.quantity.units) + 50_000_000) / 100_000_000
+}
+
+spec fn can_be_filled(lines: [Line]) -> Bool {
+  2 * lines.count(line => line.price is not none) >= lines.size and every line in lines {
+    if line.price is none { line.aside is none and line.last_price is not none }
+  }
+}
+
+spec fn shown_estimate(lines: [Line]) -> Int {
+  exact = lines.sum(line => (line.price else line.last_price else 0) * line.quantity.units)
+  (exact + 50_000_000) / 100_000_000
 }
 
 pub fn Basket.new(market: Name, take lines: List<Line>) -> Basket {
@@ -51,6 +64,9 @@ pub fn Basket.new(market: Name, take lines: List<Line>) -> Basket {
 }
 
 fn estimate_of(lines: [Line]) -> i128? {
+  claim (result is not none) == can_be_filled(lines)
+  claim if result is some(estimate) { estimate == shown_estimate(lines) }
+
   if 2 * lines.count(line => line.price is not none) < lines.size { return none }
 
   var exact: i128 = 0
@@ -67,6 +83,10 @@ pub fn Basket.estimate_text(self) -> Text? { @estimate.map(money_text) }
 fn money_text(hundredths: i128) -> Text { "{hundredths / 100}.{Int(hundredths % 100).zero_pad(2)}" }
 
 pub fn Basket.missing_items(self) -> List<Name> {
+  claim every item: Name {
+    result.has(item) == any line in @lines { line.item == item and line.price is none }
+  }
+
   @lines.filter(line => line.price is none).map(line => line.item)
 }
 

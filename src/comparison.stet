@@ -176,7 +176,7 @@ spec fn is_price_of(
     and found.counted == survey.prices_that_count(state, tables, week, market, item.name).size
 }
 
-spec fn are_lines_of(
+pub spec fn are_lines_of(
   lines: [Line],
   state: State,
   tables: Tables,
@@ -186,7 +186,7 @@ spec fn are_lines_of(
   lines == lines_of(state, tables, week, market)
 }
 
-spec fn lines_of(state: State, tables: Tables, week: Week, market: Name) -> [Line] {
+pub spec fn lines_of(state: State, tables: Tables, week: Week, market: Name) -> [Line] {
   tables.basket.values().map(item => line_of(state, tables, week, market, item))
 }
 
@@ -202,7 +202,7 @@ spec fn line_of(state: State, tables: Tables, week: Week, market: Name, item: It
   }
 }
 
-spec fn has_every_price(state: State, tables: Tables, week: Week, market: Name) -> Bool {
+pub spec fn has_every_price(state: State, tables: Tables, week: Week, market: Name) -> Bool {
   every item in tables.basket.values() {
     survey.price_of(state, tables, week, market, item.name) is not none
   }

@@ -1,4 +1,6 @@
 // Ranks the markets as comparison.stet does, and also those whose basket has an estimate.
+part proofs/estimates
+
 import ./baskets { Basket }
 import ./changes
 import ./comparison { Ranking, Standing }

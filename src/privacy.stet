@@ -1,5 +1,6 @@
 // Proves that a buyer's replies give away nothing about vendors' names.
 import ./comparison
+import ./estimates
 import ./names { Name }
 import ./protocol { Query, Request }
 import ./queries
@@ -26,6 +27,7 @@ pub proof fn names_change_no_reply(a: State, b: State, tables: Tables, query: Qu
   }
 
   if query is :baskets(week) { baskets_ignore_names(a, b, tables, week) }
+  if query is :estimates(week) { estimates_ignore_names(a, b, tables, week) }
   if query is :prices(market, week) { prices_ignore_names(a, b, tables, market, week) }
   if query is :rises(period) { rises_ignore_names(a, b, tables, period) }
 
@@ -41,6 +43,16 @@ proof fn baskets_ignore_names(a: State, b: State, tables: Tables, week: Week) {
   }
 
   comparison.ranking_ignores_names(a, b, tables, week)
+}
+
+proof fn estimates_ignore_names(a: State, b: State, tables: Tables, week: Week) {
+  require a.differs_only_in_names(b)
+  claim if outcome_of(a, tables, :estimates(week)) returns first
+      and outcome_of(b, tables, :estimates(week)) returns second {
+    first == second
+  }
+
+  estimates.ranking_ignores_names(a, b, tables, week)
 }
 
 proof fn prices_ignore_names(a: State, b: State, tables: Tables, market: Name, week: Week) {

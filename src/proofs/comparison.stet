@@ -7,6 +7,16 @@ pub proof fn ranking_ignores_names(a: State, b: State, tables: Tables, week: Wee
     first == second
   }
 
+  all_baskets_ignore_names(a, b, tables, week)
+}
+
+pub proof fn all_baskets_ignore_names(a: State, b: State, tables: Tables, week: Week) {
+  require a.differs_only_in_names(b)
+  claim if all_baskets(a, tables, week) returns first
+      and all_baskets(b, tables, week) returns second {
+    identical(first, second)
+  }
+
   prove every market: Name {
     lines_of(a, tables, week, market) == lines_of(b, tables, week, market)
   } by {
