@@ -202,7 +202,7 @@ spec fn line_of(state: State, tables: Tables, week: Week, market: Name, item: It
   }
 }
 
-pub spec fn has_every_price(state: State, tables: Tables, week: Week, market: Name) -> Bool {
+spec fn has_every_price(state: State, tables: Tables, week: Week, market: Name) -> Bool {
   every item in tables.basket.values() {
     survey.price_of(state, tables, week, market, item.name) is not none
   }
