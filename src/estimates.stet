@@ -70,7 +70,6 @@ fn rank(all: [Basket]) -> Ranking {
     change: changes.over(basket.lines),
   })
 
-  prove every standing in standings { changes.is_over(standing.change, standing.basket.lines) }
   prove standings.map(standing => standing.basket) == listed
   prove would_undercut(listed) == estimates_go_last
   prove is_ranked(standings)
@@ -93,15 +92,7 @@ fn in_order(all: [Basket], estimates_go_last: Bool) -> List<Basket> {
   claim is_permutation(result, all) and is_in_order(result, estimates_go_last)
   claim lists_ties_as_in(result, all.map(basket => basket.market), estimates_go_last)
 
-  listed = all.sorted_by(basket => place(basket, estimates_go_last))
-  prove every at, later in listed {
-    every earlier in 0..at {
-      is_ahead(listed[earlier], later, estimates_go_last)
-        or appears_before(all, listed[earlier], later)
-    }
-  }
-
-  listed
+  all.sorted_by(basket => place(basket, estimates_go_last))
 }
 
 // Baskets are ordered by a group, and within it by the amount that's shown.
@@ -122,13 +113,7 @@ fn rank_among(basket: Basket, listed: [Basket], estimates_go_last: Bool) -> Int?
   if not basket.is_complete and basket.estimate is none { return none }
 
   own = place(basket, estimates_go_last)
-  ahead = listed.partition_point(other => place(other, estimates_go_last) < own)
-  prove every other in listed[..ahead] { is_ahead(other, basket, estimates_go_last) }
-  prove every other in listed[ahead..] { not is_ahead(other, basket, estimates_go_last) }
-  prove listed.count(other => is_ahead(other, basket, estimates_go_last))
-    == listed[..ahead].count(other => is_ahead(other, basket, estimates_go_last))
-      + listed[ahead..].count(other => is_ahead(other, basket, estimates_go_last))
-  1 + ahead
+  1 + listed.partition_point(other => place(other, estimates_go_last) < own)
 }
 
 // ## What the claims mean by an estimate, and by its rank

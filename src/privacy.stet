@@ -26,12 +26,11 @@ pub proof fn names_change_no_reply(a: State, b: State, tables: Tables, query: Qu
     first == second
   }
 
+  // Each open query has its lemma. The prover can do without some, but only by a longer search.
   if query is :baskets(week) { baskets_ignore_names(a, b, tables, week) }
   if query is :estimates(week) { estimates_ignore_names(a, b, tables, week) }
   if query is :prices(market, week) { prices_ignore_names(a, b, tables, market, week) }
   if query is :rises(period) { rises_ignore_names(a, b, tables, period) }
-
-  // The prover can do without this step, but only by a long search.
   if query is :item(name, period) { item_ignores_names(a, b, tables, name, period) }
 }
 

@@ -22,11 +22,6 @@ pub proof fn all_baskets_ignore_names(a: State, b: State, tables: Tables, week: 
   } by {
     lines_ignore_names(a, b, tables, week, market)
   }
-
-  prove if all_baskets(a, tables, week) returns first
-      and all_baskets(b, tables, week) returns second {
-    (every at, basket in first { identical(basket, second[at]) }) and identical(first, second)
-  }
 }
 
 pub proof fn item_prices_ignore_names(

@@ -52,14 +52,10 @@ proof fn order_follows_ranks(standings: [Standing], markets: [Name]) {
 }
 
 proof fn ranks_keep_gaps_behind(standings: [Standing]) {
-  spec listed = standings.map(standing => standing.basket)
-
   require is_ranked(standings)
-
   claim no_gap_ranks_as_cheaper(standings)
 
   ranks_follow_places(standings)
-  prove every standing in standings { listed.has(standing.basket) }
 }
 
 proof fn ranks_follow_places(standings: [Standing]) {
@@ -73,14 +69,5 @@ proof fn ranks_follow_places(standings: [Standing]) {
         (first < second) == is_ahead(one.basket, other.basket, would_undercut(listed))
       }
     }
-  } by {
-    fewer_are_ahead(one.basket, other.basket, listed, would_undercut(listed))
   }
-}
-
-proof fn fewer_are_ahead(one: Basket, other: Basket, listed: [Basket], estimates_go_last: Bool) {
-  require listed.has(one)
-  claim is_ahead(one, other, estimates_go_last)
-    == (listed.count(each => is_ahead(each, one, estimates_go_last))
-      < listed.count(each => is_ahead(each, other, estimates_go_last)))
 }
