@@ -39,6 +39,7 @@ Chege's extra zero gets `OK slip week=2027-01-04 price=6 unit=USD/kg`, and the l
 | Line | Who | Reply |
 |-|-|-|
 | `BASKETS [date]` | anyone | Each market's rank, cost and change, under the change over all markets |
+| `ESTIMATES [date]` | anyone | The same, with an estimate and a rank for baskets whose gaps last week's prices can fill |
 | `PRICES market [date]` | anyone | Each item's price and change, and how many vendors were counted and set aside |
 | `RISES since [date]` | anyone | Each market's rank and rise since a normal week, and the item that drove it |
 | `ITEM item since [date]` | anyone | The same ranking for one item, with its baseline and latest price |
@@ -63,6 +64,29 @@ for. They list items in the order of basket.csv, and alter no price, cost, rank 
   `missing=` too. It's `high` or `low` if just one quote could be converted, and that's too dear or
   too cheap beside the markets' prices. It's `split` if two or more could be and all are slips, and
   `unconverted` if none could be.
+
+## Estimates
+
+ESTIMATES is BASKETS with some gaps filled. A market whose basket is incomplete gets an estimate if
+all of these are so:
+
+- It has a price in the asked week for at least half of the basket's items.
+- Nobody quoted the other items there that week. An item that was quoted and set aside is never
+  filled, since an older price could hide a jump.
+- It had a price for each of the other items in the calendar week before, as PRICES gives it.
+
+The estimate is the basket's exact cost with last week's prices for those items, rounded once to two
+decimals. The market gets a rank, and its line has `estimate=` in place of `cost=none`. Every other
+field is as in BASKETS, so `missing=` names the items that have last week's price:
+
+    garissa rank=1 cost=43.00 change=none compared=0 lone=maize,beans,oil
+    garsen rank=2 estimate=53.00 change=+28.6% compared=2 partial=45.00 missing=oil lone=maize,beans
+
+Costs and estimates are ranked by the amounts that they show, but **an estimate never ranks above a
+complete basket.** If any estimate is below a complete basket's cost, all the estimates are ranked
+after all the complete baskets, from the lowest. So costs of 43.00 and 48.00 and an estimate of
+40.00 have the ranks 1, 2 and 3. Markets are listed by rank, and the unranked come last. Those that
+share a rank, or have none, are in the order of markets.csv.
 
 ## Rises
 
@@ -162,10 +186,16 @@ and are about calls that finish, so they don't rule out a panic.
 - **Rounding** never sets aside a vendor in a majority whose real prices are within three times of
   each other, whatever their currencies and measures.
 - **Baskets.** Each market in markets.csv is listed once, with a line for every item in basket.csv,
-  and a cost that's the exact sum of its prices times their quantities, rounded once. It has a rank
-  just if it has every price, and otherwise comes after all those that do. Of two ranked baskets,
-  the one that shows less comes first and ranks higher. If they show the same, they share a rank and
-  come in the order of markets.csv.
+  and a cost that's the exact sum of its prices times their quantities, rounded once. In BASKETS it
+  has a rank just if it has every price, and otherwise comes after all those that do. Of two ranked
+  baskets, the one that shows less comes first and ranks higher. If they show the same, they share a
+  rank and come in the order of markets.csv.
+- **Estimates.** ESTIMATES lists each market once, with the same prices, warnings and totals for the
+  change as in BASKETS. A market has an estimate just when the three conditions above are met. It's
+  the exact sum of that market's own prices from those two weeks times their quantities, rounded
+  once, and the missing items are just those with no price in the asked week. A market has a rank
+  just if it has a cost or an estimate, and the ranks and the order are as described above. A basket
+  with a missing item never ranks above a complete one, and only with it if they show the same.
 - **Warnings.** A basket's lone items are just those with one counted vendor that week. Its items
   that are set aside are just those that were quoted there that week and have no price, and each
   has the reason described above.
@@ -187,12 +217,13 @@ and are about calls that finish, so they don't rule out a panic.
 
 ## What's only tested
 
-- Every reply to REPORT, WITHDRAW, QUOTES, PRICES, BASKETS, RISES and ITEM is compared with a plain
-  model, over random reports, withdrawals and edits to the tables. Only that and some examples check
-  that a query is given to the right code and its figures are printed correctly. That includes the
-  percentages, that ranks in BASKETS skip no number except after a tie, the order of the items in a
-  field, the verdicts in REPORT and QUOTES, the change in PRICES, and that RISES is given the whole
-  basket and ITEM the item that was named.
+- Every reply to REPORT, WITHDRAW, QUOTES, PRICES, BASKETS, ESTIMATES, RISES and ITEM is compared
+  with a plain model, over random reports, withdrawals and edits to the tables. Only that and some
+  examples check that a query is given to the right code and its figures are printed correctly. That
+  includes the percentages, that an estimate is printed as `estimate=` and never as `cost=`, that
+  ranks in BASKETS skip no number except after a tie, the order of the items in a field, the
+  verdicts in REPORT and QUOTES, the change in PRICES, and that RISES is given the whole basket and
+  ITEM the item that was named.
 - That rounding doesn't set aside a lone vendor.
 - A confirmed report or withdrawal survives a crash, a power failure or a bad disk, and staff who
   write at the same time don't disturb each other's quotes.
