@@ -164,38 +164,43 @@ These four CSV files are read at startup, so restart after you edit one. sample/
 
 ## What's proved
 
-These start from a parsed command and the tables as they were read. They end at the saved quotes, or
-at the figures that a reply is printed from. They assume that the store's tables work as documented,
-and are about calls that finish, so they don't rule out a panic.
+These rules are proved from a command that has been read to the figures of its reply. Reading the
+commands and the tables, writing to the disk and printing are only tested. The proofs assume that
+the store library works as documented, and don't rule out a panic. The rules leave out `ERR busy`
+and `ERR down`. After `ERR down`, a report or a withdrawal may or may not have been saved.
 
-- **Reports.** A report that the tables cover is taken, unless it's a new quote and there are
-  already 200 for that item in that market, or 200,000 in that week. It only adds or replaces that
-  vendor's one quote for the item and week, and never replaces one from a later day. Every quote is
-  filed under its own day's week.
+- **Reports.** A report is taken if the tables can convert it to a price that's in range, and
+  there's room. A week has room for 200,000 quotes, and 200 for one item in one market. Replacing a
+  quote needs no room. A report only adds or replaces that vendor's one quote for the item, in the
+  week of its date, and never replaces one from a later day.
 - **Withdrawals.** A withdrawal removes that one quote and no other, and is only refused if there's
   none. A refused report or withdrawal changes nothing.
 - **Conversion.** A quote is converted at the rate that was in force on its day, by the market's own
   measure or else the general one, and is right to the nearest millionth.
 - **Each vendor counts once.** A market's price comes from that week's quotes of that item in that
   market, one for each vendor, with none left out. It's the median of those that can be converted
-  and aren't slips, and a market with no quote that week has no price.
-- **Slips** are exactly as described above, for a lone vendor too, who is compared with just the
-  markets in markets.csv. If over half of two or more vendors ask within three times of each other,
-  the market has a price within their range. If they're further apart, it's only proved that any
-  price is from about a third of their lowest to three times their highest.
-- **Rounding** never sets aside a vendor in a majority whose real prices are within three times of
-  each other, whatever their currencies and measures.
-- **Baskets.** Each market in markets.csv is listed once, with a line for every item in basket.csv,
-  and a cost that's the exact sum of its prices times their quantities, rounded once. In BASKETS it
-  has a rank just if it has every price, and otherwise comes after all those that do. Of two ranked
-  baskets, the one that shows less comes first and ranks higher. If they show the same, they share a
-  rank and come in the order of markets.csv.
+  and aren't slips, and a market with no quote that week has no price. Vendors are told apart by
+  name alone, so one whose name is spelled two ways counts twice.
+- **Slips** are exactly as described above. A lone vendor is compared with just the markets in
+  markets.csv.
+- **A minority can't drag the price.** Where two or more quotes can be converted, and over half are
+  within three times of each other, the market has a price within their range. If that majority is
+  spread wider, the price is only proved to be from about a third of their lowest to three times
+  their highest, and there may be none.
+- **Rounding.** Among two or more vendors, it never sets aside one of a majority whose real prices
+  are within three times of each other, whatever their currencies and measures.
+- **Baskets.** BASKETS lists each market in markets.csv once. Its cost, or its partial cost, is the
+  exact sum of its prices times their quantities, rounded once. A market with a price for all of
+  basket.csv has a rank, and the others have none and come last. Of two ranked baskets, the one that
+  shows less comes first and ranks higher. If they show the same, they share a rank and come in the
+  order of markets.csv.
 - **Estimates.** ESTIMATES lists each market once, with the same prices, warnings and totals for the
-  change as in BASKETS. A market has an estimate just when the three conditions above are met. It's
-  the exact sum of that market's own prices from those two weeks times their quantities, rounded
-  once, and the missing items are just those with no price in the asked week. A market has a rank
-  just if it has a cost or an estimate, and the ranks and the order are as described above. A basket
-  with a missing item never ranks above a complete one, and only with it if they show the same.
+  change as in BASKETS. An incomplete basket has an estimate just when it meets the three conditions
+  under Estimates. That's the exact cost at the market's own prices, rounded once, with last week's
+  for just the missing items.
+- **Ranks in ESTIMATES.** A market has a rank just if it has a cost or an estimate, and the ranks
+  and the order are as described under Estimates. An estimate never ranks above a complete basket.
+  The two can share a rank only if they show the same amount.
 - **Warnings.** A basket's lone items are just those with one counted vendor that week. Its items
   that are set aside are just those that were quoted there that week and have no price, and each
   has the reason described above.
@@ -203,30 +208,35 @@ and are about calls that finish, so they don't rule out a panic.
   two totals behind each change in BASKETS cover just the prices that both weeks have. They can't
   show a rise unless one of those rose, or a fall unless one fell.
 - **Baselines and latest prices** are as described above, and are that item's own in that market. A
-  latest price has its true age in weeks, and no week from then to the asked one has a quote.
+  latest price has its true age in weeks, and no later week, up to the asked one, has a quote.
 - **Rises.** The two totals behind each rise cover just the items that have both prices. They can't
-  show a rise unless one of those is above its baseline, or a fall unless one is below. Each market
-  in markets.csv is listed once, and has a rank just if it has an item compared. That's one more
-  than the number of markets whose rise is higher to the nearest tenth of a percent, and the order
-  is as described above. Ranking is refused just if the `since` week isn't before the asked one.
-  The driver, and which items are missing, stale, lone or set aside, are as in the table above.
-- **Vendors' names.** Until a connection has given a token that the library accepts, it can't change
-  the quotes, or read them except by a query that's open to anyone. Those queries get the same
-  reply or refusal, to the byte, whatever the vendors are called. That says nothing of timing. Nor
-  does it hide a price: where a market has one vendor, its price is that vendor's.
+  show a rise unless one of those is above its baseline, or a fall unless one is below. The driver,
+  and which items are missing, stale, lone or set aside, are as in the table under Rises.
+- **Ranks in RISES and ITEM.** Each market in markets.csv is listed once, and has a rank just if it
+  has an item compared. Its rank is one more than the number of markets that show a higher rise, and
+  the order is as described under Rises. `ERR since` is given just if the `since` week isn't before
+  the asked one.
+- **Vendors' names.** Until a connection's LOGIN has been accepted, it can't change the quotes, and
+  can only use the queries that are open to anyone. Their replies are the same, to the byte, whatever
+  the vendors are called. That doesn't cover how long a reply takes. Nor does it hide a price: where
+  a market has one vendor, its price is that vendor's.
 
 ## What's only tested
 
 - Every reply to REPORT, WITHDRAW, QUOTES, PRICES, BASKETS, ESTIMATES, RISES and ITEM is compared
   with a plain model, over random reports, withdrawals and edits to the tables. Only that and some
-  examples check that a query is given to the right code and its figures are printed correctly. That
-  includes the percentages, that an estimate is printed as `estimate=` and never as `cost=`, that
-  ranks in BASKETS skip no number except after a tie, the order of the items in a field, the
-  verdicts in REPORT and QUOTES, the change in PRICES, and that RISES is given the whole basket and
-  ITEM the item that was named.
+  examples check that a command reaches the right code and its figures are printed correctly. That
+  includes:
+  - that an estimate is printed as `estimate=` and never as `cost=`;
+  - that ranks in BASKETS start at 1 and skip no number except after a tie, and the order of its
+    unranked markets;
+  - the percentages, the change in PRICES, and the order of the items in a field;
+  - the verdicts in REPORT and QUOTES;
+  - that RISES is given the whole basket, and ITEM the item that was named.
 - That rounding doesn't set aside a lone vendor.
-- A confirmed report or withdrawal survives a crash, a power failure or a bad disk, and staff who
-  write at the same time don't disturb each other's quotes.
+- A confirmed report or withdrawal survives a crash, a power failure, a full disk or a failed write.
+  It may not survive later damage to the data folder, so keep a backup.
+- Staff who write at the same time don't disturb each other's quotes.
 - Parsing, reading the CSV files, checking a token, and what closes a connection.
 - A full server tells a new client `ERR busy` and closes the connection, goes on serving those that
   it has, and lets clients in again once others have left.
