@@ -46,3 +46,51 @@ or a litre, with the sample tables.
 The owner has already accepted these, and they behave as described: 1, 4 and 10 give a price of 7;
 two lone markets ten times apart are both set aside; a slip replaces a good quote for good; and
 enough open connections leave staff with `ERR busy`.
+
+## 2027-01-07, second review, at f97e91a
+
+**No bug found.** This one looked where the first didn't, also on the built server.
+
+- 90,000 replies to REPORT, WITHDRAW, QUOTES, PRICES and ITEM matched a separate exact model. It drew
+  local measures, dated rates, the extremes of each number, names that begin alike, leap days and
+  dates before 1970, with kills and new tables between.
+- Tables with odd numbers, dates, encodings and columns, or reached through a link. Odd tokens, the
+  year 0, a line sent a byte at a time, and an unknown command in the middle of a long batch.
+- Full memory, at 1.2 million quotes in 64 MB: new quotes got `ERR down`, a replacement and a
+  withdrawal still worked, and a restart kept them all. With 128 MB, 40 weeks and 2 million quotes.
+- 14 kills during 1.4 million replacements lost nothing confirmed, nor did 14 copies of the data
+  folder that were made while it was in use.
+- 1,000 buyers at once over two full weeks, who were all answered, and up to 200,000 markets.
+
+### For the owner to decide
+
+None of these is called a bug, but each could hurt a user. They use the sample tables unless they
+say otherwise, and the first matters most.
+
+9. **Should a market whose vendors agree be checked against the others?** One staff member can make
+   the same slip for every vendor. Each market has two vendors who ask 0.5 USD for maize, 1 for
+   beans and 2 for oil, but hola's maize is sent as `65 KES sack` in place of `65 KES kg`. The first
+   report gets `OK slip`, the second `OK counted`, and then both count. BASKETS has
+   `hola rank=1 cost=18.50` with no warning, where 43.00 is right. Sent as `65 USD kg`, it gives
+   `rise=+12900.0%`. Only lone vendors are compared with other markets, as README.md says.
+10. **Should sending a line again be able to undo a correction?** Staff are told to resend a line
+    that gets no reply. One sends amina's oil at 20 and loses the reply, a colleague corrects it to 2
+    for the same day, and the first resends: 20 counts again. In the same way, a WITHDRAW that's sent
+    again removes the good quote that was reported in between.
+11. **Should a rate that jumps be refused?** With rates.csv cut short, so that it ends in `13` and not
+    `130`, the server starts, and maize at a steady 65 KES shows `change=+861.5%`. If the file has a
+    fourth column, such as `note`, then `UGX,2026-01-01,3,700` is read as a rate of 3. Every vendor
+    is then wrong alike, so none is a slip.
+12. **Should lone slips be able to outvote a good price?** Hola's one vendor asks 0.5 for maize, and
+    those of garissa and garsen are both mistyped as 5. Both slips count, and hola has `aside=low`.
+13. **Should a very old date be refused?** `2026-01-05`, typed in January 2027, gets `OK counted` and
+    is filed a year back. Only `week=` in the reply shows it.
+14. **Should a query that there's no memory for get `ERR busy`?** With 500 markets, 20 items and
+    `STET_MEMORY=64M`, once about 1.1 million quotes had filled it, BASKETS, ESTIMATES and RISES had
+    their connections reset with no reply, even for a single buyer. PRICES and ITEM still answered,
+    and in one run a restart cleared it. With 400,000 quotes, 251 of 400 buyers who asked at once
+    were reset, though none was at 128 MB. The server library stops such tasks, and logs it.
+15. **Will there ever be tens of thousands of markets?** With a basket of one item and a quote in
+    each market, BASKETS took 0.2 s for 10,000 markets, 3 s for 30,000, 38 s for 100,000 and 150 s
+    for 200,000, which the limits allow. ESTIMATES, RISES and ITEM took about 1 s for 200,000. It's
+    not called a bug only because no real survey is that large.
