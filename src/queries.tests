@@ -612,3 +612,71 @@ test "an estimate shares the rank of the dearest complete basket, unless another
   expect ranks_with(["0.5", "1"], ["0.44", "1"], usual)
     == ["hola rank=1 cost=43.00", "garsen rank=2 estimate=40.00", "garissa rank=3 estimate=43.00"]
 }
+
+// ## Far prices
+
+// Two vendors both ask this, which has an item, a price, a currency and a measure.
+fn Desk.both_ask(edit self, market: Str, date: Str, asked: Str) {
+  for vendor in ["amina", "baraka"] { _ = @send("REPORT {market} {vendor} {asked} {date}") }
+}
+
+// Two vendors in every market ask the usual prices, last week and now, but for hola's maize now.
+fn desk_without_holas_maize() -> Desk {
+  var desk = desk_after([])
+  for market in markets {
+    for date in [last_week, now] {
+      if market != "hola" or date != now { desk.both_ask(market, date, "maize 0.5 USD kg") }
+      desk.both_ask(market, date, "beans 1 USD kg")
+      desk.both_ask(market, date, "oil 2 USD litre")
+    }
+  }
+
+  desk
+}
+
+test "the same slip for every vendor in a market counts, and is marked as far" {
+  var desk = desk_without_holas_maize()
+  _ = desk.send("REPORT hola amina maize 65 KES sack {now}")
+  expect desk.send("REPORT hola baraka maize 65 KES sack {now}")
+    == "OK counted week=2027-01-04 price=0.01 unit=USD/kg"
+  expect desk.lines("{each("BASKETS", "ESTIMATES")} {now}") == [
+    "OK 3 week=2027-01-04 currency=USD change=-19.0% compared=9",
+    "hola rank=1 cost=18.50 change=-57.0% compared=3 far=maize:low",
+    "garissa rank=2 cost=43.00 change=0.0% compared=3",
+    "garsen rank=2 cost=43.00 change=0.0% compared=3",
+  ]
+  expect desk.lines("PRICES hola {now}")[1]
+    == "maize price=0.01 unit=USD/kg vendors=2 aside=0 change=-98.0% far=low"
+}
+
+test "a rise to a far price is marked, and correcting the quotes removes the mark" {
+  var desk = desk_without_holas_maize()
+  desk.both_ask("hola", now, "maize 65 KES sack")
+  desk.both_ask("hola", now, "maize 65 USD kg")
+  expect desk.lines("RISES {last_week} {now}")[1]
+    == "hola rank=1 rise=+7500.0% compared=3 driver=maize far=maize:high"
+  expect desk.lines("ITEM maize {last_week} {now}")[1]
+    == "hola rank=1 rise=+12900.0% baseline=0.5 price=65 week=2027-01-04 vendors=2 far=high"
+
+  desk.both_ask("hola", now, "maize 65 KES kg")
+  expect desk.lines("BASKETS {now}")[3] == "hola rank=1 cost=43.00 change=0.0% compared=3"
+}
+
+test "two markets that are over five times apart are both far, until a third sides with one" {
+  var desk = desk_after([])
+  desk.both_ask("garissa", now, "maize 0.5 USD kg")
+  desk.both_ask("hola", now, "maize 2.5 USD kg")
+  expect not desk.send("BASKETS {now}").contains("far=")
+
+  desk.both_ask("hola", now, "maize 2.51 USD kg")
+  expect desk.lines("BASKETS {now}")[1].ends_with(" far=maize:low")
+  expect desk.lines("BASKETS {now}")[3].ends_with(" far=maize:high")
+
+  desk.quote("garsen", now, ["0.5"])
+  expect desk.lines("BASKETS {now}") == [
+    "OK 3 week=2027-01-04 currency=USD {no_change}",
+    "garissa rank=none cost=none {no_change} partial=25.00 missing=beans,oil",
+    "garsen rank=none cost=none {no_change} partial=25.00 missing=beans,oil lone=maize",
+    "hola rank=none cost=none {no_change} partial=125.50 missing=beans,oil far=maize:high",
+  ]
+}
