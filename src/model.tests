@@ -150,10 +150,13 @@ fn Model.asked(self, monday: Int, market: Market, item: Item) -> List<Int> {
   @latest(monday, market, item).filter_map(report => @setup.convert(report))
 }
 
-fn is_far(price: Int, all: [Int], times: Int) -> Bool {
-  2 * all.count(other => price - times * other > 3) >= all.size
-    or 2 * all.count(other => other - times * price > 3) >= all.size
+fn far_side(price: Int, all: [Int], times: Int) -> Text? {
+  if 2 * all.count(other => price - times * other > 3) >= all.size { return "high" }
+  if 2 * all.count(other => other - times * price > 3) >= all.size { return "low" }
+  none
 }
+
+fn is_far(price: Int, all: [Int], times: Int) -> Bool { far_side(price, all, times) is not none }
 
 fn median(prices: [Int]) -> Int? {
   var left = prices.sorted()
@@ -175,6 +178,15 @@ fn Model.everywhere(self, monday: Int, item: Item) -> List<Int> {
 
 fn Model.price(self, monday: Int, market: Market, item: Item) -> Int? {
   median(@counted(monday, market, item))
+}
+
+fn Model.far(self, monday: Int, market: Market, item: Item) -> Text? {
+  far_side(try @price(monday, market, item), @everywhere(monday, item), 5)
+}
+
+// The end of a line of PRICES or ITEM.
+fn Model.far_field(self, monday: Int, market: Market, item: Item) -> Text {
+  @far(monday, market, item).map(side => " far={side}") else ""
 }
 
 fn Model.verdict(self, report: Report) -> Str {
@@ -254,6 +266,7 @@ fn Model.prices(self, monday: Int, market: Market) -> Text {
     reply.add("\n{item.name} price={price_text(@price(monday, market, item))} unit=USD/kg")
     reply.add(" vendors={vendors} aside={@latest(monday, market, item).size - vendors}")
     reply.add(" change={@change(monday, [market], [(item, quantity)]).0}")
+    reply.add(@far_field(monday, market, item))
   }
 
   reply
@@ -274,17 +287,20 @@ fn Model.reason(self, monday: Int, market: Market, item: Item) -> Str {
 }
 
 fn Model.warnings(self, monday: Int, market: Market) -> Text {
-  var lone = List<Text>(), aside = List<Text>(), fields = ""
+  var lone = List<Text>(), aside = List<Text>(), far = List<Text>(), fields = ""
   for (item, _) in @setup.basket {
     vendors = @counted(monday, market, item).size
     if vendors == 1 { lone.push(item.name) }
     if vendors == 0 and not @latest(monday, market, item).is_empty() {
       aside.push("{item.name}:{@reason(monday, market, item)}")
     }
+
+    if @far(monday, market, item) is some(side) { far.push("{item.name}:{side}") }
   }
 
   if not lone.is_empty() { fields.add(" lone={lone.join(",")}") }
   if not aside.is_empty() { fields.add(" aside={aside.join(",")}") }
+  if not far.is_empty() { fields.add(" far={far.join(",")}") }
   fields
 }
 
@@ -453,7 +469,7 @@ fn Model.by_rise(
 fn Model.rises(self, since: Int, monday: Int) -> Text {
   @by_rise(since, monday, @setup.basket, "", (market, pairs) => {
     var fields = Map<Text, List<Text>>(), most_added = 0
-    for name in ["driver", "missing", "stale", "lone", "aside"] { fields[name] = [] }
+    for name in ["driver", "missing", "stale", "lone", "aside", "far"] { fields[name] = [] }
     for pair in pairs {
       name = pair.item.name
       if not pair.is_compared() { fields.get_or_insert("missing", []).push(name) }
@@ -473,6 +489,9 @@ fn Model.rises(self, since: Int, monday: Int) -> Text {
       }
 
       if @counted(week, market, pair.item).size == 1 { fields.get_or_insert("lone", []).push(name) }
+      if @far(week, market, pair.item) is some(side) {
+        fields.get_or_insert("far", []).push("{name}:{side}")
+      }
     }
 
     var text = "compared={pairs.count(pair => pair.is_compared())}"
@@ -492,7 +511,8 @@ fn Model.item(self, since: Int, monday: Int, item: Item) -> Text {
     prices = "baseline={price_text(pair.baseline)} price={price_text(pair.latest)}"
     week = pair.newest else return "{prices} week=none vendors=0"
     aside = if pair.latest is none { " aside={@reason(week, market, item)}" } else { "" }
-    "{prices} week={week_text(week)} vendors={@counted(week, market, item).size}{aside}"
+    far = @far_field(week, market, item)
+    "{prices} week={week_text(week)} vendors={@counted(week, market, item).size}{aside}{far}"
   })
 }
 
@@ -512,6 +532,13 @@ fn Server.send(edit self, line: Str) -> Text {
   }
 }
 
+// Sends the report to both, and they have to give the same reply.
+fn report_to_both(edit server: Server, edit model: Model, report: Report) {
+  asked = "{decimal(report.cents)} {report.currency()} {report.measure.name}"
+  expect server.send("REPORT {report.stall()} {asked} {date_of(report.day)}")
+    == model.report(report)
+}
+
 // With one or two vendors, most are alone in their market. With four, they judge each other.
 test "every reply agrees with a plain model, as quotes come and go and the tables are edited" {
   vendor_count = each(1, 2, 4)
@@ -528,10 +555,7 @@ test "every reply agrees with a plain model, as quotes come and go and the table
         }
         1 | 2 => expect server.send("WITHDRAW {report.stall()} {date}")
           == model.withdraw(report.stall(), monday)
-        else => {
-          asked = "{decimal(report.cents)} {report.currency()} {report.measure.name}"
-          expect server.send("REPORT {report.stall()} {asked} {date}") == model.report(report)
-        }
+        else => report_to_both(edit server, edit model, report)
       }
 
       expect server.send("QUOTES {market.name} {item.name} {date}")
@@ -557,8 +581,7 @@ test "RISES and ITEM agree with a plain model, as quotes come and go and the tab
           expect server.send("WITHDRAW {stall} {date}")
             == model.withdraw(stall, monday_of(report.day))
         } else {
-          asked = "{decimal(report.cents)} {report.currency()} {report.measure.name}"
-          expect server.send("REPORT {stall} {asked} {date}") == model.report(report)
+          report_to_both(edit server, edit model, report)
         }
       }
 
@@ -595,8 +618,7 @@ test "ESTIMATES agrees with a plain model, as quotes come and go and the tables 
           expect server.send("WITHDRAW {stall} {date}")
             == model.withdraw(stall, monday_of(report.day))
         } else {
-          asked = "{decimal(report.cents)} {report.currency()} {report.measure.name}"
-          expect server.send("REPORT {stall} {asked} {date}") == model.report(report)
+          report_to_both(edit server, edit model, report)
         }
       }
 
@@ -607,6 +629,37 @@ test "ESTIMATES agrees with a plain model, as quotes come and go and the tables 
 
       for monday in [4, 11, 18] {
         expect server.send("ESTIMATES {january(monday)}") == model.estimates(monday)
+      }
+    }
+  })
+}
+
+// Vendors who are drawn one by one seldom agree on an odd price. Here one report is sent for up to
+// three of them, as when a member of staff makes the same slip at each stall.
+test "every warning agrees with a plain model, when a market's vendors all ask the same" {
+  simulate(() => {
+    var model = Model {}, server = Server { supplied: Setup {}.supplied() }
+    for _ in 0..8 {
+      for _ in 0..4 {
+        report = random_report(1, [3, 4, 11, 18])
+        for vendor in 0..=Sim.below(3) {
+          report_to_both(edit server, edit model, Report { ..report, vendor })
+        }
+      }
+
+      if Sim.below(4) == 0 {
+        model.setup = random_setup()
+        server.supplied = model.setup.supplied()
+      }
+
+      (market, item) = (sim.one_of(Market.all), sim.one_of(Item.all))
+      for monday in [4, 11, 18] {
+        date = january(monday)
+        expect server.send("BASKETS {date}") == model.baskets(monday)
+        expect server.send("ESTIMATES {date}") == model.estimates(monday)
+        expect server.send("PRICES {market.name} {date}") == model.prices(monday, market)
+        expect server.send("RISES 2026-12-28 {date}") == model.rises(-3, monday)
+        expect server.send("ITEM {item.name} 2026-12-28 {date}") == model.item(-3, monday, item)
       }
     }
   })
