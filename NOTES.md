@@ -18,8 +18,8 @@
 6. A report that was confirmed is never lost.
 7. A withdrawal removes that one quote and no other, and once it's confirmed the quote stays gone.
 8. Only staff can change a quote or learn a vendor's name.
-9. BASKETS names every item whose price rests on one vendor, and every item that was quoted but has
-   no price, and no others. It never names a vendor.
+9. BASKETS names every item whose price rests on one vendor or is far, and every item that was quoted
+   but has no price, and no others. It never names a vendor.
 10. Two complete baskets share a rank just when they show the same cost, and the one that shows less
     ranks higher.
 11. A client that the server has no room for is told `ERR busy`, short of a rush so large that the
@@ -31,6 +31,8 @@
 14. RISES and ITEM change nothing, and answer even when all seven of their weeks are full.
 15. An estimate never passes for a cost, and its line names every item that has last week's price.
 16. An estimate uses only that market's own prices, from the asked week and the one before.
+17. Every far price that's behind a cost, an estimate or a latest price is marked, and no other is.
+    A mark alters no price, cost, rank or change.
 
 ## Other rules
 - A vendor is a stall, so the same name in two markets is two vendors.
@@ -44,6 +46,8 @@
 - A lone vendor who really is over five times dearer or cheaper than other markets is set aside
   until a second vendor agrees. If just two markets have a price and they're that far apart, a lone
   vendor in either is set aside.
+- A vendor whose neighbors are all slips isn't set aside by the other markets' prices. So an item
+  can be in both `lone=` and `far=`.
 - An item whose quotes are all set aside is missing, both from the basket and from the change.
 - Last week is the calendar week before. A market that skipped it has no change.
 - In RISES and ITEM, a slip or an unconverted quote is still a quote. So a week that has only those

@@ -55,8 +55,8 @@ again. A withdrawal that had been saved after all then gets `ERR missing`. A cli
 has no room for gets `ERR busy` and is closed, and should try again later. If very many are turned
 away at the same moment, some may just be reset.
 
-A market's line in BASKETS, ranked or not, ends with up to two warnings about the week that's asked
-for. They list items in the order of basket.csv, and alter no price, cost, rank or change.
+A market's line in BASKETS, ranked or not, ends with up to three warnings about the week that's
+asked for. They list items in the order of basket.csv, and alter no price, cost, rank or change.
 
 - `lone=maize,oil` names each item whose price rests on exactly one counted vendor, whether or not
   others were set aside.
@@ -64,6 +64,10 @@ for. They list items in the order of basket.csv, and alter no price, cost, rank 
   `missing=` too. It's `high` or `low` if just one quote could be converted, and that's too dear or
   too cheap beside the markets' prices. It's `split` if two or more could be and all are slips, and
   `unconverted` if none could be.
+- `far=maize:low,oil:high` names each item whose price counts, but is far from the markets' prices
+  that week. Its vendors may be right after a flood, or the same slip may have been made for each.
+
+A line of PRICES ends with `far=high` or `far=low` if its price is far.
 
 ## Estimates
 
@@ -120,6 +124,7 @@ A line ends with those of these fields that aren't empty. Items are in the order
 | `stale=maize:1` | The compared items whose latest is from before the asked week, and by how many weeks |
 | `lone=maize` | The compared items whose latest rests on one counted vendor |
 | `aside=oil:high` | The items whose newest week gave no price, with that week's reason as in BASKETS |
+| `far=maize:high` | The compared items whose latest was far in its own week |
 
 `ITEM maize 2026-12-30 2027-01-06` ranks the markets in the same way, by that item alone:
 
@@ -129,7 +134,8 @@ A line ends with those of these fields that aren't empty. Items are in the order
     garsen rank=none rise=none baseline=none price=0.5 week=2027-01-04 vendors=1
 
 `price` is the latest, `week` is that newest week, and `vendors` is how many counted in it. If that
-week gave no price, the line ends with the reason, as in `aside=high`.
+week gave no price, the line ends with the reason, as in `aside=high`. If the price was far in that
+week, it ends with `far=high` or `far=low`, even with no baseline.
 
 ## The tables
 
@@ -153,6 +159,11 @@ These four CSV files are read at startup, so restart after you edit one. sample/
   and 1000, no screen can tell which was mistyped: 100 is set aside, and the price is 700.
 - A lone vendor is compared in the same way with all the markets' prices, and may differ five times.
   Those include their own and other lone vendors', even ones that end up set aside.
+- A market's price is **far** if it fails that same test: it's over five times (`high`), or under a
+  fifth of (`low`), what at least half of the markets' prices are that week. It still counts, and is
+  only marked. If just two markets have a price and they're that far apart, both are far. The mark
+  has limits: a smaller slip passes, as does one that most markets share, and nothing marks the
+  earlier price behind a change or a rise.
 - Each converted price and median is rounded to a millionth. Both limits allow three millionths
   more, so that rounding can't make a slip.
 - A basket's cost is the exact sum of its prices times their quantities, rounded once to two

@@ -1,7 +1,7 @@
 // The cost of a household's basket, and the ranking of markets by it.
 import ./amounts { Quantity, UnitPrice }
 import ./names { Name }
-import ./screening { Reason }
+import ./screening { Far, Reason }
 
 // A line's cost is exact, so it has the ten decimal places of a unit price times a quantity.
 const cost_per_hundredth = 100_000_000
@@ -14,6 +14,7 @@ pub data Line {
   last_price: UnitPrice? = none,  // Last week's, or for a rise the baseline.
   is_lone: Bool = false,          // The price rests on one counted vendor.
   aside: Reason? = none,          // Why the week's quotes gave no price.
+  far: Far? = none,               // The price is far from all the markets' prices.
 }
 
 fn Line.cost(self) -> i128 {
@@ -104,6 +105,14 @@ pub fn Basket.items_set_aside(self) -> List<(Name, Reason)> {
   }
 
   @lines.filter_map(line => line.aside.map(reason => (line.item, reason)))
+}
+
+pub fn Basket.far_items(self) -> List<(Name, Far)> {
+  claim every item: Name, side: Far {
+    result.has((item, side)) == any line in @lines { line.item == item and line.far == side }
+  }
+
+  @lines.filter_map(line => line.far.map(side => (line.item, side)))
 }
 
 // Puts the complete baskets first, from the cheapest. The others aren't ordered by cost, since they

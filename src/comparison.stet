@@ -142,6 +142,7 @@ fn compare(edit this_week: Survey, edit last_week: Survey, market: Name) -> List
       last_price: last_week.price(market, item.name).median,
       is_lone: counted == 1,
       aside: current.aside,
+      far: this_week.far(item.name, current.median),
     }
 
     all.push(ItemPrice { item, line, quoted: current.findings.size, counted })
@@ -199,6 +200,7 @@ spec fn line_of(state: State, tables: Tables, week: Week, market: Name, item: It
     last_price: survey.price_of(state, tables, week.week_before(), market, item.name),
     is_lone: survey.prices_that_count(state, tables, week, market, item.name).size == 1,
     aside: survey.reason_of(state, tables, week, market, item.name),
+    far: survey.far_of(state, tables, week, market, item.name),
   }
 }
 

@@ -7,7 +7,7 @@ import ./estimates
 import ./names { Name }
 import ./protocol { Query }
 import ./rises
-import ./screening { Reason }
+import ./screening { Far, Reason }
 import ./state { State }
 import ./survey { Finding, Survey }
 import ./tables { Item, Tables }
@@ -49,12 +49,14 @@ fn basket_line(standing: Standing) -> Text {
     (none, _) => "rank=none cost=none {change} {gaps}"
   }
 
-  "{basket.market} {figures}{warnings_text(basket.lone_items(), basket.items_set_aside())}"
+  "{basket.market} {figures}"
+    + warnings_text(basket.lone_items(), basket.items_set_aside(), basket.far_items())
 }
 
-fn warnings_text(lone: [Name], aside: [(Name, Reason)]) -> Text {
+fn warnings_text(lone: [Name], aside: [(Name, Reason)], far: [(Name, Far)]) -> Text {
   reasons = aside.map(((item, reason)) => "{item}:{reason.name}")
-  field("lone", lone.join(",")) + field("aside", reasons.join(","))
+  sides = far.map(((item, side)) => "{item}:{side.name}")
+  field("lone", lone.join(",")) + field("aside", reasons.join(",")) + field("far", sides.join(","))
 }
 
 // A field at the end of a line, which is left out if it's empty.
@@ -75,6 +77,7 @@ fn price_line(tables: Tables, found: ItemPrice) -> Text {
   price = "price={price_text(line.price)} unit={tables.price_unit(item)}"
   change = changes.over([line]).percent_text()
   "{item.name} {price} vendors={counted} aside={quoted - counted} change={change}"
+    + field("far", line.far?.name else "")
 }
 
 fn basket_rises(period: Period, ranked: rises.Ranking) -> Text {
@@ -88,7 +91,7 @@ fn rise_line(standing: rises.Standing) -> Text {
     + field("driver", rise.driver() else "")
     + field("missing", rise.missing_items().join(","))
     + field("stale", stale.join(","))
-    + warnings_text(rise.lone_items(), rise.items_set_aside())
+    + warnings_text(rise.lone_items(), rise.items_set_aside(), rise.far_items())
 }
 
 fn item_rises(tables: Tables, item: Item, period: Period, ranked: rises.Ranking) -> Text {
@@ -102,8 +105,9 @@ fn item_line(standing: rises.Standing) -> Text {
   trend = standing.rise.trends[0]
   both_prices = "baseline={price_text(trend.baseline)} price={price_text(trend.latest())}"
   source = if trend.newest is some(newest) {
-    aside = field("aside", newest.aside?.name else "")
-    "week={newest.week} vendors={newest.vendors}{aside}"
+    "week={newest.week} vendors={newest.vendors}"
+      + field("aside", newest.aside?.name else "")
+      + field("far", newest.far?.name else "")
   } else {
     "week=none vendors=0"
   }

@@ -82,7 +82,7 @@ test "a lone price far from the other markets' is set aside until a second vendo
     == "maize price=1.2 unit=USD/kg vendors=1 aside=0 change=none"
   expect desk.send("REPORT hola baraka maize 11 USD kg").starts_with("OK counted ")
   expect desk.lines("PRICES hola")[1]
-    == "maize price=10.5 unit=USD/kg vendors=2 aside=0 change=none"
+    == "maize price=10.5 unit=USD/kg vendors=2 aside=0 change=none far=high"
 }
 
 test "a lone vendor isn't judged by a market that has left the tables" {
@@ -246,7 +246,8 @@ test "a flooded market's last vendor shows as set aside, until a second one agre
   ]
 
   _ = desk.send("REPORT hola baraka maize 3.2 USD kg")
-  expect desk.lines("BASKETS")[3] == "hola rank=3 cost=173.00 {no_change} lone=beans,oil"
+  expect desk.lines("BASKETS")[3]
+    == "hola rank=3 cost=173.00 {no_change} lone=beans,oil far=maize:high"
 }
 
 test "a dropped digit that no other market can contradict shows as a lone price" {
@@ -452,7 +453,7 @@ test "last week's price doesn't hide a jump that was set aside" {
 
   _ = desk.send("REPORT hola baraka maize 3.2 USD kg {now}")
   expect desk.lines("RISES {dates}")[1..] == [
-    "hola rank=1 rise=+520.0% compared=1 driver=maize missing=beans,oil",
+    "hola rank=1 rise=+520.0% compared=1 driver=maize missing=beans,oil far=maize:high",
     "garissa rank=2 rise=0.0% compared=1 missing=beans,oil lone=maize",
     "garsen rank=2 rise=0.0% compared=1 missing=beans,oil lone=maize",
   ]

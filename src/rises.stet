@@ -5,7 +5,7 @@ import ./baskets { Line }
 import ./changes { Change }
 import ./names { Name }
 import ./rejection { Rejection }
-import ./screening { Reason }
+import ./screening { Far, Reason }
 import ./state { State }
 import ./tables { Item, Tables }
 import ./trends { History, Period, Trend }
@@ -85,6 +85,19 @@ pub fn Rise.items_set_aside(self) -> List<(Name, Reason)> {
   }
 
   @trends.filter_map(trend => (trend.newest?.aside).map(reason => (trend.item.name, reason)))
+}
+
+pub fn Rise.far_items(self) -> List<(Name, Far)> {
+  claim every item: Name, side: Far {
+    result.has((item, side)) == any trend in @trends {
+      trend.item.name == item and has_both(trend) and trend.newest?.far == side
+    }
+  }
+
+  @trends.filter_map(trend => {
+    side = try trend.newest?.far
+    if trend.is_compared() { (trend.item.name, side) } else { none }
+  })
 }
 
 pub data Standing { rise: Rise, rank: Int? }

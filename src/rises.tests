@@ -5,7 +5,15 @@ import ./weeks
 
 // A market whose only item had the first price, and now has the second.
 fn rise(market: Name, baseline: UnitPrice?, price: UnitPrice?) -> Rise {
-  newest = Newest { week: weeks.of(january(4)), weeks_old: 0, price, vendors: 2, aside: none }
+  newest = Newest {
+    week: weeks.of(january(4)),
+    weeks_old: 0,
+    price,
+    vendors: 2,
+    aside: none,
+    far: none,
+  }
+
   Rise(market, [Trend { item: Item { name: "maize", quantity: 1, unit: "kg" }, baseline, newest }])
 }
 

@@ -233,6 +233,29 @@ pub proof fn reason_is_true(asked: [UnitPrice], markets: [UnitPrice]) {
   }
 }
 
+// ## Far prices
+
+pub type Far = high | low
+
+// Gives a market's price the test that a lone vendor's has to pass. Vendors who agree may be right
+// after a flood, so a price that fails still counts, and buyers are only warned.
+pub fn far(price: UnitPrice, across_markets: Middle?) -> Far? {
+  claim every markets: List<UnitPrice> {
+    if stands_for(across_markets, markets) { result == far_among(price, markets) }
+  }
+
+  middle = try across_markets
+  if middle.is_near(price, market_tolerance) { return none }
+  if middle.is_far_below(price, market_tolerance) { :high } else { :low }
+}
+
+pub spec fn far_among(price: Int, markets: [UnitPrice]) -> Far? {
+  opaque
+  if markets.size == 0 { return none }
+  if is_far_over(price, markets, 5) { return :high }
+  if is_far_under(price, markets, 5) { :low } else { none }
+}
+
 // ## Rounding
 
 // A quote, with the rate and the size that convert it.

@@ -4,7 +4,7 @@ part proofs/survey
 
 import ./amounts { UnitPrice }
 import ./names { Name }
-import ./screening { Middle, Reason }
+import ./screening { Far, Middle, Reason }
 import ./state { Quote, State }
 import ./tables { Tables }
 import ./weeks { Week }
@@ -39,7 +39,7 @@ pub type Survey {
   pub readonly state: read State,
   pub readonly tables: read Tables,
   pub readonly week: Week,
-  across_markets: Map<Name, Middle?> = Map(),  // A cache, for the items that have a lone vendor.
+  across_markets: Map<Name, Middle?> = Map(),  // A cache, which is filled as it's needed.
 }
   claim every item, middle in @across_markets {
     screening.stands_for(middle, market_prices(@state, @tables, @week, item))
@@ -121,6 +121,16 @@ pub fn Survey.price(edit self, market: Name, item: Name) -> MarketPrice {
   MarketPrice { findings, median: screened.median, aside }
 }
 
+// Whether a market's price is far from all the markets' prices. That reads every market's quotes,
+// so it's kept out of `price`, where REPORT and QUOTES would have to wait for it.
+pub fn Survey.far(edit self, item: Name, median: UnitPrice?) -> Far? {
+  claim @is_of(old @state, old @tables, old @week)
+  claim result == far_in_week(@state, @tables, @week, item, median)
+
+  price = try median
+  screening.far(price, @middle_across_markets(item))
+}
+
 fn convert(tables: Tables, market: Name, item: Name, quote: Quote) -> UnitPrice? {
   // The other claims share this function with the code, so it has one of its own.
   claim if tables.unit_price(market, item, quote) returns price { result == price }
@@ -179,6 +189,20 @@ pub spec fn reason_of(
     asked_prices(state, tables, week, market, item),
     market_prices(state, tables, week, item),
   )
+}
+
+pub spec fn far_of(state: State, tables: Tables, week: Week, market: Name, item: Name) -> Far? {
+  far_in_week(state, tables, week, item, price_of(state, tables, week, market, item))
+}
+
+spec fn far_in_week(
+  state: State,
+  tables: Tables,
+  week: Week,
+  item: Name,
+  price: UnitPrice?,
+) -> Far? {
+  screening.far_among(try price, market_prices(state, tables, week, item))
 }
 
 pub spec fn prices_that_count(

@@ -6,7 +6,7 @@ import ./amounts { UnitPrice }
 import ./baskets { Line }
 import ./names { Name }
 import ./rejection { Rejection }
-import ./screening { Reason }
+import ./screening { Far, Reason }
 import ./state { State }
 import ./survey { Survey }
 import ./tables { Item, Tables }
@@ -25,6 +25,7 @@ pub data Newest {
   price: UnitPrice?,
   vendors: Size,   // who counted
   aside: Reason?,  // if there's no price
+  far: Far?,       // beside the markets' prices in that week
 }
 
 // One item in one market.
@@ -139,6 +140,7 @@ fn History.newest(edit self, market: Name, item: Name) -> Newest? {
       price: found.median,
       vendors: found.counted_vendors(),
       aside: found.aside,
+      far: one_week.far(item, found.median),
     }
   }
 
@@ -206,6 +208,7 @@ spec fn newest_of(
     price: survey.price_of(state, tables, found, market, item),
     vendors: survey.prices_that_count(state, tables, found, market, item).size,
     aside: survey.reason_of(state, tables, found, market, item),
+    far: survey.far_of(state, tables, found, market, item),
   }
 }
 

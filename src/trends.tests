@@ -64,8 +64,14 @@ test "a newer week's quotes hide an older price, even if they give none" {
     [("amina", "1", "2026-12-21"), ("amina", "2", "2026-12-28"), ("baraka", "20", "2026-12-28")],
     since: "2026-12-07",
   )
-  expect trend.newest
-    == Newest { week: week_of("2026-12-28"), weeks_old: 1, price: none, vendors: 0, aside: :split }
+  expect trend.newest == Newest {
+    week: week_of("2026-12-28"),
+    weeks_old: 1,
+    price: none,
+    vendors: 0,
+    aside: :split,
+    far: none,
+  }
 }
 
 test "the normal week has to be before the asked one, and may be the calendar's first" {
