@@ -681,3 +681,32 @@ test "two markets that are over five times apart are both far, until a third sid
     "hola rank=none cost=none {no_change} partial=125.50 missing=beans,oil far=maize:high",
   ]
 }
+
+// ## An estimate's warnings
+
+const lacks_oil = "{no_change} partial=35.00 missing=oil"
+
+// Hola lacks oil now, and one vendor there asked 20 for it last week.
+fn desk_with_mistyped_oil() -> Desk {
+  var desk = desk_after(["hola amina oil 20 USD litre {last_week}"])
+  desk.both_ask("hola", now, "maize 0.5 USD kg")
+  desk.both_ask("hola", now, "beans 1 USD kg")
+  desk
+}
+
+test "an estimate shows that a filled price was one vendor's, and BASKETS doesn't" {
+  var desk = desk_with_mistyped_oil()
+  expect desk.lines("ESTIMATES {now}")[1] == "hola rank=1 estimate=115.00 {lacks_oil} lone=oil"
+  expect desk.lines("BASKETS {now}")[3] == "hola rank=none cost=none {lacks_oil}"
+}
+
+test "a price that was far last week is marked in an estimate and a rise, but not in BASKETS" {
+  var desk = desk_with_mistyped_oil()
+  _ = desk.send("REPORT hola baraka oil 20 USD litre {last_week}")
+  for market in ["garissa", "garsen"] { desk.both_ask(market, last_week, "oil 2 USD litre") }
+  desk.both_ask("hola", "2026-12-21", "oil 2 USD litre")
+  expect desk.lines("BASKETS {now}")[3] == "hola rank=none cost=none {lacks_oil}"
+  expect desk.lines("ESTIMATES {now}")[1] == "hola rank=1 estimate=115.00 {lacks_oil} far=oil:high"
+  expect desk.lines("RISES 2026-12-21 {now}")[1]
+    == "hola rank=1 rise=+900.0% compared=1 driver=oil missing=maize,beans stale=oil:1 far=oil:high"
+}
