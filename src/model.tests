@@ -286,9 +286,11 @@ fn Model.reason(self, monday: Int, market: Market, item: Item) -> Str {
   }
 }
 
-fn Model.warnings(self, monday: Int, market: Market) -> Text {
+// `monday_for` gives the week that a line takes an item's price from.
+fn Model.warnings(self, market: Market, monday_for: fn(Item) -> Int) -> Text {
   var lone = List<Text>(), aside = List<Text>(), far = List<Text>(), fields = ""
   for (item, _) in @setup.basket {
+    monday = monday_for(item)
     vendors = @counted(monday, market, item).size
     if vendors == 1 { lone.push(item.name) }
     if vendors == 0 and not @latest(monday, market, item).is_empty() {
@@ -312,7 +314,7 @@ fn Model.baskets(self, monday: Int) -> Text {
     shown = decimal(cents)
     change = @basket_change(monday, [market])
     missing = @setup.basket.filter(row => @price(monday, market, row.0) is none)
-    warnings = @warnings(monday, market)
+    warnings = @warnings(market, _ => monday)
     if missing.is_empty() {
       complete.push((cents, market.name, "cost={shown} {change}{warnings}"))
     } else {
@@ -353,7 +355,14 @@ fn Model.entry(self, monday: Int, market: Market) -> Entry {
   }
 
   cents = (partial + filled + 5_000) / 10_000
-  (change, warnings) = (@basket_change(monday, [market]), @warnings(monday, market))
+  change = @basket_change(monday, [market])
+  is_filled = can_fill and missing.size <= @setup.basket.size / 2
+  warnings = @warnings(market, item => if is_filled and missing.has(item.name) {
+    monday - 7
+  } else {
+    monday
+  })
+
   if missing.is_empty() {
     return Entry {
       market,
@@ -365,7 +374,7 @@ fn Model.entry(self, monday: Int, market: Market) -> Entry {
 
   end =
     "{change} partial={decimal((partial + 5_000) / 10_000)} missing={missing.join(",")}{warnings}"
-  if can_fill and missing.size <= @setup.basket.size / 2 {
+  if is_filled {
     Entry { market, cents, is_estimate: true, rest: "estimate={decimal(cents)} {end}" }
   } else {
     Entry { market, cents: none, is_estimate: false, rest: "cost=none {end}" }
