@@ -1,11 +1,7 @@
 # Notes
 
 ## Open questions
-- Should an estimate ever rank above a complete basket? ESTIMATES is "BASKETS with those gaps
-  filled", which would put an estimate of 40.00 above a cost of 43.00. But that basket still has a
-  missing item, so SPEC.md and rule 2 forbid it, and the ticket doesn't lift them. For now, if any
-  estimate is below a complete basket's cost, all the estimates rank after all the complete baskets.
-  So the lowest figure isn't always at the top.
+None.
 
 ## Rules that must always hold
 1. Each vendor counts once per item per week, however often they are quoted.
@@ -33,6 +29,7 @@
 16. An estimate uses only that market's own prices, from the asked week and the one before.
 17. Every far price that's behind a cost, an estimate or a latest price is marked, and no other is.
     A mark alters no price, cost, rank or change.
+18. An estimate carries the warnings of every price that's in it.
 
 ## Other rules
 - A vendor is a stall, so the same name in two markets is two vendors.
@@ -68,8 +65,6 @@
 - An estimate that shows the same as the dearest complete basket shares its rank, since that doesn't
   rank it as cheaper. It doesn't if another estimate is lower, as they then all come after.
 - In ESTIMATES, an unconverted quote is still a quote, so its item isn't filled.
-- `lone=` in ESTIMATES is about the asked week alone. Nothing marks a price from last week that
-  rests on one vendor.
 - A price, a rate or a converted price may be up to 1,000,000,000, and a quantity or a size up to
   100,000. They have up to four decimals, but a rate has eight and a converted price six.
 - A week holds up to 200,000 quotes, and 200 vendors for one item in one market. Old weeks are never

@@ -80,11 +80,13 @@ all of these are so:
 - It had a price for each of the other items in the calendar week before, as PRICES gives it.
 
 The estimate is the basket's exact cost with last week's prices for those items, rounded once to two
-decimals. The market gets a rank, and its line has `estimate=` in place of `cost=none`. Every other
-field is as in BASKETS, so `missing=` names the items that have last week's price:
+decimals. The market gets a rank, and its line has `estimate=` in place of `cost=none`. Its
+`lone=` and `far=` also name each filled item that they named for that market in last week's
+BASKETS. A line with no estimate gets no warning from last week. Every other field is as in BASKETS,
+so `missing=` names the items that have last week's price:
 
     garissa rank=1 cost=43.00 change=none compared=0 lone=maize,beans,oil
-    garsen rank=2 estimate=53.00 change=+28.6% compared=2 partial=45.00 missing=oil lone=maize,beans
+    garsen rank=2 estimate=53.00 change=+28.6% compared=2 partial=45.00 missing=oil lone=maize,beans,oil
 
 Costs and estimates are ranked by the amounts that they show, but **an estimate never ranks above a
 complete basket.** If any estimate is below a complete basket's cost, all the estimates are ranked

@@ -6,15 +6,21 @@ import ./screening { Far, Reason }
 // A line's cost is exact, so it has the ten decimal places of a unit price times a quantity.
 const cost_per_hundredth = 100_000_000
 
+// What buyers are told about a price that counts.
+pub data Warnings {
+  is_lone: Bool = false,  // It rests on one counted vendor.
+  far: Far? = none,       // beside the markets' prices in its week
+}
+
 // One item of the basket, with its price in one market and the earlier one that it's compared with.
 pub data Line {
   item: Name,
   quantity: Quantity,
   price: UnitPrice?,
   last_price: UnitPrice? = none,  // Last week's, or for a rise the baseline.
-  is_lone: Bool = false,          // The price rests on one counted vendor.
-  aside: Reason? = none,          // Why the week's quotes gave no price.
-  far: Far? = none,               // The price is far from all the markets' prices.
+  warnings: Warnings = Warnings {},
+  gap_warnings: Warnings? = none,  // Last week's, if there's no price.
+  aside: Reason? = none,           // Why the week's quotes gave no price.
 }
 
 fn Line.cost(self) -> i128 {
@@ -91,28 +97,12 @@ pub fn Basket.missing_items(self) -> List<Name> {
   @lines.filter(line => line.price is none).map(line => line.item)
 }
 
-pub fn Basket.lone_items(self) -> List<Name> {
-  claim every item: Name {
-    result.has(item) == any line in @lines { line.item == item and line.is_lone }
-  }
-
-  @lines.filter(line => line.is_lone).map(line => line.item)
-}
-
 pub fn Basket.items_set_aside(self) -> List<(Name, Reason)> {
   claim every item: Name, reason: Reason {
     result.has((item, reason)) == any line in @lines { line.item == item and line.aside == reason }
   }
 
   @lines.filter_map(line => line.aside.map(reason => (line.item, reason)))
-}
-
-pub fn Basket.far_items(self) -> List<(Name, Far)> {
-  claim every item: Name, side: Far {
-    result.has((item, side)) == any line in @lines { line.item == item and line.far == side }
-  }
-
-  @lines.filter_map(line => line.far.map(side => (line.item, side)))
 }
 
 // Puts the complete baskets first, from the cheapest. The others aren't ordered by cost, since they

@@ -1,12 +1,13 @@
 // What buyers are shown: each market's prices for the basket, beside those of the week before.
 part proofs/comparison
 
-import ./baskets { Basket, Line }
+import ./baskets { Basket, Line, Warnings }
 import ./changes { Change }
 import ./names { Name }
 import ./rejection { Rejection }
+import ./screening { Far }
 import ./state { State }
-import ./survey { Survey }
+import ./survey { MarketPrice, Survey }
 import ./tables { Item, Tables }
 import ./weeks { Week }
 
@@ -14,6 +15,31 @@ import ./weeks { Week }
 pub data ItemPrice { item: Item, line: Line, quoted: Size, counted: Size }
 
 pub data Standing { basket: Basket, rank: Int?, change: Change }
+
+pub fn Standing.lone_items(self) -> List<Name> {
+  claim every item: Name {
+    result.has(item)
+      == any line in @basket.lines { line.item == item and @warnings_for(line).is_lone }
+  }
+
+  @basket.lines.filter(line => @warnings_for(line).is_lone).map(line => line.item)
+}
+
+pub fn Standing.far_items(self) -> List<(Name, Far)> {
+  claim every item: Name, side: Far {
+    result.has((item, side))
+      == any line in @basket.lines { line.item == item and @warnings_for(line).far == side }
+  }
+
+  @basket.lines.filter_map(line => @warnings_for(line).far.map(side => (line.item, side)))
+}
+
+// An estimate carries the warnings of every price that's in it. It's only shown with a rank, which
+// BASKETS doesn't give it.
+fn Standing.warnings_for(self, line: Line) -> Warnings {
+  shows_estimate = @rank is not none and @basket.estimate is not none
+  if shows_estimate and line.gap_warnings is some(filled) { filled } else { line.warnings }
+}
 
 // The markets in the order that they're listed, and the change over all of them.
 pub data Ranking { standings: List<Standing>, overall: Change }
@@ -134,21 +160,30 @@ fn compare(edit this_week: Survey, edit last_week: Survey, market: Name) -> List
       and every at, found in all { is_price_of(found, state, tables, week, market, items[at]) }
 
     current = this_week.price(market, item.name)
-    counted = current.counted_vendors()
+    earlier = last_week.price(market, item.name)
     line = Line {
       item: item.name,
       quantity: item.quantity,
       price: current.median,
-      last_price: last_week.price(market, item.name).median,
-      is_lone: counted == 1,
+      last_price: earlier.median,
+      warnings: warnings_on(edit this_week, item.name, current),
+      gap_warnings: if current.median is none {
+        warnings_on(edit last_week, item.name, earlier)
+      } else {
+        none
+      },
       aside: current.aside,
-      far: this_week.far(item.name, current.median),
     }
 
+    counted = current.counted_vendors()
     all.push(ItemPrice { item, line, quoted: current.findings.size, counted })
   }
 
   all
+}
+
+fn warnings_on(edit one_week: Survey, item: Name, found: MarketPrice) -> Warnings {
+  Warnings { is_lone: found.counted_vendors() == 1, far: one_week.far(item, found.median) }
 }
 
 spec fn are_prices_of(
@@ -193,14 +228,32 @@ pub spec fn lines_of(state: State, tables: Tables, week: Week, market: Name) -> 
 
 // Last week's price is the same market's and the same item's, from the calendar week before.
 spec fn line_of(state: State, tables: Tables, week: Week, market: Name, item: Item) -> Line {
+  price = survey.price_of(state, tables, week, market, item.name)
   Line {
     item: item.name,
     quantity: item.quantity,
-    price: survey.price_of(state, tables, week, market, item.name),
+    price,
     last_price: survey.price_of(state, tables, week.week_before(), market, item.name),
-    is_lone: survey.prices_that_count(state, tables, week, market, item.name).size == 1,
+    warnings: warnings_of(state, tables, week, market, item.name),
+    gap_warnings: if price is none {
+      warnings_of(state, tables, week.week_before(), market, item.name)
+    } else {
+      none
+    },
     aside: survey.reason_of(state, tables, week, market, item.name),
-    far: survey.far_of(state, tables, week, market, item.name),
+  }
+}
+
+spec fn warnings_of(
+  state: State,
+  tables: Tables,
+  week: Week,
+  market: Name,
+  item: Name,
+) -> Warnings {
+  Warnings {
+    is_lone: survey.prices_that_count(state, tables, week, market, item).size == 1,
+    far: survey.far_of(state, tables, week, market, item),
   }
 }
 

@@ -400,12 +400,13 @@ test "an item whose quote is unconverted isn't filled, until that quote is withd
     write_file("tables/measures.csv", sample_sources().measures.replace("oil,bottle,,0.5\n", ""))
     kill()
     start([])
-    rest = "change=none compared=0 partial=35.00 missing=oil lone=maize,beans"
+    rest = "change=none compared=0 partial=35.00 missing=oil"
     expect send("buyer", "ESTIMATES").lines()[3]
-      == "hola rank=none cost=none {rest} aside=oil:unconverted"
+      == "hola rank=none cost=none {rest} lone=maize,beans aside=oil:unconverted"
 
     expect send_as_staff("after", "WITHDRAW hola amina oil").starts_with("OK ")
-    expect send("buyer", "ESTIMATES").lines()[1] == "hola rank=1 estimate=43.00 {rest}"
+    expect send("buyer", "ESTIMATES").lines()[1]
+      == "hola rank=1 estimate=43.00 {rest} lone=maize,beans,oil"
   })
 }
 

@@ -50,7 +50,7 @@ fn basket_line(standing: Standing) -> Text {
   }
 
   "{basket.market} {figures}"
-    + warnings_text(basket.lone_items(), basket.items_set_aside(), basket.far_items())
+    + warnings_text(standing.lone_items(), basket.items_set_aside(), standing.far_items())
 }
 
 fn warnings_text(lone: [Name], aside: [(Name, Reason)], far: [(Name, Far)]) -> Text {
@@ -77,7 +77,7 @@ fn price_line(tables: Tables, found: ItemPrice) -> Text {
   price = "price={price_text(line.price)} unit={tables.price_unit(item)}"
   change = changes.over([line]).percent_text()
   "{item.name} {price} vendors={counted} aside={quoted - counted} change={change}"
-    + field("far", line.far?.name else "")
+    + field("far", line.warnings.far?.name else "")
 }
 
 fn basket_rises(period: Period, ranked: rises.Ranking) -> Text {

@@ -507,7 +507,7 @@ test "a market that lacks an item gets an estimate, until the item is quoted" {
   expect desk.lines("ESTIMATES {now}") == [
     "OK 3 week=2027-01-04 currency=USD change=+28.6% compared=2",
     "garissa rank=1 cost=43.00 {no_change} lone=maize,beans,oil",
-    "garsen rank=2 estimate=53.00 change=+28.6% compared=2 partial=45.00 missing=oil lone=maize,beans",
+    "garsen rank=2 estimate=53.00 change=+28.6% compared=2 partial=45.00 missing=oil lone=maize,beans,oil",
     "hola rank=none cost=none {no_change} partial=0.00 missing=maize,beans,oil",
   ]
   expect desk.lines("BASKETS {now}")[2]
@@ -530,9 +530,9 @@ test "estimates that show the same share a rank, whichever items they lack" {
   desk.quote("garissa", now, ["0.7", "1"])
   expect desk.lines("ESTIMATES {now}") == [
     "OK 3 week=2027-01-04 currency=USD change=+23.3% compared=6",
-    "garsen rank=1 estimate=48.00 change=+15.2% compared=2 partial=38.00 missing=beans lone=maize,oil",
-    "hola rank=1 estimate=48.00 change=+27.8% compared=2 partial=23.00 missing=maize lone=beans,oil",
-    "garissa rank=3 estimate=53.00 change=+28.6% compared=2 partial=45.00 missing=oil lone=maize,beans",
+    "garsen rank=1 estimate=48.00 change=+15.2% compared=2 partial=38.00 missing=beans lone=maize,beans,oil",
+    "hola rank=1 estimate=48.00 change=+27.8% compared=2 partial=23.00 missing=maize lone=maize,beans,oil",
+    "garissa rank=3 estimate=53.00 change=+28.6% compared=2 partial=45.00 missing=oil lone=maize,beans,oil",
   ]
 }
 
@@ -549,7 +549,7 @@ test "there's no estimate from under half of the items, an older week or another
   ]
 }
 
-const without_oil = "{no_change} partial=35.00 missing=oil lone=maize,beans"
+const without_oil = "{no_change} partial=35.00 missing=oil"
 
 test "an item that was set aside in either week isn't filled" {
   var desk = desk_after([
@@ -559,13 +559,15 @@ test "an item that was set aside in either week isn't filled" {
   ])
   desk.quote("hola", now, ["0.5", "1"])
   expect desk.lines("ESTIMATES {now}")[3]
-    == "hola rank=none cost=none {without_oil} aside=oil:split"
+    == "hola rank=none cost=none {without_oil} lone=maize,beans aside=oil:split"
 
   for vendor in ["amina", "baraka"] { _ = desk.send("WITHDRAW hola {vendor} oil {now}") }
-  expect desk.lines("ESTIMATES {now}")[1] == "hola rank=1 estimate=43.00 {without_oil}"
+  expect desk.lines("ESTIMATES {now}")[1]
+    == "hola rank=1 estimate=43.00 {without_oil} lone=maize,beans,oil"
 
   _ = desk.send("REPORT hola baraka oil 20 USD litre {last_week}")
-  expect desk.lines("ESTIMATES {now}")[3] == "hola rank=none cost=none {without_oil}"
+  expect desk.lines("ESTIMATES {now}")[3]
+    == "hola rank=none cost=none {without_oil} lone=maize,beans"
 }
 
 test "last week's price is screened, and converted at last week's rate" {
@@ -576,13 +578,15 @@ test "last week's price is screened, and converted at last week's rate" {
     "hola amina maize 130 KES tin {now}",
     "hola amina beans 260 KES tin {now}",
   ])
-  expect desk.lines("ESTIMATES {now}")[1] == "hola rank=1 estimate=43.80 {without_oil}"
+  expect desk.lines("ESTIMATES {now}")[1]
+    == "hola rank=1 estimate=43.80 {without_oil} lone=maize,beans"
 }
 
 test "an estimate comes from the exact sum, and not from the partial cost that's shown" {
   var desk = desk_after(["hola amina oil 2.001 USD litre {last_week}"])
   desk.quote("hola", now, ["0.5", "1.0004"])
-  expect desk.lines("ESTIMATES {now}")[1] == "hola rank=1 estimate=43.01 {without_oil}"
+  expect desk.lines("ESTIMATES {now}")[1]
+    == "hola rank=1 estimate=43.01 {without_oil} lone=maize,beans,oil"
 }
 
 // Each market has these prices now, and had the usual ones last week. Returns how its line begins.
@@ -684,8 +688,6 @@ test "two markets that are over five times apart are both far, until a third sid
 
 // ## An estimate's warnings
 
-const lacks_oil = "{no_change} partial=35.00 missing=oil"
-
 // Hola lacks oil now, and one vendor there asked 20 for it last week.
 fn desk_with_mistyped_oil() -> Desk {
   var desk = desk_after(["hola amina oil 20 USD litre {last_week}"])
@@ -696,8 +698,8 @@ fn desk_with_mistyped_oil() -> Desk {
 
 test "an estimate shows that a filled price was one vendor's, and BASKETS doesn't" {
   var desk = desk_with_mistyped_oil()
-  expect desk.lines("ESTIMATES {now}")[1] == "hola rank=1 estimate=115.00 {lacks_oil} lone=oil"
-  expect desk.lines("BASKETS {now}")[3] == "hola rank=none cost=none {lacks_oil}"
+  expect desk.lines("ESTIMATES {now}")[1] == "hola rank=1 estimate=115.00 {without_oil} lone=oil"
+  expect desk.lines("BASKETS {now}")[3] == "hola rank=none cost=none {without_oil}"
 }
 
 test "a price that was far last week is marked in an estimate and a rise, but not in BASKETS" {
@@ -705,8 +707,9 @@ test "a price that was far last week is marked in an estimate and a rise, but no
   _ = desk.send("REPORT hola baraka oil 20 USD litre {last_week}")
   for market in ["garissa", "garsen"] { desk.both_ask(market, last_week, "oil 2 USD litre") }
   desk.both_ask("hola", "2026-12-21", "oil 2 USD litre")
-  expect desk.lines("BASKETS {now}")[3] == "hola rank=none cost=none {lacks_oil}"
-  expect desk.lines("ESTIMATES {now}")[1] == "hola rank=1 estimate=115.00 {lacks_oil} far=oil:high"
+  expect desk.lines("BASKETS {now}")[3] == "hola rank=none cost=none {without_oil}"
+  expect desk.lines("ESTIMATES {now}")[1]
+    == "hola rank=1 estimate=115.00 {without_oil} far=oil:high"
   expect desk.lines("RISES 2026-12-21 {now}")[1]
     == "hola rank=1 rise=+900.0% compared=1 driver=oil missing=maize,beans stale=oil:1 far=oil:high"
 }
