@@ -515,3 +515,30 @@ test "a missing or a bad table stops the server from starting, and is named" {
     expect bad.exit_code == 2 and bad.stderr.contains("basket.csv")
   })
 }
+
+test "a table whose extra column could take the end of a number stops the server from starting" {
+  (file, rows, heading) = each(
+    ("rates.csv", "currency,from,rate,note/USD,2026-01-01,1,base/UGX,2026-01-01,3,700", "'note'"),
+    ("rates.csv", "currency,from,rate,/USD,2026-01-01,1,/UGX,2026-01-01,3,700", "no heading"),
+    ("measures.csv", "item,measure,market,size,note/maize,tin,,2,5", "'note'"),
+    ("basket.csv", "item,quantity,unit,note/maize,50,kg,/beans,10,kg,/oil,4,5,litre", "'note'"),
+  )
+  with_server(() => {
+    kill()
+    write_file("tables/{file}", rows.replace("/", "\n"))
+    refused = run_command("--listen 127.0.0.1:8090 --tables tables")
+    expect refused.exit_code == 2
+    expect refused.stderr.contains(file) and refused.stderr.contains(heading)
+  })
+}
+
+test "columns may come in any order, and the markets table may have others" {
+  with_server(() => {
+    kill()
+    write_file("tables/rates.csv", "rate,from,currency\n1,2026-01-01,USD\n3700,2026-01-01,UGX")
+    write_file("tables/markets.csv", "market,county\ngarissa,Garissa\nhola,Tana River")
+    start([])
+    expect send_as_staff("ann", "REPORT hola amina maize 1850 UGX kg 2027-01-04")
+      == "OK counted week=2027-01-04 price=0.5 unit=USD/kg"
+  })
+}
