@@ -1,3 +1,4 @@
+import sim
 import ./amounts { AskedPrice }
 import ./fixtures { january, sample_sources, sample_tables }
 
@@ -87,4 +88,47 @@ test "a number that's out of range, or has a comma, is refused with its line" {
   rate = each("0", "-1", "1,300", "")
   rates = "currency,from,rate\nUSD,2027-01-01,1\nKES,2027-01-01,{rate}"
   expect problem_with(Sources { ..sample_sources(), rates }).contains("line 3")
+}
+
+// ## Commas in numbers
+
+// Each column's heading, and its cell in a row, where # stands for the number.
+table NumberTable | columns: [(Str, Str)] {
+  basket          | [("item", "maize"), ("quantity", "#"), ("unit", "kg")]
+  measures        | [("item", "maize"), ("measure", "tin"), ("market", ""), ("size", "#")]
+  rates           | [("currency", "USD"), ("from", "2026-01-01"), ("rate", "#")]
+}
+
+// The table has one row. A cell that's none is left off, as a blank one often is by hand.
+fn problem_with_row(kind: NumberTable, columns: [(Str, Str?)], number: Str) -> Text {
+  row = columns.filter_map(column => column.1).join(",").replace("#", number)
+  text = "{columns.map(column => column.0).join(",")}\n{row}"
+  others = Sources { ..sample_sources(), measures: "item,measure,market,size" }
+  problem_with(match kind {
+    :basket => Sources { ..others, basket: text }
+    :measures => Sources { ..others, measures: text }
+    :rates => Sources { ..others, rates: text }
+  })
+}
+
+// Each part of these numbers is 1, which any of the tables would take by itself.
+test "a number is read without a comma and refused with one, whatever the table's columns are" {
+  kind = each(NumberTable.all)
+  simulate(() => {
+    var columns = List<(Str, Str?)>()
+    for (heading, cell) in kind.columns {
+      columns.insert(Sim.below(columns.size + 1), (heading, cell))
+    }
+
+    expect problem_with_row(kind, columns, "1") == "none"
+
+    for _ in 0..Sim.below(3) {
+      heading = sim.one_of<Str>(["note", "", " ", "Rate", "rate", " rate", "size ", " quantity"])
+      columns.insert(Sim.below(columns.size + 1), (heading, sim.one_of<Str?>([none, ""])))
+    }
+
+    for number in ["1,1", "1,001", "1,001,001", "1, 1", "\"1,000\""] {
+      expect problem_with_row(kind, columns, number).starts_with("{kind.name}.csv: ")
+    }
+  })
 }
