@@ -1,7 +1,10 @@
 # Notes
 
 ## Open questions
-None.
+- Should a unit or a market whose name is all digits be refused? Such names are allowed, so a row
+  that both has a comma in its number and lacks a cell can look like a good one, despite rule 19.
+  Under `item,quantity,unit`, `oil,4,5` is 4 of a unit called `5`. Under `item,measure,size,market`,
+  `maize,tin,2,5` is a size of 2 in market `5`, if markets.csv has one. For now they're read that way.
 
 ## Rules that must always hold
 1. Each vendor counts once per item per week, however often they are quoted.
@@ -30,6 +33,7 @@ None.
 17. Every far price that's behind a cost, an estimate or a latest price is marked, and no other is.
     A mark alters no price, cost, rank or change.
 18. An estimate carries the warnings of every price that's in it.
+19. A comma never cuts a number in a table short.
 
 ## Other rules
 - A vendor is a stall, so the same name in two markets is two vendors.

@@ -150,6 +150,11 @@ These four CSV files are read at startup, so restart after you edit one. sample/
 | measures.csv | item, measure, market, size | How many units a measure holds. A blank market means any without its own row |
 | rates.csv | currency, from, rate | How much of a currency buys one of the base currency, from that date on. The first row is the base currency, at 1 |
 
+Columns may come in any order, and markets.csv may have others. The other three tables may have only
+their own, since an extra one could take the end of a number such as `3,700` or `2,5`. Write those as
+`3700` and `2.5`. If one of the three has another column, even with a blank heading, the server
+names the table and the heading, and exits with 2.
+
 ## How prices are worked out
 
 - Only a vendor's latest quote of the week counts, at the exchange rate of its own day.

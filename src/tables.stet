@@ -128,7 +128,7 @@ fn read_markets(text: Str) -> Set<Name> {
 fn read_basket(text: Str) -> Map<Name, Item> {
   file = "basket.csv"
   var basket = Map<Name, Item>()
-  for row in rows<BasketRow>(file, text) {
+  for row in strict_rows<BasketRow>(file, text) {
     name = read_name(file, row.item)
     if basket.has(name) {
       fail InvalidTable { file, problem: "{name} is listed twice" }
@@ -148,7 +148,7 @@ fn read_sizes(text: Str, markets: Set<Name>, basket: Map<Name, Item>) -> Map<Mea
     sizes[MeasureKey { item: name, measure: item.unit, market: none }] = 1
   }
 
-  for row in rows<MeasureRow>(file, text) {
+  for row in strict_rows<MeasureRow>(file, text) {
     key = MeasureKey {
       item: read_name(file, row.item),
       measure: read_name(file, row.measure),
@@ -178,7 +178,7 @@ fn read_rates(text: Str) -> (Name, Map<Name, List<DatedRate>>) {
   }
 
   file = "rates.csv"
-  all_rows = rows<RateRow>(file, text)
+  all_rows = strict_rows<RateRow>(file, text)
   first = all_rows.first() else fail InvalidTable { file, problem: "it has no rates" }
   base_currency = read_name(file, first.currency)
 
@@ -210,6 +210,28 @@ fn rows<Row: csv.Csv + Owned>(file: Str, text: Str) -> List<Row> {
   csv.decode<Row>(text, ',', csv.RecordOptions { trim_cells: true }) catch e {
     fail InvalidTable { file, problem: "{e}" }
   }
+}
+
+// A table that holds numbers may have only its own columns. Any other could take the end of a
+// number such as 3,700, which would then be read as 3.
+fn strict_rows<Row: csv.Csv + Owned>(file: Str, text: Str) -> List<Row> {
+  var header = csv.reader(text, ',')
+  _ = header.next() catch e { fail InvalidTable { file, problem: "{e}" } }
+
+  own = csv.column_names<Row>()
+  var unseen = Set.of(own), others = List<Text>()
+  for cell in header.row {
+    heading = cell.trim()
+    if unseen.swap_remove(heading) { continue }
+    others.push(if heading.is_empty() { "one with no heading" } else { "'{heading}'" })
+  }
+
+  if not others.is_empty() {
+    problem = "it may only have the columns {own.join(",")}, but also has {others.join(" and ")}"
+    fail InvalidTable { file, problem }
+  }
+
+  rows<Row>(file, text)
 }
 
 fn read_name(file: Str, cell: Str) -> Name {

@@ -92,6 +92,17 @@ test "a number that's out of range, or has a comma, is refused with its line" {
 
 // ## Commas in numbers
 
+test "each column that isn't a table's own is named, even if there are no rows" {
+  expect problem_with(Sources { ..sample_sources(), rates: "note,currency,from,rate,, rate" })
+    == "rates.csv: it may only have the columns currency,from,rate,"
+      + " but also has 'note' and one with no heading and 'rate'"
+}
+
+test "a table's own headings may have a byte-order mark, a blank line, quotes and spaces" {
+  rates = "\u{feff}\r\n\"currency\", from ,\trate\r\nUSD, 2026-01-01, 1\r\n"
+  expect problem_with(Sources { ..sample_sources(), rates }) == "none"
+}
+
 // Each column's heading, and its cell in a row, where # stands for the number.
 table NumberTable | columns: [(Str, Str)] {
   basket          | [("item", "maize"), ("quantity", "#"), ("unit", "kg")]
