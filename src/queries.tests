@@ -1,6 +1,8 @@
+import tasks
 import ./commands
 import ./fixtures { january, sample_sources, sample_tables }
 import ./protocol
+import ./state { Quote, Stall }
 import ./tables { Sources }
 
 // Handles requests as talk.stet does, but without a disk, on Thursday, January 7, 2027.
@@ -712,4 +714,42 @@ test "a price that was far last week is marked in an estimate and a rise, but no
     == "hola rank=1 estimate=115.00 {without_oil} far=oil:high"
   expect desk.lines("RISES 2026-12-21 {now}")[1]
     == "hola rank=1 rise=+900.0% compared=1 driver=oil missing=maize,beans stale=oil:1 far=oil:high"
+}
+
+// ## Many markets
+
+// The markets are m0, m1 and so on, and the basket has a kilogram of each item.
+fn desk_with_markets(count: Size, items: [Str]) -> Desk {
+  sources = Sources {
+    ..sample_sources(),
+    markets: "market\n{List.filled_by(count, n => "m{n}").join("\n")}",
+    basket: "item,quantity,unit\n{items.map(item => "{item},1,kg").join("\n")}",
+    measures: "item,measure,market,size",
+  }
+
+  Desk { tables: tables.read(sources) }
+}
+
+// This skips REPORT, which would compare each lone vendor with every market.
+fn Desk.record(edit self, market: Int, vendor: Name, item: Name, day: Int, cents: Int) {
+  price = amounts.AskedPrice(amounts.Money.units(100 * cents))
+  _ = @state.record(
+    Stall { market: Name("m{market}"), vendor, item },
+    Quote { day: january(day), price, currency: "usd", measure: "kg" },
+  )
+}
+
+// Fails if the query takes over a second. A test measures that in steps, so any machine agrees.
+fn Desk.ask_quickly(self, line: Str) -> Text {
+  :query(query) = protocol.parse(line, january(7).start_of_day()) else panic("that's a query")
+  tasks.isolated(limits: tasks.Limits { cpu: :total(1s) }, () => run(@state, @tables, query))
+}
+
+test "BASKETS ranks 60,000 markets, and gives the same reply as ESTIMATES" {
+  var desk = desk_with_markets(60_000, ["maize"])
+  for market in 0..60_000 { desk.record(market, "amina", "maize", 4, 100 + market % 101) }
+
+  estimated = desk.ask_quickly("ESTIMATES")
+  expect estimated.lines().last() == "m59993 rank=59407 cost=2.00 {no_change} lone=maize"
+  expect desk.ask_quickly("BASKETS") == estimated
 }
