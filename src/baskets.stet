@@ -109,13 +109,7 @@ pub fn Basket.items_set_aside(self) -> List<(Name, Reason)> {
 // hold different things.
 pub fn in_order(baskets: [Basket]) -> List<Basket> {
   claim is_permutation(result, baskets)
-  claim every later, basket in result {
-    every earlier in 0..later {
-      if basket.is_complete {
-        result[earlier].is_complete and result[earlier].cost <= basket.cost
-      }
-    }
-  }
+  claim is_in_order(result)
 
   // Those that cost the same stay in the order that they came in.
   claim every later, basket in result {
@@ -131,19 +125,34 @@ pub fn in_order(baskets: [Basket]) -> List<Basket> {
   )
 }
 
-// The cheapest complete basket has rank 1, and those that cost the same share a rank.
-pub fn Basket.rank_among(self, all: [Basket]) -> Int? {
+spec fn is_in_order(listed: [Basket]) -> Bool {
+  every later, basket in listed {
+    every earlier in 0..later {
+      if basket.is_complete {
+        listed[earlier].is_complete and listed[earlier].cost <= basket.cost
+      }
+    }
+  }
+}
+
+// The cheapest complete basket has rank 1, and those that cost the same share a rank. This is a
+// binary search, since a full week may have 200,000 markets.
+pub fn Basket.rank_among(self, listed: [Basket]) -> Int? {
+  proved require is_in_order(listed)
   claim (result is none) == any line in @lines { line.price is none }
+  claim if result is some(own) {
+    own == 1 + listed.count(other => other.is_complete and other.cost < @cost)
+  }
 
   if not @is_complete { return none }
-  1 + all.count(other => other.is_complete and other.cost < @cost)
+  1 + listed.partition_point(other => other.is_complete and other.cost < @cost)
 }
 
 // Two baskets share a rank just if they show the same cost, and the one that shows less ranks
 // higher.
-pub proof fn ranks_follow_shown_costs(cheap: Basket, dear: Basket, all: [Basket]) {
-  require all.has(cheap), shown_cost(cheap.lines) <= shown_cost(dear.lines)
-  claim if cheap.rank_among(all) is some(first) and dear.rank_among(all) is some(second) {
+pub proof fn ranks_follow_shown_costs(cheap: Basket, dear: Basket, listed: [Basket]) {
+  require is_in_order(listed), listed.has(cheap), shown_cost(cheap.lines) <= shown_cost(dear.lines)
+  claim if cheap.rank_among(listed) is some(first) and dear.rank_among(listed) is some(second) {
     if shown_cost(cheap.lines) < shown_cost(dear.lines) { first < second } else { first == second }
   }
 }

@@ -88,9 +88,10 @@ fn rank(all: [Basket]) -> Ranking {
   claim lists_ties_as_in(result.standings, all.map(basket => basket.market))
   claim changes.is_over(result.overall, all.flat_map(basket => basket.lines))
 
-  standings = baskets.in_order(all).map(basket => Standing {
+  listed = baskets.in_order(all)
+  standings = listed.map(basket => Standing {
     basket,
-    rank: basket.rank_among(all),
+    rank: basket.rank_among(listed),
     change: changes.over(basket.lines),
   })
 
