@@ -74,7 +74,15 @@ pub fn ranking(state: State, tables: Tables, week: Week) -> Ranking fails Reject
       )
   }
 
-  rank(all_baskets(state, tables, week))
+  all = all_baskets(state, tables, week)
+  prove all.map(basket => basket.market) == tables.markets.keys()
+  ranked = rank(all)
+  proof permutation_map(
+    ranked.standings.map(standing => standing.basket),
+    all,
+    basket => basket.market,
+  )
+  ranked
 }
 
 fn rank(all: [Basket]) -> Ranking {
@@ -94,6 +102,16 @@ fn rank(all: [Basket]) -> Ranking {
     rank: basket.rank_among(listed),
     change: changes.over(basket.lines),
   })
+
+  prove standings.map(standing => standing.basket) == listed
+  prove is_in_rank_order(standings)
+  prove every at, later in listed {
+    every earlier in 0..at {
+      if later.is_complete and listed[earlier].cost == later.cost {
+        appears_before(all.map(basket => basket.market), listed[earlier].market, later.market)
+      }
+    }
+  }
 
   Ranking { standings, overall: changes.over(all.flat_map(basket => basket.lines)) }
 }

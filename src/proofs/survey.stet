@@ -14,6 +14,7 @@ pub proof fn prices_ignore_names(
   claim prices_that_count(a, tables, week, market, item).size
     == prices_that_count(b, tables, week, market, item).size
   claim reason_of(a, tables, week, market, item) == reason_of(b, tables, week, market, item)
+  claim far_of(a, tables, week, market, item) == far_of(b, tables, week, market, item)
 
   prove every other in tables.markets.keys() {
     own_price(a, tables, week, other, item) == own_price(b, tables, week, other, item)

@@ -40,6 +40,8 @@ proof fn both_prices_ignore_names(
         == survey.prices_that_count(b, tables, week, market, item).size
       and survey.reason_of(a, tables, week, market, item)
         == survey.reason_of(b, tables, week, market, item)
+      and survey.far_of(a, tables, week, market, item)
+        == survey.far_of(b, tables, week, market, item)
       and is_quoted(a, week, market, item) == is_quoted(b, week, market, item)
   } by {
     survey.prices_ignore_names(a, b, tables, week, market, item)
