@@ -212,16 +212,21 @@ and `ERR down`. After `ERR down`, a report or a withdrawal may or may not have b
   basket.csv has a rank, and the others have none and come last. Of two ranked baskets, the one that
   shows less comes first and ranks higher. If they show the same, they share a rank and come in the
   order of markets.csv.
-- **Estimates.** ESTIMATES lists each market once, with the same prices, warnings and totals for the
-  change as in BASKETS. An incomplete basket has an estimate just when it meets the three conditions
-  under Estimates. That's the exact cost at the market's own prices, rounded once, with last week's
-  for just the missing items.
+- **Estimates.** ESTIMATES lists each market once, with the same prices, items set aside and totals
+  for the change as in BASKETS. An incomplete basket has an estimate just when it meets the three
+  conditions under Estimates. That's the exact cost at the market's own prices, rounded once, with
+  last week's for just the missing items.
 - **Ranks in ESTIMATES.** A market has a rank just if it has a cost or an estimate, and the ranks
   and the order are as described under Estimates. An estimate never ranks above a complete basket.
   The two can share a rank only if they show the same amount.
-- **Warnings.** A basket's lone items are just those with one counted vendor that week. Its items
-  that are set aside are just those that were quoted there that week and have no price, and each
-  has the reason described above.
+- **Far prices** are exactly as described above, each beside the markets' prices in its own week. If
+  over half of those prices are within some range, one that's over five times above it or under a
+  fifth of it is always far, beyond the allowance for rounding. If over half are within five times
+  of each other, none of those is far.
+- **Warnings.** A basket's lone items are just those with one counted vendor that week, and its far
+  items just those with a far price. Where an estimate is shown, the filled items go by last week,
+  and nowhere else does any. The items that are set aside are just those that were quoted there in
+  the asked week and have no price, and each has the reason described above.
 - **Change.** Last week's price is the same market's and item's, from the calendar week before. The
   two totals behind each change in BASKETS cover just the prices that both weeks have. They can't
   show a rise unless one of those rose, or a fall unless one fell.
@@ -229,7 +234,7 @@ and `ERR down`. After `ERR down`, a report or a withdrawal may or may not have b
   latest price has its true age in weeks, and no later week, up to the asked one, has a quote.
 - **Rises.** The two totals behind each rise cover just the items that have both prices. They can't
   show a rise unless one of those is above its baseline, or a fall unless one is below. The driver,
-  and which items are missing, stale, lone or set aside, are as in the table under Rises.
+  and which items are missing, stale, lone, set aside or far, are as in the table under Rises.
 - **Ranks in RISES and ITEM.** Each market in markets.csv is listed once, and has a rank just if it
   has an item compared. Its rank is one more than the number of markets that show a higher rise, and
   the order is as described under Rises. `ERR since` is given just if the `since` week isn't before
@@ -255,7 +260,9 @@ and `ERR down`. After `ERR down`, a report or a withdrawal may or may not have b
 - A confirmed report or withdrawal survives a crash, a power failure, a full disk or a failed write.
   It may not survive later damage to the data folder, so keep a backup.
 - Staff who write at the same time don't disturb each other's quotes.
-- Parsing, reading the CSV files, checking a token, and what closes a connection.
+- Parsing, reading the CSV files, checking a token, and what closes a connection. That includes
+  refusing an extra column, and a number that has a comma.
+- That the queries which are open to anyone stay quick with tens of thousands of markets.
 - A full server tells a new client `ERR busy` and closes the connection, goes on serving those that
   it has, and lets clients in again once others have left.
 - Seven full weeks on the built server, by slow/largest.stet, which you have to run by hand.

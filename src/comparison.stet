@@ -305,3 +305,29 @@ spec fn lists_ties_as_in(standings: [Standing], markets: [Name]) -> Bool {
     }
   }
 }
+
+// A line of BASKETS or ESTIMATES has the warnings of just the prices that are behind its figures,
+// each from its own week.
+pub proof fn warnings_follow_prices(
+  standing: Standing,
+  state: State,
+  tables: Tables,
+  week: Week,
+  name: Name,
+) {
+  spec market = standing.basket.market
+
+  require are_lines_of(standing.basket.lines, state, tables, week, market)
+
+  spec is_in_basket = any item in tables.basket.values() { item.name == name }
+  spec is_filled = standing.rank is not none
+    and standing.basket.estimate is not none
+    and survey.price_of(state, tables, week, market, name) is none
+  spec own_week = if is_filled { week.week_before() } else { week }
+  claim standing.lone_items().has(name)
+    == (is_in_basket and survey.prices_that_count(state, tables, own_week, market, name).size == 1)
+  claim every side: Far {
+    standing.far_items().has((name, side))
+      == (is_in_basket and survey.far_of(state, tables, own_week, market, name) == side)
+  }
+}

@@ -256,6 +256,21 @@ pub spec fn far_among(price: Int, markets: [UnitPrice]) -> Far? {
   if is_far_under(price, markets, 5) { :low } else { none }
 }
 
+// Whatever the other markets' prices are, one that's over five times outside what most have is
+// never unmarked. And if most are within five times of each other, none of those gets a false
+// alarm.
+pub proof fn most_markets_decide_what_is_far(
+  price: Int,
+  markets: [UnitPrice],
+  least: Int,
+  most: Int,
+) {
+  require most_ask(markets, least, most)
+  claim if is_over(price, 5, most) { far_among(price, markets) == :high }
+  claim if is_over(least, 5, price) { far_among(price, markets) == :low }
+  claim if least <= price <= most <= 5 * least { far_among(price, markets) is none }
+}
+
 // ## Rounding
 
 // A quote, with the rate and the size that convert it.
