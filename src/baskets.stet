@@ -110,26 +110,29 @@ pub fn Basket.items_set_aside(self) -> List<(Name, Reason)> {
 pub fn in_order(baskets: [Basket]) -> List<Basket> {
   claim is_permutation(result, baskets)
   claim is_in_order(result)
-
-  // Those that cost the same stay in the order that they came in.
-  claim every later, basket in result {
-    every earlier in 0..later {
-      if basket.is_complete and result[earlier].cost == basket.cost {
-        appears_before(baskets, result[earlier], basket)
-      }
-    }
-  }
+  claim lists_ties_as_in(result, baskets)
 
   baskets.sorted_by(
     basket => (not basket.is_complete, if basket.is_complete { basket.cost } else { 0 })
   )
 }
 
-spec fn is_in_order(listed: [Basket]) -> Bool {
+pub spec fn is_in_order(listed: [Basket]) -> Bool {
   every later, basket in listed {
     every earlier in 0..later {
       if basket.is_complete {
         listed[earlier].is_complete and listed[earlier].cost <= basket.cost
+      }
+    }
+  }
+}
+
+// Those that cost the same stay in the order that they came in.
+pub spec fn lists_ties_as_in(listed: [Basket], baskets: [Basket]) -> Bool {
+  every later, basket in listed {
+    every earlier in 0..later {
+      if basket.is_complete and listed[earlier].cost == basket.cost {
+        appears_before(baskets, listed[earlier], basket)
       }
     }
   }

@@ -105,14 +105,7 @@ fn rank(all: [Basket]) -> Ranking {
 
   prove standings.map(standing => standing.basket) == listed
   prove is_in_rank_order(standings)
-  prove every at, later in listed {
-    every earlier in 0..at {
-      if later.is_complete and listed[earlier].cost == later.cost {
-        appears_before(all.map(basket => basket.market), listed[earlier].market, later.market)
-      }
-    }
-  }
-
+  proof ties_keep_their_order(standings, listed, all)
   Ranking { standings, overall: changes.over(all.flat_map(basket => basket.lines)) }
 }
 

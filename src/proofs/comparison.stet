@@ -58,3 +58,18 @@ proof fn lines_ignore_names(a: State, b: State, tables: Tables, week: Week, mark
     survey.prices_ignore_names(a, b, tables, week.week_before(), market, item.name)
   }
 }
+
+proof fn ties_keep_their_order(standings: [Standing], listed: [Basket], all: [Basket]) {
+  require standings.map(standing => standing.basket) == listed, is_in_rank_order(standings)
+  require every standing in standings { (standing.rank is not none) == standing.basket.is_complete }
+  require baskets.lists_ties_as_in(listed, all)
+  claim lists_ties_as_in(standings, all.map(basket => basket.market))
+
+  prove every at, later in standings {
+    every earlier in 0..at {
+      if later.rank is not none and standings[earlier].rank == later.rank {
+        appears_before(all, standings[earlier].basket, later.basket)
+      }
+    }
+  }
+}
