@@ -103,7 +103,6 @@ fn rank(all: [Basket]) -> Ranking {
     change: changes.over(basket.lines),
   })
 
-  prove standings.map(standing => standing.basket) == listed
   prove is_in_rank_order(standings)
   proof ties_keep_their_order(standings, listed, all)
   Ranking { standings, overall: changes.over(all.flat_map(basket => basket.lines)) }

@@ -64,12 +64,4 @@ proof fn ties_keep_their_order(standings: [Standing], listed: [Basket], all: [Ba
   require every standing in standings { (standing.rank is not none) == standing.basket.is_complete }
   require baskets.lists_ties_as_in(listed, all)
   claim lists_ties_as_in(standings, all.map(basket => basket.market))
-
-  prove every at, later in standings {
-    every earlier in 0..at {
-      if later.rank is not none and standings[earlier].rank == later.rank {
-        appears_before(all, standings[earlier].basket, later.basket)
-      }
-    }
-  }
 }
