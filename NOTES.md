@@ -4,7 +4,8 @@
 - Should a unit or a market whose name is all digits be refused? Such names are allowed, so a row
   that both has a comma in its number and lacks a cell can look like a good one, despite rule 19.
   Under `item,quantity,unit`, `oil,4,5` is 4 of a unit called `5`. Under `item,measure,size,market`,
-  `maize,tin,2,5` is a size of 2 in market `5`, if markets.csv has one. For now they're read that way.
+  `maize,tin,2,5` is a size of 2 in market `5`, if markets.csv has one. For now, both are
+  accepted.
 
 ## Rules that must always hold
 1. Each vendor counts once per item per week, however often they are quoted.
@@ -17,8 +18,8 @@
 6. A report that was confirmed is never lost.
 7. A withdrawal removes that one quote and no other, and once it's confirmed the quote stays gone.
 8. Only staff can change a quote or learn a vendor's name.
-9. BASKETS names every item whose price rests on one vendor or is far, and every item that was quoted
-   but has no price, and no others. It never names a vendor.
+9. BASKETS names every item whose price rests on one vendor or is far, and every item that was
+   quoted but has no price, and no others. It never names a vendor.
 10. Two complete baskets share a rank just when they show the same cost, and the one that shows less
     ranks higher.
 11. A client that the server has no room for is told `ERR busy`, short of a rush so large that the

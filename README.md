@@ -151,8 +151,8 @@ These four CSV files are read at startup, so restart after you edit one. sample/
 | rates.csv | currency, from, rate | How much of a currency buys one of the base currency, from that date on. The first row is the base currency, at 1 |
 
 Columns may come in any order, and markets.csv may have others. The other three tables may have only
-their own, since an extra one could take the end of a number such as `3,700` or `2,5`. Write those as
-`3700` and `2.5`. If one of the three has another column, even with a blank heading, the server
+their own, since an extra one could take the end of a number such as `3,700` or `2,5`. Write those
+as `3700` and `2.5`. If one of the three has another column, even with a blank heading, the server
 names the table and the heading, and exits with 2.
 
 ## How prices are worked out
@@ -224,9 +224,9 @@ and `ERR down`. After `ERR down`, a report or a withdrawal may or may not have b
   fifth of it is always far, beyond the allowance for rounding. If over half are within five times
   of each other, none of those is far.
 - **Warnings.** A basket's lone items are just those with one counted vendor that week, and its far
-  items just those with a far price. Where an estimate is shown, the filled items go by last week,
-  and nowhere else does any. The items that are set aside are just those that were quoted there in
-  the asked week and have no price, and each has the reason described above.
+  items just those with a far price. The one exception is a ranked estimate, whose filled items have
+  last week's warnings. The items that are set aside are just those that were quoted there in the
+  asked week and have no price, and each has the reason described above.
 - **Change.** Last week's price is the same market's and item's, from the calendar week before. The
   two totals behind each change in BASKETS cover just the prices that both weeks have. They can't
   show a rise unless one of those rose, or a fall unless one fell.
