@@ -49,11 +49,16 @@ Chege's extra zero gets `OK slip week=2027-01-04 price=6 unit=USD/kg`, and the l
 | `QUOTES market item [date]` | staff | Each vendor's quote, and whether it counts |
 
 A date is today in UTC unless it's given, and picks a week from Monday to Sunday. A name has up to
-64 ASCII letters, digits and hyphens, in any case. A listing is `OK n` followed by n lines, and a
-refusal is `ERR word explanation`. If a report or a withdrawal gets `ERR down` or no reply, send it
-again. A withdrawal that had been saved after all then gets `ERR missing`. A client that the server
-has no room for gets `ERR busy` and is closed, and should try again later. If very many are turned
-away at the same moment, some may just be reset.
+64 ASCII letters, digits and hyphens, in any case, and may be all digits. A listing is `OK n`
+followed by n lines, and a refusal is `ERR word explanation`.
+
+If a report or a withdrawal gets `ERR down` or no reply, send it again. A withdrawal that had been
+saved after all then gets `ERR missing`. A client that the server has no room for gets `ERR busy`
+and is closed, and should try again later. If very many are turned away at the same moment, some may
+just be reset.
+
+In BASKETS, a basket that lacks a price has no rank, and no price is made up for it. Such baskets
+come after the complete ones, in the order of markets.csv.
 
 A market's line in BASKETS, ranked or not, ends with up to three warnings about the week that's
 asked for. They list items in the order of basket.csv, and alter no price, cost, rank or change.
@@ -75,8 +80,8 @@ ESTIMATES is BASKETS with some gaps filled. A market whose basket is incomplete 
 all of these are so:
 
 - It has a price in the asked week for at least half of the basket's items.
-- Nobody quoted the other items there that week. An item that was quoted and set aside is never
-  filled, since an older price could hide a jump.
+- Nobody quoted the other items there that week. An item whose quotes are slips or unconverted is
+  never filled, since an older price could hide a jump.
 - It had a price for each of the other items in the calendar week before, as PRICES gives it.
 
 The estimate is the basket's exact cost with last week's prices for those items, rounded once to two
@@ -91,8 +96,9 @@ so `missing=` names the items that have last week's price:
 Costs and estimates are ranked by the amounts that they show, but **an estimate never ranks above a
 complete basket.** If any estimate is below a complete basket's cost, all the estimates are ranked
 after all the complete baskets, from the lowest. So costs of 43.00 and 48.00 and an estimate of
-40.00 have the ranks 1, 2 and 3. Markets are listed by rank, and the unranked come last. Those that
-share a rank, or have none, are in the order of markets.csv.
+40.00 have the ranks 1, 2 and 3. An estimate that shows the same as the dearest complete basket
+shares its rank, unless another estimate is lower. Markets are listed by rank, and the unranked come
+last. Those that share a rank, or have none, are in the order of markets.csv.
 
 ## Rises
 
@@ -109,8 +115,8 @@ It goes by two prices for each item in each market, from the weekly prices that 
 - The **baseline** is the median of the prices in the `since` week and the three before. Each week
   counts once, and one with no price is left out.
 - The **latest** is the price in the newest week that has a quote, of the asked week and the two
-  before, and only after the `since` week. If that week's quotes give no price there's no latest,
-  since an older price could hide the jump.
+  before, and only after the `since` week. If that week's quotes are all slips or unconverted,
+  there's no latest, since an older price could hide the jump.
 
 An item is compared if it has both. A rise is the compared items' exact cost at their latest prices
 over that at their baselines, and the heading's is over all the markets' together. The highest rise
@@ -121,7 +127,7 @@ A line ends with those of these fields that aren't empty. Items are in the order
 
 | Field | Names |
 |-|-|
-| `driver=maize` | The compared item that added the most money, if any rose. The first wins a tie |
+| `driver=maize` | The compared item that added the most money, if any rose, even where the basket didn't. The first wins a tie |
 | `missing=oil` | The items that aren't compared |
 | `stale=maize:1` | The compared items whose latest is from before the asked week, and by how many weeks |
 | `lone=maize` | The compared items whose latest rests on one counted vendor |
@@ -155,6 +161,9 @@ their own, since an extra one could take the end of a number such as `3,700` or 
 as `3700` and `2.5`. If one of the three has another column, even with a blank heading, the server
 names the table and the heading, and exits with 2.
 
+Quotes are saved as they were sent, and converted at each query. One that the tables no longer cover
+is shown as `unconverted`, and is set aside.
+
 ## How prices are worked out
 
 - Only a vendor's latest quote of the week counts, at the exchange rate of its own day.
@@ -165,7 +174,9 @@ names the table and the heading, and exits with 2.
   within their range, whatever the others ask. Without such a majority, a slip can pass. Of 100, 400
   and 1000, no screen can tell which was mistyped: 100 is set aside, and the price is 700.
 - A lone vendor is compared in the same way with all the markets' prices, and may differ five times.
-  Those include their own and other lone vendors', even ones that end up set aside.
+  Those include their own and other lone vendors', even ones that end up set aside. So one who
+  really is that dear or cheap is set aside until a second vendor agrees. If just two markets have a
+  price and they're that far apart, a lone vendor in either is set aside.
 - A market's price is **far** if it fails that same test: it's over five times (`high`), or under a
   fifth of (`low`), what at least half of the markets' prices are that week. It still counts, and is
   only marked. If just two markets have a price and they're that far apart, both are far. The mark
@@ -178,7 +189,25 @@ names the table and the heading, and exits with 2.
   the order of markets.csv, and the next rank skips: 1, 1, 3. But two costs that are a hair apart,
   on either side of half a cent, don't tie.
 - Change is this week's cost over last week's, for just the items that a market has a price for in
-  both. `compared` counts those. It uses the exact sums.
+  both. `compared` counts those. It uses the exact sums. Last week is the calendar week before, so a
+  market that skipped it has no change.
+
+## Limits
+
+- Costs are in the base currency, so a change or a rise also reflects the exchange rate.
+- The tables are trusted. A currency's latest rate stays in force however old it is, and neither an
+  old rate nor a mistyped one brings a warning. An edit changes past weeks too, so to keep them as
+  they are, add a dated rate or a new measure.
+- A number with a comma is only sure to be refused in a row that has all its cells. In basket.csv,
+  `oil,4,5` lacks its unit, and is read as 4 of a unit called `5`.
+- A misspelled vendor is a second vendor.
+- Two lone slips can outvote one good price. If the only vendors in two markets are mistyped as 5,
+  the only vendor in a third, who asks 0.5, is the one who's set aside.
+- Of a vendor's quotes for one day, the last line to arrive wins. So sending a line again can undo a
+  correction that was made in between, and so can sending a withdrawal again.
+- A very old date is accepted. Only `week=` in the reply shows that a year was mistyped.
+- The "half of the basket" that an estimate needs counts items, not money.
+- With the memory full, a large query may have its connection reset with no reply.
 
 ## What's proved
 

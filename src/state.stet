@@ -101,7 +101,7 @@ fn State.has_room_for(self, key: QuoteKey) -> Bool {
     and @quotes.count_under(monday) < max_quotes_per_week
 }
 
-// This has the limits from NOTES.md, and not the constants that it checks.
+// This has the limits from README.md, and not the constants that it checks.
 pub spec fn State.is_under_quota(self, stall: Stall, monday: Date) -> Bool {
   @quotes.count_in(:under((monday, stall.item, stall.market))) < 200
     and @quotes.count_in(:under(monday)) < 200_000
