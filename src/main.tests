@@ -542,3 +542,14 @@ test "columns may come in any order, and the markets table may have others" {
       == "OK counted week=2027-01-04 price=0.5 unit=USD/kg"
   })
 }
+
+// README.md gives this as the limit of the rule on commas.
+test "a unit may be all digits, so a row that has a comma and lacks a cell can pass" {
+  with_server(() => {
+    kill()
+    write_file("tables/basket.csv", sample_sources().basket.replace("oil,4,litre", "oil,4,5"))
+    start([])
+    expect send_as_staff("ann", "REPORT hola amina oil 1 USD bottle 2027-01-04")
+      == "OK counted week=2027-01-04 price=2 unit=USD/5"
+  })
+}

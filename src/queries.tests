@@ -716,6 +716,82 @@ test "a price that was far last week is marked in an estimate and a rise, but no
     == "hola rank=1 rise=+900.0% compared=1 driver=oil missing=maize,beans stale=oil:1 far=oil:high"
 }
 
+// ## Odd cases
+
+fn desk_with_every_warning() -> Desk {
+  var desk = desk_after([
+    "hola amina maize 0.6 USD kg",
+    "hola baraka maize 6 USD kg",
+    "hola chege maize 60 USD kg",
+    "hola amina beans 1 USD kg",
+    "hola baraka beans 10 USD kg",
+    "hola amina oil 0.2 USD litre",
+    "hola baraka oil 0.2 USD litre",
+  ])
+  for market in ["garissa", "garsen"] {
+    for asked in ["maize 0.5 USD kg", "beans 1 USD kg", "oil 2 USD litre"] {
+      desk.both_ask(market, now, asked)
+    }
+  }
+
+  desk
+}
+
+test "one line can have all three warnings, and one item can be both lone and far" {
+  var desk = desk_with_every_warning()
+  expect desk.lines("BASKETS {now}")[3]
+    == "hola rank=none cost=none {no_change} partial=300.80 missing=beans lone=maize aside=beans:split far=maize:high,oil:low"
+  expect desk.lines("PRICES hola {now}") == [
+    "OK 3 week=2027-01-04",
+    "maize price=6 unit=USD/kg vendors=1 aside=2 change=none far=high",
+    "beans price=none unit=USD/kg vendors=0 aside=2 change=none",
+    "oil price=0.2 unit=USD/litre vendors=2 aside=0 change=none far=low",
+  ]
+}
+
+test "a far price with no baseline is marked in ITEM, and not in RISES" {
+  var desk = desk_with_every_warning()
+  expect desk.lines("ITEM maize {last_week} {now}")[3]
+    == "hola rank=none rise=none baseline=none price=6 week=2027-01-04 vendors=1 far=high"
+  expect desk.lines("RISES {last_week} {now}")[3]
+    == "hola rank=none rise=none compared=0 missing=maize,beans,oil aside=beans:split"
+}
+
+test "nothing marks the earlier price behind a change or a rise" {
+  var desk = desk_without_holas_maize()
+  desk.both_ask("hola", now, "maize 0.5 USD kg")
+  desk.both_ask("hola", last_week, "maize 0.01 USD kg")
+  expect desk.lines("BASKETS {now}")[3] == "hola rank=1 cost=43.00 change=+132.4% compared=3"
+  expect desk.lines("RISES {last_week} {now}")[1]
+    == "hola rank=1 rise=+132.4% compared=3 driver=maize"
+}
+
+test "two lone slips outvote one good price" {
+  var desk = desk_after([
+    "garissa amina maize 5 USD kg",
+    "garsen amina maize 5 USD kg",
+    "hola amina maize 0.5 USD kg",
+  ])
+  expect desk.lines("BASKETS {now}") == [
+    "OK 3 week=2027-01-04 currency=USD {no_change}",
+    "garissa rank=none cost=none {no_change} partial=250.00 missing=beans,oil lone=maize",
+    "garsen rank=none cost=none {no_change} partial=250.00 missing=beans,oil lone=maize",
+    "hola rank=none cost=none {no_change} partial=0.00 missing=maize,beans,oil aside=maize:low",
+  ]
+}
+
+test "a line that's sent again undoes a correction, and withdrawing it brings nothing back" {
+  var desk = desk_after([])
+  for price in [20, 2, 20] {
+    expect desk.send("REPORT hola amina oil {price} USD litre {now}").starts_with("OK counted ")
+  }
+
+  expect desk.lines("QUOTES hola oil {now}")[1..]
+    == ["amina counted price=20 asked=20 per=USD/litre date=2027-01-04"]
+  expect desk.send("WITHDRAW hola amina oil {now}") == "OK withdrawn week=2027-01-04"
+  expect desk.send("QUOTES hola oil {now}") == "OK 0 week=2027-01-04 unit=USD/litre"
+}
+
 // ## Many markets
 
 // The markets are m0, m1 and so on, and the basket has a kilogram of each item.
