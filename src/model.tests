@@ -2,11 +2,8 @@
 // follows the words of README.md and NOTES.md.
 import sim
 import time { Date }
-import ./commands
+import ./desk { Desk }
 import ./fixtures { january }
-import ./protocol
-import ./queries
-import ./state { State }
 import ./tables { Sources, Tables }
 
 type Market = garissa | garsen | hola
@@ -527,24 +524,16 @@ fn Model.item(self, since: Int, monday: Int, item: Item) -> Text {
 
 // ## The comparison
 
-type Server { saved: State = State(), supplied: Tables }
+fn new_server() -> Desk { Desk { tables: Setup {}.supplied(), today: date_of(70) } }
 
-fn Server.send(edit self, line: Str) -> Text {
-  {
-    match protocol.parse(line, date_of(70).start_of_day()) {
-      :login(_) => panic("main.tests has the tests of signing in")
-      :query(query) => queries.run(@saved, @supplied, query)
-      :command(command) => commands.run(edit @saved, @supplied, command)
-    }
-  } catch e {
-    "ERR {e.name}"
-  }
+fn Desk.reply(edit self, line: Str) -> Text {
+  @send(line) catch e { "ERR {e.name}" }
 }
 
 // Sends the report to both, and they have to give the same reply.
-fn report_to_both(edit server: Server, edit model: Model, report: Report) {
+fn report_to_both(edit server: Desk, edit model: Model, report: Report) {
   asked = "{decimal(report.cents)} {report.currency()} {report.measure.name}"
-  expect server.send("REPORT {report.stall()} {asked} {date_of(report.day)}")
+  expect server.reply("REPORT {report.stall()} {asked} {date_of(report.day)}")
     == model.report(report)
 }
 
@@ -552,7 +541,7 @@ fn report_to_both(edit server: Server, edit model: Model, report: Report) {
 test "every reply agrees with a plain model, as quotes come and go and the tables are edited" {
   vendor_count = each(1, 2, 4)
   simulate(() => {
-    var model = Model {}, server = Server { supplied: Setup {}.supplied() }
+    var model = Model {}, server = new_server()
     for _ in 0..100 {
       report = random_report(vendor_count, [1, 3, 4, 7, 10, 11])
       (market, item) = (report.market, report.item)
@@ -560,18 +549,20 @@ test "every reply agrees with a plain model, as quotes come and go and the table
       match Sim.below(12) {
         0 => {
           model.setup = random_setup()
-          server.supplied = model.setup.supplied()
+          server.tables = model.setup.supplied()
         }
-        1 | 2 => expect server.send("WITHDRAW {report.stall()} {date}")
+        1 | 2 => expect server.reply("WITHDRAW {report.stall()} {date}")
           == model.withdraw(report.stall(), monday)
         else => report_to_both(edit server, edit model, report)
       }
 
-      expect server.send("QUOTES {market.name} {item.name} {date}")
+      expect server.reply("QUOTES {market.name} {item.name} {date}")
         == model.quotes(monday, market, item)
-      expect server.send("PRICES {market.name} {date}") == model.prices(monday, market)
-      expect server.send("BASKETS {date}") == model.baskets(monday)
-      if monday != 4 { expect server.send("BASKETS 2027-01-10") == model.baskets(4) }
+      expect server.reply("PRICES {market.name} {date}") == model.prices(monday, market)
+      expect server.reply("BASKETS {date}") == model.baskets(monday)
+      if monday != 4 {
+        expect server.reply("BASKETS 2027-01-10") == model.baskets(4)
+      }
     }
   })
 }
@@ -581,13 +572,13 @@ test "RISES and ITEM agree with a plain model, as quotes come and go and the tab
   vendor_count = each(1, 3)
   days = List.filled_by(59, n => n + 1)
   simulate(() => {
-    var model = Model {}, server = Server { supplied: Setup {}.supplied() }
+    var model = Model {}, server = new_server()
     for _ in 0..12 {
       for _ in 0..12 {
         report = random_report(vendor_count, days)
         (stall, date) = (report.stall(), date_of(report.day))
         if Sim.below(6) == 0 {
-          expect server.send("WITHDRAW {stall} {date}")
+          expect server.reply("WITHDRAW {stall} {date}")
             == model.withdraw(stall, monday_of(report.day))
         } else {
           report_to_both(edit server, edit model, report)
@@ -596,15 +587,15 @@ test "RISES and ITEM agree with a plain model, as quotes come and go and the tab
 
       if Sim.below(3) == 0 {
         model.setup = random_setup()
-        server.supplied = model.setup.supplied()
+        server.tables = model.setup.supplied()
       }
 
       (first, item) = (1 + Sim.below(35), sim.one_of(Item.all))
       last = max(first - 3 + Sim.below(39), 1)
       dates = "{date_of(first)} {date_of(last)}"
       (since, monday) = (monday_of(first), monday_of(last))
-      expect server.send("RISES {dates}") == model.rises(since, monday)
-      expect server.send("ITEM {item.name} {dates}") == model.item(since, monday, item)
+      expect server.reply("RISES {dates}") == model.rises(since, monday)
+      expect server.reply("ITEM {item.name} {dates}") == model.item(since, monday, item)
     }
   })
 }
@@ -614,7 +605,7 @@ test "RISES and ITEM agree with a plain model, as quotes come and go and the tab
 test "ESTIMATES agrees with a plain model, as quotes come and go and the tables are edited" {
   vendor_count = each(1, 2)
   simulate(() => {
-    var model = Model {}, server = Server { supplied: Setup {}.supplied() }
+    var model = Model {}, server = new_server()
     for _ in 0..8 {
       for _ in 0..10 {
         var report = random_report(vendor_count, [3, 4, 10, 11, 17, 18])
@@ -624,7 +615,7 @@ test "ESTIMATES agrees with a plain model, as quotes come and go and the tables 
 
         (stall, date) = (report.stall(), january(report.day))
         if Sim.below(4) == 0 {
-          expect server.send("WITHDRAW {stall} {date}")
+          expect server.reply("WITHDRAW {stall} {date}")
             == model.withdraw(stall, monday_of(report.day))
         } else {
           report_to_both(edit server, edit model, report)
@@ -633,11 +624,11 @@ test "ESTIMATES agrees with a plain model, as quotes come and go and the tables 
 
       if Sim.below(4) == 0 {
         model.setup = random_setup()
-        server.supplied = model.setup.supplied()
+        server.tables = model.setup.supplied()
       }
 
       for monday in [4, 11, 18] {
-        expect server.send("ESTIMATES {january(monday)}") == model.estimates(monday)
+        expect server.reply("ESTIMATES {january(monday)}") == model.estimates(monday)
       }
     }
   })
@@ -647,7 +638,7 @@ test "ESTIMATES agrees with a plain model, as quotes come and go and the tables 
 // three of them, as when a member of staff makes the same slip at each stall.
 test "every warning agrees with a plain model, when a market's vendors all ask the same" {
   simulate(() => {
-    var model = Model {}, server = Server { supplied: Setup {}.supplied() }
+    var model = Model {}, server = new_server()
     for _ in 0..8 {
       for _ in 0..4 {
         report = random_report(1, [3, 4, 11, 18])
@@ -658,17 +649,17 @@ test "every warning agrees with a plain model, when a market's vendors all ask t
 
       if Sim.below(4) == 0 {
         model.setup = random_setup()
-        server.supplied = model.setup.supplied()
+        server.tables = model.setup.supplied()
       }
 
       (market, item) = (sim.one_of(Market.all), sim.one_of(Item.all))
       for monday in [4, 11, 18] {
         date = january(monday)
-        expect server.send("BASKETS {date}") == model.baskets(monday)
-        expect server.send("ESTIMATES {date}") == model.estimates(monday)
-        expect server.send("PRICES {market.name} {date}") == model.prices(monday, market)
-        expect server.send("RISES 2026-12-28 {date}") == model.rises(-3, monday)
-        expect server.send("ITEM {item.name} 2026-12-28 {date}") == model.item(-3, monday, item)
+        expect server.reply("BASKETS {date}") == model.baskets(monday)
+        expect server.reply("ESTIMATES {date}") == model.estimates(monday)
+        expect server.reply("PRICES {market.name} {date}") == model.prices(monday, market)
+        expect server.reply("RISES 2026-12-28 {date}") == model.rises(-3, monday)
+        expect server.reply("ITEM {item.name} 2026-12-28 {date}") == model.item(-3, monday, item)
       }
     }
   })

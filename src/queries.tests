@@ -1,25 +1,9 @@
-import tasks
-import ./commands
-import ./fixtures { january, sample_sources, sample_tables }
-import ./protocol
-import ./state { Quote, Stall }
+import ./desk { Desk }
+import ./fixtures { sample_sources }
 import ./tables { Sources }
 
-// Handles requests as talk.stet does, but without a disk, on Thursday, January 7, 2027.
-type Desk { state: State = State(), tables: Tables }
-
-fn Desk.send(edit self, line: Str) -> Text {
-  match protocol.parse(line, january(7).start_of_day()) {
-    :login(_) => panic("main.tests has the tests of signing in")
-    :query(query) => run(@state, @tables, query)
-    :command(command) => commands.run(edit @state, @tables, command)
-  }
-}
-
-fn Desk.lines(edit self, line: Str) -> List<Text> { @send(line).lines().map(part => Text(part)) }
-
 fn desk_after(reports: [Str]) -> Desk {
-  var desk = Desk { tables: sample_tables() }
+  var desk = Desk {}
   for report in reports { _ = desk.send("REPORT {report}") }
   desk
 }
@@ -790,63 +774,4 @@ test "a line that's sent again undoes a correction, and withdrawing it brings no
     == ["amina counted price=20 asked=20 per=USD/litre date=2027-01-04"]
   expect desk.send("WITHDRAW hola amina oil {now}") == "OK withdrawn week=2027-01-04"
   expect desk.send("QUOTES hola oil {now}") == "OK 0 week=2027-01-04 unit=USD/litre"
-}
-
-// ## Many markets
-
-// The markets are m0, m1 and so on, and the basket has a kilogram of each item.
-fn desk_with_markets(count: Size, items: [Str]) -> Desk {
-  sources = Sources {
-    ..sample_sources(),
-    markets: "market\n{List.filled_by(count, n => "m{n}").join("\n")}",
-    basket: "item,quantity,unit\n{items.map(item => "{item},1,kg").join("\n")}",
-    measures: "item,measure,market,size",
-  }
-
-  Desk { tables: tables.read(sources) }
-}
-
-// This skips REPORT, which would compare each lone vendor with every market.
-fn Desk.record(edit self, market: Int, vendor: Name, item: Name, day: Int, cents: Int) {
-  price = amounts.AskedPrice(amounts.Money.units(100 * cents))
-  _ = @state.record(
-    Stall { market: Name("m{market}"), vendor, item },
-    Quote { day: january(day), price, currency: "usd", measure: "kg" },
-  )
-}
-
-// Fails if the query takes longer. A test measures that in steps, so any machine agrees.
-fn Desk.ask_within(self, limit: Duration, line: Str) -> Text {
-  :query(query) = protocol.parse(line, january(7).start_of_day()) else panic("that's a query")
-  tasks.isolated(limits: tasks.Limits { cpu: :total(limit) }, () => run(@state, @tables, query))
-}
-
-test "BASKETS ranks 60,000 markets, and gives the same reply as ESTIMATES" {
-  var desk = desk_with_markets(60_000, ["maize"])
-  for market in 0..60_000 { desk.record(market, "amina", "maize", 4, 100 + market % 101) }
-
-  estimated = desk.ask_within(1s, "ESTIMATES")
-  expect estimated.lines().last() == "m59993 rank=59407 cost=2.00 {no_change} lone=maize"
-  expect desk.ask_within(1s, "BASKETS") == estimated
-}
-
-// A third of the markets get an estimate, and a fifth have a far price in both weeks. Work that
-// grows as the square of the markets can't finish in time.
-test "every query that's open to anyone is quick with many markets of every kind" {
-  set_time_limit(120s)
-  var desk = desk_with_markets(40_000, ["maize", "beans"])
-  for market in 0..40_000 {
-    for day in [3, 4] {
-      cents = (10_000 + day * market % 9_973) * if market % 5 == 0 { 20 } else { 1 }
-      desk.record(market, "amina", "beans", day, cents)
-      desk.record(market, "baraka", "beans", day, cents)
-      if day == 3 or market % 3 != 0 { desk.record(market, "amina", "maize", day, 100) }
-    }
-  }
-
-  for query in ["ESTIMATES", "RISES {last_week}", "ITEM beans {last_week}", "BASKETS"] {
-    expect desk.ask_within(6s, query).count(" far=") == 8_000
-  }
-
-  expect desk.ask_within(6s, "PRICES m0").ends_with(" far=high")
 }

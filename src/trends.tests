@@ -1,23 +1,19 @@
 import time { Date }
-import ./commands
-import ./fixtures { sample_tables }
-import ./protocol
+import ./desk { Desk }
+import ./fixtures { january }
 
 fn week_of(date: Str) -> Week { weeks.of(Date.parse(date) else panic("that's a date")) }
 
 // Hola's maize, from quotes that each have a vendor, a price in dollars for a kilogram and a date.
 fn trend_after(quotes: [(Str, Str, Str)], since: Str, asked: Str = "2027-01-04") -> Trend {
-  var saved = State()
-  supplied = sample_tables()
-  now = week_of("2027-01-18").value.start_of_day()
+  var desk = Desk { today: january(18) }
   for (vendor, price, date) in quotes {
-    :command(report) = protocol.parse("REPORT hola {vendor} maize {price} USD kg {date}", now)
-      else panic("that's a report")
-    _ = commands.run(edit saved, supplied, report)
+    _ = desk.send("REPORT hola {vendor} maize {price} USD kg {date}")
   }
 
-  var history = History(saved, supplied, Period { since: week_of(since), week: week_of(asked) })
-  history.trends("hola", [supplied.item("maize")])[0]
+  period = Period { since: week_of(since), week: week_of(asked) }
+  var history = History(desk.state, desk.tables, period)
+  history.trends("hola", [desk.tables.item("maize")])[0]
 }
 
 test "a baseline is the median of four weeks' prices, however many vendors each week had" {
