@@ -2,10 +2,36 @@ import ./desk { Desk }
 import ./fixtures { sample_sources }
 import ./tables { Sources }
 
+const markets: List<Text> = ["garissa", "garsen", "hola"]
+const both: [Str] = ["amina", "baraka"]
+
+// These are Mondays. A line with no date is for Thursday of the week that begins `now`.
+const then = "2026-12-07"
+const last_week = "2026-12-28"
+const now = "2027-01-04"
+
+const usual: [Str] = ["0.5", "1", "2"]
+const no_change = "change=none compared=0"
+const without_oil = "{no_change} partial=35.00 missing=oil"
+
+// A test starts from some reports, each written as staff would after the word REPORT.
 fn desk_after(reports: [Str]) -> Desk {
   var desk = Desk {}
   for report in reports { _ = desk.send("REPORT {report}") }
   desk
+}
+
+// One or two vendors ask these prices for maize, beans and oil, in dollars for a kilogram or a
+// litre. An item isn't quoted if it has "-", or the list ends before it.
+fn Desk.quote(edit self, market: Str, date: Str, prices: [Str], vendors: Size = 1) {
+  for at, price in prices {
+    if price == "-" { continue }
+
+    item = @tables.basket.values()[at]
+    for vendor in both[..vendors] {
+      _ = @send("REPORT {market} {vendor} {item.name} {price} USD {item.unit} {date}")
+    }
+  }
 }
 
 test "a market's price is the median of its converted quotes, without the slips" {
@@ -205,26 +231,10 @@ test "a quote under a misspelled vendor can be withdrawn, from its own week only
 
 // ## Warnings in BASKETS
 
-const markets: List<Text> = ["garissa", "garsen", "hola"]
-const no_change = "change=none compared=0"
-
-// One vendor in each market asks 1 for beans and 2 for oil, beside these reports.
-fn usual_desk_after(reports: [Str]) -> Desk {
-  var desk = desk_after(reports)
-  for market in markets {
-    _ = desk.send("REPORT {market} amina beans 1 USD kg")
-    _ = desk.send("REPORT {market} amina oil 2 USD litre")
-  }
-
-  desk
-}
-
 test "a flooded market's last vendor shows as set aside, until a second one agrees" {
-  var desk = usual_desk_after([
-    "garissa amina maize 0.5 USD kg",
-    "garsen amina maize 0.5 USD kg",
-    "hola amina maize 3 USD kg",
-  ])
+  var desk = desk_after([])
+  for market in ["garissa", "garsen"] { desk.quote(market, now, usual) }
+  desk.quote("hola", now, ["3", "1", "2"])
   expect desk.lines("BASKETS")[1..] == [
     "garissa rank=1 cost=43.00 {no_change} lone=maize,beans,oil",
     "garsen rank=1 cost=43.00 {no_change} lone=maize,beans,oil",
@@ -237,7 +247,8 @@ test "a flooded market's last vendor shows as set aside, until a second one agre
 }
 
 test "a dropped digit that no other market can contradict shows as a lone price" {
-  var desk = usual_desk_after(["hola amina maize 0.05 USD kg"])
+  var desk = desk_after(["hola amina maize 0.05 USD kg"])
+  for market in markets { desk.quote(market, now, ["-", "1", "2"]) }
   expect desk.lines("BASKETS")[1] == "hola rank=1 cost=20.50 {no_change} lone=maize,beans,oil"
 }
 
@@ -280,7 +291,7 @@ test "README.md's example" {
   ]
 }
 
-test "a price that two vendors back has no warning, even if one of them may be the slip" {
+test "a price that two vendors back isn't lone, even if one of them may be the slip" {
   var desk = desk_after([
     "hola amina maize 100 USD kg",
     "hola baraka maize 400 USD kg",
@@ -294,12 +305,13 @@ test "a price that two vendors back has no warning, even if one of them may be t
 // ## Ties
 
 test "baskets that cost the same in shillings share a rank" {
-  var desk = usual_desk_after([
+  var desk = desk_after([
     "hola amina maize 60 KES kg",
     "garsen amina maize 50 KES kg",
     "garsen baraka maize 70 KES kg",
     "garissa amina maize 61 KES kg",
   ])
+  for market in markets { desk.quote(market, now, ["-", "1", "2"]) }
   expect desk.lines("BASKETS")[1..] == [
     "garsen rank=1 cost=41.08 {no_change} lone=beans,oil",
     "hola rank=1 cost=41.08 {no_change} lone=maize,beans,oil",
@@ -308,10 +320,10 @@ test "baskets that cost the same in shillings share a rank" {
 }
 
 test "baskets that show the same cost tie, and those on either side of half a cent don't" {
-  var desk = usual_desk_after([])
-  for market in markets { _ = desk.send("REPORT {market} amina maize 0.5 USD kg") }
-  _ = desk.send("REPORT garissa amina oil 2.001 USD litre")
-  _ = desk.send("REPORT garsen amina oil 2.0013 USD litre")
+  var desk = desk_after([])
+  desk.quote("garissa", now, ["0.5", "1", "2.001"])
+  desk.quote("garsen", now, ["0.5", "1", "2.0013"])
+  desk.quote("hola", now, usual)
   expect desk.lines("BASKETS")[1..] == [
     "garissa rank=1 cost=43.00 {no_change} lone=maize,beans,oil",
     "hola rank=1 cost=43.00 {no_change} lone=maize,beans,oil",
@@ -324,10 +336,9 @@ type Nudge = Int where 0 <= it <= 50
 // Each ten-thousandth on the price of oil adds a 25th of a cent, so the baskets are within two
 // cents. This goes by just what a buyer reads.
 test "each basket's rank and place follow from the costs that are shown" (nudges: [Nudge; 3]) {
-  var desk = usual_desk_after([])
+  var desk = desk_after([])
   for at, market in markets {
-    _ = desk.send("REPORT {market} amina maize 0.5 USD kg")
-    _ = desk.send("REPORT {market} amina oil 2.{nudges[at].zero_pad(4)} USD litre")
+    desk.quote(market, now, ["0.5", "1", "2.{nudges[at].zero_pad(4)}"])
   }
 
   // The costs all have four digits, so they compare as text.
@@ -350,18 +361,6 @@ test "a change comes from the exact sums, even where the shown cost hasn't moved
 
 // ## Rises
 
-const then = "2026-12-07"
-const now = "2027-01-04"
-const dates = "{then} {now}"
-
-// One vendor asks these prices, in dollars for a kilogram or a litre, in the order of the basket.
-fn Desk.quote(edit self, market: Str, date: Str, prices: [Str]) {
-  for at, price in prices {
-    item = @tables.basket.values()[at]
-    _ = @send("REPORT {market} amina {item.name} {price} USD {item.unit} {date}")
-  }
-}
-
 test "RISES and ITEM show what they have of each market, even one that they can't compare" {
   var desk = readme_desk()
   expect desk.lines("RISES 2026-12-30 2027-01-06") == [
@@ -380,11 +379,11 @@ test "RISES and ITEM show what they have of each market, even one that they can'
 
 test "a market that lacks an item is ranked by the rise in those that it has" {
   var desk = desk_after([])
-  for market in markets { desk.quote(market, then, ["0.5", "1", "2"]) }
+  for market in markets { desk.quote(market, then, usual) }
   desk.quote("garissa", now, ["0.45", "1", "2"])
   desk.quote("garsen", now, ["0.6", "1", "3"])
   desk.quote("hola", now, ["1", "1.5"])
-  expect desk.lines("RISES {dates}") == [
+  expect desk.lines("RISES {then} {now}") == [
     "OK 3 since=2026-12-07 week=2027-01-04 rise=+30.2% compared=8",
     "hola rank=1 rise=+85.7% compared=2 driver=maize missing=oil lone=maize,beans",
     "garsen rank=2 rise=+20.9% compared=3 driver=maize lone=maize,beans,oil",
@@ -399,25 +398,25 @@ test "a baseline is the median of the normal week and the three before" {
   desk.quote("hola", "2026-11-23", ["0.5"])
   desk.quote("hola", "2026-11-30", ["0.9"])
   desk.quote("hola", now, ["1"])
-  expect desk.lines("ITEM maize {dates}")[1]
+  expect desk.lines("ITEM maize {then} {now}")[1]
     == "hola rank=1 rise=+100.0% baseline=0.5 price=1 week=2027-01-04 vendors=1"
 
   desk.quote("hola", then, ["0.6"])
-  expect desk.lines("ITEM maize {dates}")[1]
+  expect desk.lines("ITEM maize {then} {now}")[1]
     == "hola rank=1 rise=+81.8% baseline=0.55 price=1 week=2027-01-04 vendors=1"
 }
 
 test "a price from an earlier week is marked, and one that's three weeks old isn't used" {
   var desk = desk_after(["hola amina oil 4 USD litre 2026-12-14"])
-  desk.quote("hola", then, ["0.5", "1", "2"])
+  desk.quote("hola", then, usual)
   desk.quote("hola", "2026-12-21", ["0.9", "2"])
   desk.quote("hola", "2026-12-28", ["0.6"])
-  expect desk.lines("RISES {dates}")[1]
+  expect desk.lines("RISES {then} {now}")[1]
     == "hola rank=1 rise=+42.9% compared=2 driver=beans missing=oil stale=maize:1,beans:2 lone=maize,beans"
   expect desk.lines("RISES 2026-12-28 {now}")[0].ends_with(" rise=none compared=0")
-  expect desk.lines("ITEM beans {dates}")[1]
+  expect desk.lines("ITEM beans {then} {now}")[1]
     == "hola rank=1 rise=+100.0% baseline=1 price=2 week=2026-12-21 vendors=1"
-  expect desk.lines("ITEM oil {dates}")[3]
+  expect desk.lines("ITEM oil {then} {now}")[3]
     == "hola rank=none rise=none baseline=2 price=none week=none vendors=0"
 }
 
@@ -428,9 +427,9 @@ test "last week's price doesn't hide a jump that was set aside" {
   }
 
   desk.quote("hola", now, ["3"])
-  expect desk.lines("ITEM maize {dates}")[3]
+  expect desk.lines("ITEM maize {then} {now}")[3]
     == "hola rank=none rise=none baseline=0.5 price=none week=2027-01-04 vendors=0 aside=high"
-  expect desk.lines("RISES {dates}") == [
+  expect desk.lines("RISES {then} {now}") == [
     "OK 3 since=2026-12-07 week=2027-01-04 rise=0.0% compared=2",
     "garissa rank=1 rise=0.0% compared=1 missing=beans,oil lone=maize",
     "garsen rank=1 rise=0.0% compared=1 missing=beans,oil lone=maize",
@@ -438,14 +437,14 @@ test "last week's price doesn't hide a jump that was set aside" {
   ]
 
   _ = desk.send("REPORT hola baraka maize 3.2 USD kg {now}")
-  expect desk.lines("RISES {dates}")[1..] == [
+  expect desk.lines("RISES {then} {now}")[1..] == [
     "hola rank=1 rise=+520.0% compared=1 driver=maize missing=beans,oil far=maize:high",
     "garissa rank=2 rise=0.0% compared=1 missing=beans,oil lone=maize",
     "garsen rank=2 rise=0.0% compared=1 missing=beans,oil lone=maize",
   ]
 
-  for vendor in ["amina", "baraka"] { _ = desk.send("WITHDRAW hola {vendor} maize {now}") }
-  expect desk.lines("RISES {dates}")[3]
+  for vendor in both { _ = desk.send("WITHDRAW hola {vendor} maize {now}") }
+  expect desk.lines("RISES {then} {now}")[3]
     == "hola rank=1 rise=0.0% compared=1 missing=beans,oil stale=maize:1 lone=maize"
 }
 
@@ -455,7 +454,7 @@ test "rises that show the same share a rank, but the driver goes by exact sums" 
   desk.quote("garissa", now, ["0.5", "1"])
   desk.quote("garsen", now, ["0.6", "1.5"])
   desk.quote("hola", now, ["0.6", "1.501"])
-  expect desk.lines("RISES {dates}") == [
+  expect desk.lines("RISES {then} {now}") == [
     "OK 3 since=2026-12-07 week=2027-01-04 rise=+19.1% compared=6",
     "garsen rank=1 rise=+28.6% compared=2 driver=maize missing=oil lone=maize,beans",
     "hola rank=1 rise=+28.6% compared=2 driver=beans missing=oil lone=maize,beans",
@@ -467,23 +466,20 @@ test "a basket that fell has a driver if an item rose, and only compared items a
   var desk = desk_after(["hola amina oil 9 USD litre 2026-12-28"])
   desk.quote("hola", then, ["1", "1"])
   desk.quote("hola", now, ["0.5", "2"])
-  expect desk.lines("RISES {dates}")[1]
+  expect desk.lines("RISES {then} {now}")[1]
     == "hola rank=1 rise=-25.0% compared=2 driver=beans missing=oil lone=maize,beans"
 }
 
 test "an earlier week's reason is given, even for an item with no baseline" {
   var desk =
     desk_after(["hola amina oil 2 USD litre 2026-12-21", "hola baraka oil 9 USD litre 2026-12-21"])
-  expect desk.lines("RISES {dates}")[3]
+  expect desk.lines("RISES {then} {now}")[3]
     == "hola rank=none rise=none compared=0 missing=maize,beans,oil aside=oil:split"
-  expect desk.lines("ITEM oil {dates}")[3]
+  expect desk.lines("ITEM oil {then} {now}")[3]
     == "hola rank=none rise=none baseline=none price=none week=2026-12-21 vendors=0 aside=split"
 }
 
 // ## Estimates
-
-const last_week = "2026-12-28"
-const usual: [Str] = ["0.5", "1", "2"]
 
 test "a market that lacks an item gets an estimate, until the item is quoted" {
   var desk = desk_after([])
@@ -535,8 +531,6 @@ test "there's no estimate from under half of the items, an older week or another
   ]
 }
 
-const without_oil = "{no_change} partial=35.00 missing=oil"
-
 test "an item that was set aside in either week isn't filled" {
   var desk = desk_after([
     "hola amina oil 2 USD litre {last_week}",
@@ -547,7 +541,7 @@ test "an item that was set aside in either week isn't filled" {
   expect desk.lines("ESTIMATES {now}")[3]
     == "hola rank=none cost=none {without_oil} lone=maize,beans aside=oil:split"
 
-  for vendor in ["amina", "baraka"] { _ = desk.send("WITHDRAW hola {vendor} oil {now}") }
+  for vendor in both { _ = desk.send("WITHDRAW hola {vendor} oil {now}") }
   expect desk.lines("ESTIMATES {now}")[1]
     == "hola rank=1 estimate=43.00 {without_oil} lone=maize,beans,oil"
 
@@ -606,20 +600,12 @@ test "an estimate shares the rank of the dearest complete basket, unless another
 
 // ## Far prices
 
-// Two vendors both ask this, which has an item, a price, a currency and a measure.
-fn Desk.both_ask(edit self, market: Str, date: Str, asked: Str) {
-  for vendor in ["amina", "baraka"] { _ = @send("REPORT {market} {vendor} {asked} {date}") }
-}
-
 // Two vendors in every market ask the usual prices, last week and now, but for hola's maize now.
 fn desk_without_holas_maize() -> Desk {
   var desk = desk_after([])
   for market in markets {
-    for date in [last_week, now] {
-      if market != "hola" or date != now { desk.both_ask(market, date, "maize 0.5 USD kg") }
-      desk.both_ask(market, date, "beans 1 USD kg")
-      desk.both_ask(market, date, "oil 2 USD litre")
-    }
+    desk.quote(market, last_week, usual, vendors: 2)
+    desk.quote(market, now, [if market == "hola" { "-" } else { "0.5" }, "1", "2"], vendors: 2)
   }
 
   desk
@@ -642,24 +628,27 @@ test "the same slip for every vendor in a market counts, and is marked as far" {
 
 test "a rise to a far price is marked, and correcting the quotes removes the mark" {
   var desk = desk_without_holas_maize()
-  desk.both_ask("hola", now, "maize 65 KES sack")
-  desk.both_ask("hola", now, "maize 65 USD kg")
+  for vendor in both {
+    _ = desk.send("REPORT hola {vendor} maize 65 KES sack {now}")
+  }
+
+  desk.quote("hola", now, ["65"], vendors: 2)
   expect desk.lines("RISES {last_week} {now}")[1]
     == "hola rank=1 rise=+7500.0% compared=3 driver=maize far=maize:high"
   expect desk.lines("ITEM maize {last_week} {now}")[1]
     == "hola rank=1 rise=+12900.0% baseline=0.5 price=65 week=2027-01-04 vendors=2 far=high"
 
-  desk.both_ask("hola", now, "maize 65 KES kg")
+  for vendor in both { _ = desk.send("REPORT hola {vendor} maize 65 KES kg {now}") }
   expect desk.lines("BASKETS {now}")[3] == "hola rank=1 cost=43.00 change=0.0% compared=3"
 }
 
 test "two markets that are over five times apart are both far, until a third sides with one" {
   var desk = desk_after([])
-  desk.both_ask("garissa", now, "maize 0.5 USD kg")
-  desk.both_ask("hola", now, "maize 2.5 USD kg")
+  desk.quote("garissa", now, ["0.5"], vendors: 2)
+  desk.quote("hola", now, ["2.5"], vendors: 2)
   expect not desk.send("BASKETS {now}").contains("far=")
 
-  desk.both_ask("hola", now, "maize 2.51 USD kg")
+  desk.quote("hola", now, ["2.51"], vendors: 2)
   expect desk.lines("BASKETS {now}")[1].ends_with(" far=maize:low")
   expect desk.lines("BASKETS {now}")[3].ends_with(" far=maize:high")
 
@@ -677,8 +666,7 @@ test "two markets that are over five times apart are both far, until a third sid
 // Hola lacks oil now, and one vendor there asked 20 for it last week.
 fn desk_with_mistyped_oil() -> Desk {
   var desk = desk_after(["hola amina oil 20 USD litre {last_week}"])
-  desk.both_ask("hola", now, "maize 0.5 USD kg")
-  desk.both_ask("hola", now, "beans 1 USD kg")
+  desk.quote("hola", now, ["0.5", "1"], vendors: 2)
   desk
 }
 
@@ -691,8 +679,8 @@ test "an estimate shows that a filled price was one vendor's, and BASKETS doesn'
 test "a price that was far last week is marked in an estimate and a rise, but not in BASKETS" {
   var desk = desk_with_mistyped_oil()
   _ = desk.send("REPORT hola baraka oil 20 USD litre {last_week}")
-  for market in ["garissa", "garsen"] { desk.both_ask(market, last_week, "oil 2 USD litre") }
-  desk.both_ask("hola", "2026-12-21", "oil 2 USD litre")
+  for market in ["garissa", "garsen"] { desk.quote(market, last_week, ["-", "-", "2"], vendors: 2) }
+  desk.quote("hola", "2026-12-21", ["-", "-", "2"], vendors: 2)
   expect desk.lines("BASKETS {now}")[3] == "hola rank=none cost=none {without_oil}"
   expect desk.lines("ESTIMATES {now}")[1]
     == "hola rank=1 estimate=115.00 {without_oil} far=oil:high"
@@ -712,12 +700,7 @@ fn desk_with_every_warning() -> Desk {
     "hola amina oil 0.2 USD litre",
     "hola baraka oil 0.2 USD litre",
   ])
-  for market in ["garissa", "garsen"] {
-    for asked in ["maize 0.5 USD kg", "beans 1 USD kg", "oil 2 USD litre"] {
-      desk.both_ask(market, now, asked)
-    }
-  }
-
+  for market in ["garissa", "garsen"] { desk.quote(market, now, usual, vendors: 2) }
   desk
 }
 
@@ -743,8 +726,8 @@ test "a far price with no baseline is marked in ITEM, and not in RISES" {
 
 test "nothing marks the earlier price behind a change or a rise" {
   var desk = desk_without_holas_maize()
-  desk.both_ask("hola", now, "maize 0.5 USD kg")
-  desk.both_ask("hola", last_week, "maize 0.01 USD kg")
+  desk.quote("hola", now, ["0.5"], vendors: 2)
+  desk.quote("hola", last_week, ["0.01"], vendors: 2)
   expect desk.lines("BASKETS {now}")[3] == "hola rank=1 cost=43.00 change=+132.4% compared=3"
   expect desk.lines("RISES {last_week} {now}")[1]
     == "hola rank=1 rise=+132.4% compared=3 driver=maize"
