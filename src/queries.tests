@@ -1,3 +1,4 @@
+// Tests the replies to commands, by subject.
 import ./desk { Desk }
 import ./fixtures { sample_sources }
 import ./tables { Sources }
@@ -33,6 +34,8 @@ fn Desk.quote(edit self, market: Str, date: Str, prices: [Str], vendors: Size = 
     }
   }
 }
+
+// ## Reports and withdrawals
 
 test "a market's price is the median of its converted quotes, without the slips" {
   var desk = desk_after(["hola amina maize 130 KES tin", "hola baraka maize 30 USD sack"])
@@ -72,6 +75,47 @@ test "sending a report again corrects a slip" {
   expect desk.send("REPORT hola baraka maize 1.2 USD kg").starts_with("OK counted ")
   expect desk.lines("PRICES hola")[1] == "maize price=1.1 unit=USD/kg vendors=2 aside=0 change=none"
 }
+
+test "a line that's sent again undoes a correction, and withdrawing it brings nothing back" {
+  var desk = desk_after([])
+  for price in [20, 2, 20] {
+    expect desk.send("REPORT hola amina oil {price} USD litre {now}").starts_with("OK counted ")
+  }
+
+  expect desk.lines("QUOTES hola oil {now}")[1..]
+    == ["amina counted price=20 asked=20 per=USD/litre date=2027-01-04"]
+  expect desk.send("WITHDRAW hola amina oil {now}") == "OK withdrawn week=2027-01-04"
+  expect desk.send("QUOTES hola oil {now}") == "OK 0 week=2027-01-04 unit=USD/litre"
+}
+
+test "a quote under a misspelled vendor can be withdrawn, from its own week only" {
+  var desk = desk_after([
+    "hola amina maize 1 USD kg",
+    "hola amna maize 2 USD kg",
+    "hola amna maize 2 USD kg 2027-01-01",
+  ])
+  expect desk.send("WITHDRAW hola amna maize 2027-01-05") == "OK withdrawn week=2027-01-04"
+  expect desk.send("WITHDRAW hola amna maize") fails :missing
+  expect desk.lines("PRICES hola")[1] == "maize price=1 unit=USD/kg vendors=1 aside=0 change=-50.0%"
+}
+
+test "a corrected table corrects old quotes, and leaves out those that it no longer covers" {
+  var desk = desk_after(["hola amina maize 25 USD sack", "hola baraka maize 1 USD tin"])
+  measures = "item,measure,market,size\nmaize,tin,,2.5"
+  desk.tables = tables.read(Sources { ..sample_sources(), measures })
+  expect desk.lines("QUOTES hola maize")[1..] == [
+    "amina unconverted price=none asked=25 per=USD/sack date=2027-01-07",
+    "baraka counted price=0.4 asked=1 per=USD/tin date=2027-01-07",
+  ]
+}
+
+test "a query about an unknown market or item is refused" {
+  var desk = desk_after([])
+  expect desk.send(each("PRICES lamu", "QUOTES lamu maize")) fails :market
+  expect desk.send("QUOTES hola rice") fails :item
+}
+
+// ## Slips
 
 // At 125 shillings to the dollar these prices convert exactly, and at 130 they're rounded.
 test "vendors who are just three times apart both count, at either rate" {
@@ -146,21 +190,26 @@ test "a lone vendor is judged only by the same item in the same week" {
   ]
 }
 
-test "a corrected table corrects old quotes, and leaves out those that it no longer covers" {
-  var desk = desk_after(["hola amina maize 25 USD sack", "hola baraka maize 1 USD tin"])
-  measures = "item,measure,market,size\nmaize,tin,,2.5"
-  desk.tables = tables.read(Sources { ..sample_sources(), measures })
-  expect desk.lines("QUOTES hola maize")[1..] == [
-    "amina unconverted price=none asked=25 per=USD/sack date=2027-01-07",
-    "baraka counted price=0.4 asked=1 per=USD/tin date=2027-01-07",
+test "two lone slips outvote one good price" {
+  var desk = desk_after([
+    "garissa amina maize 5 USD kg",
+    "garsen amina maize 5 USD kg",
+    "hola amina maize 0.5 USD kg",
+  ])
+  expect desk.lines("BASKETS {now}") == [
+    "OK 3 week=2027-01-04 currency=USD {no_change}",
+    "garissa rank=none cost=none {no_change} partial=250.00 missing=beans,oil lone=maize",
+    "garsen rank=none cost=none {no_change} partial=250.00 missing=beans,oil lone=maize",
+    "hola rank=none cost=none {no_change} partial=0.00 missing=maize,beans,oil aside=maize:low",
   ]
 }
 
-test "a query about an unknown market or item is refused" {
-  var desk = desk_after([])
-  expect desk.send(each("PRICES lamu", "QUOTES lamu maize")) fails :market
-  expect desk.send("QUOTES hola rice") fails :item
+test "a real jump since last week isn't taken for a slip" {
+  var desk = desk_after(["hola amina maize 1 USD kg 2027-01-03", "hola amina maize 20 USD kg"])
+  expect desk.lines("PRICES hola")[1].ends_with(" change=+1900.0%")
 }
+
+// ## Baskets and their ranks
 
 test "a market that lacks an item, or has only slips for it, comes after every complete one" {
   var desk = desk_after([
@@ -185,124 +234,6 @@ test "a market that lacks an item, or has only slips for it, comes after every c
     "hola rank=2 cost=82.00 change=none compared=0 lone=maize,beans,oil",
   ]
 }
-
-test "markets and items that drop in or out don't move the weekly change" {
-  var desk = desk_after([
-    "garissa amina maize 1 USD kg 2027-01-03",
-    "garissa amina beans 2 USD kg 2026-12-28",
-    "garissa amina maize 1.1 USD kg",
-    "garissa amina oil 3 USD litre",
-    "garsen baraka maize 0.5 USD kg 2027-01-03",
-    "hola chege maize 3 USD kg",
-    "hola chege beans 2 USD kg 2027-01-03",
-    "hola chege beans 3 USD kg",
-  ])
-  expect desk.lines("BASKETS") == [
-    "OK 3 week=2027-01-04 currency=USD change=+21.4% compared=2",
-    "garissa rank=none cost=none change=+10.0% compared=1 partial=67.00 missing=beans lone=maize,oil",
-    "garsen rank=none cost=none change=none compared=0 partial=0.00 missing=maize,beans,oil",
-    "hola rank=none cost=none change=+50.0% compared=1 partial=180.00 missing=oil lone=maize,beans",
-  ]
-  expect desk.lines("PRICES hola")[2] == "beans price=3 unit=USD/kg vendors=1 aside=0 change=+50.0%"
-}
-
-test "a real jump since last week isn't taken for a slip" {
-  var desk = desk_after(["hola amina maize 1 USD kg 2027-01-03", "hola amina maize 20 USD kg"])
-  expect desk.lines("PRICES hola")[1].ends_with(" change=+1900.0%")
-}
-
-test "a market that missed last week isn't compared with an older one" {
-  var desk = desk_after(["hola amina maize 1 USD kg 2026-12-27", "hola amina maize 2 USD kg"])
-  expect desk.lines("BASKETS")[0].ends_with(" change=none compared=0")
-  expect desk.lines("PRICES hola 2026-12-21")[1].starts_with("maize price=1 ")
-  expect desk.send("BASKETS 0000-01-01") fails :date
-}
-
-test "a quote under a misspelled vendor can be withdrawn, from its own week only" {
-  var desk = desk_after([
-    "hola amina maize 1 USD kg",
-    "hola amna maize 2 USD kg",
-    "hola amna maize 2 USD kg 2027-01-01",
-  ])
-  expect desk.send("WITHDRAW hola amna maize 2027-01-05") == "OK withdrawn week=2027-01-04"
-  expect desk.send("WITHDRAW hola amna maize") fails :missing
-  expect desk.lines("PRICES hola")[1] == "maize price=1 unit=USD/kg vendors=1 aside=0 change=-50.0%"
-}
-
-// ## Warnings in BASKETS
-
-test "a flooded market's last vendor shows as set aside, until a second one agrees" {
-  var desk = desk_after([])
-  for market in ["garissa", "garsen"] { desk.quote(market, now, usual) }
-  desk.quote("hola", now, ["3", "1", "2"])
-  expect desk.lines("BASKETS")[1..] == [
-    "garissa rank=1 cost=43.00 {no_change} lone=maize,beans,oil",
-    "garsen rank=1 cost=43.00 {no_change} lone=maize,beans,oil",
-    "hola rank=none cost=none {no_change} partial=18.00 missing=maize lone=beans,oil aside=maize:high",
-  ]
-
-  _ = desk.send("REPORT hola baraka maize 3.2 USD kg")
-  expect desk.lines("BASKETS")[3]
-    == "hola rank=3 cost=173.00 {no_change} lone=beans,oil far=maize:high"
-}
-
-test "a dropped digit that no other market can contradict shows as a lone price" {
-  var desk = desk_after(["hola amina maize 0.05 USD kg"])
-  for market in markets { desk.quote(market, now, ["-", "1", "2"]) }
-  expect desk.lines("BASKETS")[1] == "hola rank=1 cost=20.50 {no_change} lone=maize,beans,oil"
-}
-
-test "each item that's set aside has its reason, and a price that's left with one vendor is lone" {
-  var desk = desk_after([
-    "garsen amina maize 0.5 USD kg",
-    "hola amina maize 0.05 USD kg",
-    "hola amina beans 1 USD kg",
-    "hola baraka beans 10 USD kg",
-    "hola amina oil 0.2 USD litre",
-    "hola baraka oil 2 USD litre",
-    "hola chege oil 20 USD litre",
-  ])
-  expect desk.lines("BASKETS")[1..] == [
-    "garissa rank=none cost=none {no_change} partial=0.00 missing=maize,beans,oil",
-    "garsen rank=none cost=none {no_change} partial=0.00 missing=maize,beans,oil aside=maize:high",
-    "hola rank=none cost=none {no_change} partial=8.00 missing=maize,beans lone=oil aside=maize:low,beans:split",
-  ]
-}
-
-fn readme_desk() -> Desk {
-  desk_after([
-    "hola amina maize 125 KES tin 2026-12-30",
-    "hola amina maize 156 KES tin 2027-01-05",
-    "hola baraka maize 30 USD sack 2027-01-05",
-    "hola chege maize 1560 KES tin 2027-01-05",
-    "hola amina beans 260 KES tin 2027-01-05",
-    "hola amina oil 130 KES bottle 2027-01-05",
-    "garsen dida maize 65 KES kg 2027-01-06",
-  ])
-}
-
-test "README.md's example" {
-  var desk = readme_desk()
-  expect desk.lines("BASKETS 2027-01-06") == [
-    "OK 3 week=2027-01-04 currency=USD change=+20.0% compared=1",
-    "hola rank=1 cost=48.00 change=+20.0% compared=1 lone=beans,oil",
-    "garissa rank=none cost=none {no_change} partial=0.00 missing=maize,beans,oil",
-    "garsen rank=none cost=none {no_change} partial=25.00 missing=beans,oil lone=maize",
-  ]
-}
-
-test "a price that two vendors back isn't lone, even if one of them may be the slip" {
-  var desk = desk_after([
-    "hola amina maize 100 USD kg",
-    "hola baraka maize 400 USD kg",
-    "hola chege maize 1000 USD kg",
-  ])
-  expect desk.lines("PRICES hola")[1] == "maize price=700 unit=USD/kg vendors=2 aside=1 change=none"
-  expect desk.lines("BASKETS")[3]
-    == "hola rank=none cost=none {no_change} partial=35000.00 missing=beans,oil"
-}
-
-// ## Ties
 
 test "baskets that cost the same in shillings share a rank" {
   var desk = desk_after([
@@ -352,131 +283,40 @@ test "each basket's rank and place follow from the costs that are shown" (nudges
     .is_sorted()
 }
 
+// ## The weekly change
+
+test "markets and items that drop in or out don't move the weekly change" {
+  var desk = desk_after([
+    "garissa amina maize 1 USD kg 2027-01-03",
+    "garissa amina beans 2 USD kg 2026-12-28",
+    "garissa amina maize 1.1 USD kg",
+    "garissa amina oil 3 USD litre",
+    "garsen baraka maize 0.5 USD kg 2027-01-03",
+    "hola chege maize 3 USD kg",
+    "hola chege beans 2 USD kg 2027-01-03",
+    "hola chege beans 3 USD kg",
+  ])
+  expect desk.lines("BASKETS") == [
+    "OK 3 week=2027-01-04 currency=USD change=+21.4% compared=2",
+    "garissa rank=none cost=none change=+10.0% compared=1 partial=67.00 missing=beans lone=maize,oil",
+    "garsen rank=none cost=none change=none compared=0 partial=0.00 missing=maize,beans,oil",
+    "hola rank=none cost=none change=+50.0% compared=1 partial=180.00 missing=oil lone=maize,beans",
+  ]
+  expect desk.lines("PRICES hola")[2] == "beans price=3 unit=USD/kg vendors=1 aside=0 change=+50.0%"
+}
+
+test "a market that missed last week isn't compared with an older one" {
+  var desk = desk_after(["hola amina maize 1 USD kg 2026-12-27", "hola amina maize 2 USD kg"])
+  expect desk.lines("BASKETS")[0].ends_with(" change=none compared=0")
+  expect desk.lines("PRICES hola 2026-12-21")[1].starts_with("maize price=1 ")
+  expect desk.send("BASKETS 0000-01-01") fails :date
+}
+
 test "a change comes from the exact sums, even where the shown cost hasn't moved" {
   var desk =
     desk_after(["hola amina maize 0.0002 USD kg 2027-01-03", "hola amina maize 0.0001 USD kg"])
   expect desk.lines("BASKETS 2027-01-03")[3].contains(" partial=0.01 ")
   expect desk.lines("BASKETS")[3].contains(" change=-50.0% compared=1 partial=0.01 ")
-}
-
-// ## Rises
-
-test "RISES and ITEM show what they have of each market, even one that they can't compare" {
-  var desk = readme_desk()
-  expect desk.lines("RISES 2026-12-30 2027-01-06") == [
-    "OK 3 since=2026-12-28 week=2027-01-04 rise=+20.0% compared=1",
-    "hola rank=1 rise=+20.0% compared=1 driver=maize missing=beans,oil",
-    "garissa rank=none rise=none compared=0 missing=maize,beans,oil",
-    "garsen rank=none rise=none compared=0 missing=maize,beans,oil",
-  ]
-  expect desk.lines("ITEM maize 2026-12-30 2027-01-06") == [
-    "OK 3 since=2026-12-28 week=2027-01-04 rise=+20.0% compared=1 unit=USD/kg",
-    "hola rank=1 rise=+20.0% baseline=0.5 price=0.6 week=2027-01-04 vendors=2",
-    "garissa rank=none rise=none baseline=none price=none week=none vendors=0",
-    "garsen rank=none rise=none baseline=none price=0.5 week=2027-01-04 vendors=1",
-  ]
-}
-
-test "a market that lacks an item is ranked by the rise in those that it has" {
-  var desk = desk_after([])
-  for market in markets { desk.quote(market, then, usual) }
-  desk.quote("garissa", now, ["0.45", "1", "2"])
-  desk.quote("garsen", now, ["0.6", "1", "3"])
-  desk.quote("hola", now, ["1", "1.5"])
-  expect desk.lines("RISES {then} {now}") == [
-    "OK 3 since=2026-12-07 week=2027-01-04 rise=+30.2% compared=8",
-    "hola rank=1 rise=+85.7% compared=2 driver=maize missing=oil lone=maize,beans",
-    "garsen rank=2 rise=+20.9% compared=3 driver=maize lone=maize,beans,oil",
-    "garissa rank=3 rise=-5.8% compared=3 lone=maize,beans,oil",
-  ]
-}
-
-test "a baseline is the median of the normal week and the three before" {
-  var desk = desk_after([])
-  desk.quote("hola", "2026-11-09", ["0.1"])
-  desk.quote("hola", "2026-11-16", ["0.4"])
-  desk.quote("hola", "2026-11-23", ["0.5"])
-  desk.quote("hola", "2026-11-30", ["0.9"])
-  desk.quote("hola", now, ["1"])
-  expect desk.lines("ITEM maize {then} {now}")[1]
-    == "hola rank=1 rise=+100.0% baseline=0.5 price=1 week=2027-01-04 vendors=1"
-
-  desk.quote("hola", then, ["0.6"])
-  expect desk.lines("ITEM maize {then} {now}")[1]
-    == "hola rank=1 rise=+81.8% baseline=0.55 price=1 week=2027-01-04 vendors=1"
-}
-
-test "a price from an earlier week is marked, and one that's three weeks old isn't used" {
-  var desk = desk_after(["hola amina oil 4 USD litre 2026-12-14"])
-  desk.quote("hola", then, usual)
-  desk.quote("hola", "2026-12-21", ["0.9", "2"])
-  desk.quote("hola", "2026-12-28", ["0.6"])
-  expect desk.lines("RISES {then} {now}")[1]
-    == "hola rank=1 rise=+42.9% compared=2 driver=beans missing=oil stale=maize:1,beans:2 lone=maize,beans"
-  expect desk.lines("RISES 2026-12-28 {now}")[0].ends_with(" rise=none compared=0")
-  expect desk.lines("ITEM beans {then} {now}")[1]
-    == "hola rank=1 rise=+100.0% baseline=1 price=2 week=2026-12-21 vendors=1"
-  expect desk.lines("ITEM oil {then} {now}")[3]
-    == "hola rank=none rise=none baseline=2 price=none week=none vendors=0"
-}
-
-test "last week's price doesn't hide a jump that was set aside" {
-  var desk = desk_after([])
-  for market in markets {
-    for date in [then, "2026-12-28", now] { desk.quote(market, date, ["0.5"]) }
-  }
-
-  desk.quote("hola", now, ["3"])
-  expect desk.lines("ITEM maize {then} {now}")[3]
-    == "hola rank=none rise=none baseline=0.5 price=none week=2027-01-04 vendors=0 aside=high"
-  expect desk.lines("RISES {then} {now}") == [
-    "OK 3 since=2026-12-07 week=2027-01-04 rise=0.0% compared=2",
-    "garissa rank=1 rise=0.0% compared=1 missing=beans,oil lone=maize",
-    "garsen rank=1 rise=0.0% compared=1 missing=beans,oil lone=maize",
-    "hola rank=none rise=none compared=0 missing=maize,beans,oil aside=maize:high",
-  ]
-
-  _ = desk.send("REPORT hola baraka maize 3.2 USD kg {now}")
-  expect desk.lines("RISES {then} {now}")[1..] == [
-    "hola rank=1 rise=+520.0% compared=1 driver=maize missing=beans,oil far=maize:high",
-    "garissa rank=2 rise=0.0% compared=1 missing=beans,oil lone=maize",
-    "garsen rank=2 rise=0.0% compared=1 missing=beans,oil lone=maize",
-  ]
-
-  for vendor in both { _ = desk.send("WITHDRAW hola {vendor} maize {now}") }
-  expect desk.lines("RISES {then} {now}")[3]
-    == "hola rank=1 rise=0.0% compared=1 missing=beans,oil stale=maize:1 lone=maize"
-}
-
-test "rises that show the same share a rank, but the driver goes by exact sums" {
-  var desk = desk_after([])
-  for market in markets { desk.quote(market, then, ["0.5", "1"]) }
-  desk.quote("garissa", now, ["0.5", "1"])
-  desk.quote("garsen", now, ["0.6", "1.5"])
-  desk.quote("hola", now, ["0.6", "1.501"])
-  expect desk.lines("RISES {then} {now}") == [
-    "OK 3 since=2026-12-07 week=2027-01-04 rise=+19.1% compared=6",
-    "garsen rank=1 rise=+28.6% compared=2 driver=maize missing=oil lone=maize,beans",
-    "hola rank=1 rise=+28.6% compared=2 driver=beans missing=oil lone=maize,beans",
-    "garissa rank=3 rise=0.0% compared=2 missing=oil lone=maize,beans",
-  ]
-}
-
-test "a basket that fell has a driver if an item rose, and only compared items are stale or lone" {
-  var desk = desk_after(["hola amina oil 9 USD litre 2026-12-28"])
-  desk.quote("hola", then, ["1", "1"])
-  desk.quote("hola", now, ["0.5", "2"])
-  expect desk.lines("RISES {then} {now}")[1]
-    == "hola rank=1 rise=-25.0% compared=2 driver=beans missing=oil lone=maize,beans"
-}
-
-test "an earlier week's reason is given, even for an item with no baseline" {
-  var desk =
-    desk_after(["hola amina oil 2 USD litre 2026-12-21", "hola baraka oil 9 USD litre 2026-12-21"])
-  expect desk.lines("RISES {then} {now}")[3]
-    == "hola rank=none rise=none compared=0 missing=maize,beans,oil aside=oil:split"
-  expect desk.lines("ITEM oil {then} {now}")[3]
-    == "hola rank=none rise=none baseline=none price=none week=2026-12-21 vendors=0 aside=split"
 }
 
 // ## Estimates
@@ -598,7 +438,179 @@ test "an estimate shares the rank of the dearest complete basket, unless another
     == ["hola rank=1 cost=43.00", "garsen rank=2 estimate=40.00", "garissa rank=3 estimate=43.00"]
 }
 
-// ## Far prices
+// ## Rises
+
+test "a market that lacks an item is ranked by the rise in those that it has" {
+  var desk = desk_after([])
+  for market in markets { desk.quote(market, then, usual) }
+  desk.quote("garissa", now, ["0.45", "1", "2"])
+  desk.quote("garsen", now, ["0.6", "1", "3"])
+  desk.quote("hola", now, ["1", "1.5"])
+  expect desk.lines("RISES {then} {now}") == [
+    "OK 3 since=2026-12-07 week=2027-01-04 rise=+30.2% compared=8",
+    "hola rank=1 rise=+85.7% compared=2 driver=maize missing=oil lone=maize,beans",
+    "garsen rank=2 rise=+20.9% compared=3 driver=maize lone=maize,beans,oil",
+    "garissa rank=3 rise=-5.8% compared=3 lone=maize,beans,oil",
+  ]
+}
+
+test "a baseline is the median of the normal week and the three before" {
+  var desk = desk_after([])
+  desk.quote("hola", "2026-11-09", ["0.1"])
+  desk.quote("hola", "2026-11-16", ["0.4"])
+  desk.quote("hola", "2026-11-23", ["0.5"])
+  desk.quote("hola", "2026-11-30", ["0.9"])
+  desk.quote("hola", now, ["1"])
+  expect desk.lines("ITEM maize {then} {now}")[1]
+    == "hola rank=1 rise=+100.0% baseline=0.5 price=1 week=2027-01-04 vendors=1"
+
+  desk.quote("hola", then, ["0.6"])
+  expect desk.lines("ITEM maize {then} {now}")[1]
+    == "hola rank=1 rise=+81.8% baseline=0.55 price=1 week=2027-01-04 vendors=1"
+}
+
+test "a price from an earlier week is marked, and one that's three weeks old isn't used" {
+  var desk = desk_after(["hola amina oil 4 USD litre 2026-12-14"])
+  desk.quote("hola", then, usual)
+  desk.quote("hola", "2026-12-21", ["0.9", "2"])
+  desk.quote("hola", "2026-12-28", ["0.6"])
+  expect desk.lines("RISES {then} {now}")[1]
+    == "hola rank=1 rise=+42.9% compared=2 driver=beans missing=oil stale=maize:1,beans:2 lone=maize,beans"
+  expect desk.lines("RISES 2026-12-28 {now}")[0].ends_with(" rise=none compared=0")
+  expect desk.lines("ITEM beans {then} {now}")[1]
+    == "hola rank=1 rise=+100.0% baseline=1 price=2 week=2026-12-21 vendors=1"
+  expect desk.lines("ITEM oil {then} {now}")[3]
+    == "hola rank=none rise=none baseline=2 price=none week=none vendors=0"
+}
+
+test "last week's price doesn't hide a jump that was set aside" {
+  var desk = desk_after([])
+  for market in markets {
+    for date in [then, "2026-12-28", now] { desk.quote(market, date, ["0.5"]) }
+  }
+
+  desk.quote("hola", now, ["3"])
+  expect desk.lines("ITEM maize {then} {now}")[3]
+    == "hola rank=none rise=none baseline=0.5 price=none week=2027-01-04 vendors=0 aside=high"
+  expect desk.lines("RISES {then} {now}") == [
+    "OK 3 since=2026-12-07 week=2027-01-04 rise=0.0% compared=2",
+    "garissa rank=1 rise=0.0% compared=1 missing=beans,oil lone=maize",
+    "garsen rank=1 rise=0.0% compared=1 missing=beans,oil lone=maize",
+    "hola rank=none rise=none compared=0 missing=maize,beans,oil aside=maize:high",
+  ]
+
+  _ = desk.send("REPORT hola baraka maize 3.2 USD kg {now}")
+  expect desk.lines("RISES {then} {now}")[1..] == [
+    "hola rank=1 rise=+520.0% compared=1 driver=maize missing=beans,oil far=maize:high",
+    "garissa rank=2 rise=0.0% compared=1 missing=beans,oil lone=maize",
+    "garsen rank=2 rise=0.0% compared=1 missing=beans,oil lone=maize",
+  ]
+
+  for vendor in both { _ = desk.send("WITHDRAW hola {vendor} maize {now}") }
+  expect desk.lines("RISES {then} {now}")[3]
+    == "hola rank=1 rise=0.0% compared=1 missing=beans,oil stale=maize:1 lone=maize"
+}
+
+test "rises that show the same share a rank, but the driver goes by exact sums" {
+  var desk = desk_after([])
+  for market in markets { desk.quote(market, then, ["0.5", "1"]) }
+  desk.quote("garissa", now, ["0.5", "1"])
+  desk.quote("garsen", now, ["0.6", "1.5"])
+  desk.quote("hola", now, ["0.6", "1.501"])
+  expect desk.lines("RISES {then} {now}") == [
+    "OK 3 since=2026-12-07 week=2027-01-04 rise=+19.1% compared=6",
+    "garsen rank=1 rise=+28.6% compared=2 driver=maize missing=oil lone=maize,beans",
+    "hola rank=1 rise=+28.6% compared=2 driver=beans missing=oil lone=maize,beans",
+    "garissa rank=3 rise=0.0% compared=2 missing=oil lone=maize,beans",
+  ]
+}
+
+test "a basket that fell has a driver if an item rose, and only compared items are stale or lone" {
+  var desk = desk_after(["hola amina oil 9 USD litre 2026-12-28"])
+  desk.quote("hola", then, ["1", "1"])
+  desk.quote("hola", now, ["0.5", "2"])
+  expect desk.lines("RISES {then} {now}")[1]
+    == "hola rank=1 rise=-25.0% compared=2 driver=beans missing=oil lone=maize,beans"
+}
+
+test "an earlier week's reason is given, even for an item with no baseline" {
+  var desk =
+    desk_after(["hola amina oil 2 USD litre 2026-12-21", "hola baraka oil 9 USD litre 2026-12-21"])
+  expect desk.lines("RISES {then} {now}")[3]
+    == "hola rank=none rise=none compared=0 missing=maize,beans,oil aside=oil:split"
+  expect desk.lines("ITEM oil {then} {now}")[3]
+    == "hola rank=none rise=none baseline=none price=none week=2026-12-21 vendors=0 aside=split"
+}
+
+// ## Warnings
+
+test "a flooded market's last vendor shows as set aside, until a second one agrees" {
+  var desk = desk_after([])
+  for market in ["garissa", "garsen"] { desk.quote(market, now, usual) }
+  desk.quote("hola", now, ["3", "1", "2"])
+  expect desk.lines("BASKETS")[1..] == [
+    "garissa rank=1 cost=43.00 {no_change} lone=maize,beans,oil",
+    "garsen rank=1 cost=43.00 {no_change} lone=maize,beans,oil",
+    "hola rank=none cost=none {no_change} partial=18.00 missing=maize lone=beans,oil aside=maize:high",
+  ]
+
+  _ = desk.send("REPORT hola baraka maize 3.2 USD kg")
+  expect desk.lines("BASKETS")[3]
+    == "hola rank=3 cost=173.00 {no_change} lone=beans,oil far=maize:high"
+}
+
+test "a dropped digit that no other market can contradict shows as a lone price" {
+  var desk = desk_after(["hola amina maize 0.05 USD kg"])
+  for market in markets { desk.quote(market, now, ["-", "1", "2"]) }
+  expect desk.lines("BASKETS")[1] == "hola rank=1 cost=20.50 {no_change} lone=maize,beans,oil"
+}
+
+test "a price that two vendors back isn't lone, even if one of them may be the slip" {
+  var desk = desk_after([
+    "hola amina maize 100 USD kg",
+    "hola baraka maize 400 USD kg",
+    "hola chege maize 1000 USD kg",
+  ])
+  expect desk.lines("PRICES hola")[1] == "maize price=700 unit=USD/kg vendors=2 aside=1 change=none"
+  expect desk.lines("BASKETS")[3]
+    == "hola rank=none cost=none {no_change} partial=35000.00 missing=beans,oil"
+}
+
+test "each item that's set aside has its reason, and a price that's left with one vendor is lone" {
+  var desk = desk_after([
+    "garsen amina maize 0.5 USD kg",
+    "hola amina maize 0.05 USD kg",
+    "hola amina beans 1 USD kg",
+    "hola baraka beans 10 USD kg",
+    "hola amina oil 0.2 USD litre",
+    "hola baraka oil 2 USD litre",
+    "hola chege oil 20 USD litre",
+  ])
+  expect desk.lines("BASKETS")[1..] == [
+    "garissa rank=none cost=none {no_change} partial=0.00 missing=maize,beans,oil",
+    "garsen rank=none cost=none {no_change} partial=0.00 missing=maize,beans,oil aside=maize:high",
+    "hola rank=none cost=none {no_change} partial=8.00 missing=maize,beans lone=oil aside=maize:low,beans:split",
+  ]
+}
+
+test "two markets that are over five times apart are both far, until a third sides with one" {
+  var desk = desk_after([])
+  desk.quote("garissa", now, ["0.5"], vendors: 2)
+  desk.quote("hola", now, ["2.5"], vendors: 2)
+  expect not desk.send("BASKETS {now}").contains("far=")
+
+  desk.quote("hola", now, ["2.51"], vendors: 2)
+  expect desk.lines("BASKETS {now}")[1].ends_with(" far=maize:low")
+  expect desk.lines("BASKETS {now}")[3].ends_with(" far=maize:high")
+
+  desk.quote("garsen", now, ["0.5"])
+  expect desk.lines("BASKETS {now}") == [
+    "OK 3 week=2027-01-04 currency=USD {no_change}",
+    "garissa rank=none cost=none {no_change} partial=25.00 missing=beans,oil",
+    "garsen rank=none cost=none {no_change} partial=25.00 missing=beans,oil lone=maize",
+    "hola rank=none cost=none {no_change} partial=125.50 missing=beans,oil far=maize:high",
+  ]
+}
 
 // Two vendors in every market ask the usual prices, last week and now, but for hola's maize now.
 fn desk_without_holas_maize() -> Desk {
@@ -642,53 +654,14 @@ test "a rise to a far price is marked, and correcting the quotes removes the mar
   expect desk.lines("BASKETS {now}")[3] == "hola rank=1 cost=43.00 change=0.0% compared=3"
 }
 
-test "two markets that are over five times apart are both far, until a third sides with one" {
-  var desk = desk_after([])
-  desk.quote("garissa", now, ["0.5"], vendors: 2)
-  desk.quote("hola", now, ["2.5"], vendors: 2)
-  expect not desk.send("BASKETS {now}").contains("far=")
-
-  desk.quote("hola", now, ["2.51"], vendors: 2)
-  expect desk.lines("BASKETS {now}")[1].ends_with(" far=maize:low")
-  expect desk.lines("BASKETS {now}")[3].ends_with(" far=maize:high")
-
-  desk.quote("garsen", now, ["0.5"])
-  expect desk.lines("BASKETS {now}") == [
-    "OK 3 week=2027-01-04 currency=USD {no_change}",
-    "garissa rank=none cost=none {no_change} partial=25.00 missing=beans,oil",
-    "garsen rank=none cost=none {no_change} partial=25.00 missing=beans,oil lone=maize",
-    "hola rank=none cost=none {no_change} partial=125.50 missing=beans,oil far=maize:high",
-  ]
+test "nothing marks the earlier price behind a change or a rise" {
+  var desk = desk_without_holas_maize()
+  desk.quote("hola", now, ["0.5"], vendors: 2)
+  desk.quote("hola", last_week, ["0.01"], vendors: 2)
+  expect desk.lines("BASKETS {now}")[3] == "hola rank=1 cost=43.00 change=+132.4% compared=3"
+  expect desk.lines("RISES {last_week} {now}")[1]
+    == "hola rank=1 rise=+132.4% compared=3 driver=maize"
 }
-
-// ## An estimate's warnings
-
-// Hola lacks oil now, and one vendor there asked 20 for it last week.
-fn desk_with_mistyped_oil() -> Desk {
-  var desk = desk_after(["hola amina oil 20 USD litre {last_week}"])
-  desk.quote("hola", now, ["0.5", "1"], vendors: 2)
-  desk
-}
-
-test "an estimate shows that a filled price was one vendor's, and BASKETS doesn't" {
-  var desk = desk_with_mistyped_oil()
-  expect desk.lines("ESTIMATES {now}")[1] == "hola rank=1 estimate=115.00 {without_oil} lone=oil"
-  expect desk.lines("BASKETS {now}")[3] == "hola rank=none cost=none {without_oil}"
-}
-
-test "a price that was far last week is marked in an estimate and a rise, but not in BASKETS" {
-  var desk = desk_with_mistyped_oil()
-  _ = desk.send("REPORT hola baraka oil 20 USD litre {last_week}")
-  for market in ["garissa", "garsen"] { desk.quote(market, last_week, ["-", "-", "2"], vendors: 2) }
-  desk.quote("hola", "2026-12-21", ["-", "-", "2"], vendors: 2)
-  expect desk.lines("BASKETS {now}")[3] == "hola rank=none cost=none {without_oil}"
-  expect desk.lines("ESTIMATES {now}")[1]
-    == "hola rank=1 estimate=115.00 {without_oil} far=oil:high"
-  expect desk.lines("RISES 2026-12-21 {now}")[1]
-    == "hola rank=1 rise=+900.0% compared=1 driver=oil missing=maize,beans stale=oil:1 far=oil:high"
-}
-
-// ## Odd cases
 
 fn desk_with_every_warning() -> Desk {
   var desk = desk_after([
@@ -724,37 +697,67 @@ test "a far price with no baseline is marked in ITEM, and not in RISES" {
     == "hola rank=none rise=none compared=0 missing=maize,beans,oil aside=beans:split"
 }
 
-test "nothing marks the earlier price behind a change or a rise" {
-  var desk = desk_without_holas_maize()
-  desk.quote("hola", now, ["0.5"], vendors: 2)
-  desk.quote("hola", last_week, ["0.01"], vendors: 2)
-  expect desk.lines("BASKETS {now}")[3] == "hola rank=1 cost=43.00 change=+132.4% compared=3"
-  expect desk.lines("RISES {last_week} {now}")[1]
-    == "hola rank=1 rise=+132.4% compared=3 driver=maize"
+// Hola lacks oil now, and one vendor there asked 20 for it last week.
+fn desk_with_mistyped_oil() -> Desk {
+  var desk = desk_after(["hola amina oil 20 USD litre {last_week}"])
+  desk.quote("hola", now, ["0.5", "1"], vendors: 2)
+  desk
 }
 
-test "two lone slips outvote one good price" {
-  var desk = desk_after([
-    "garissa amina maize 5 USD kg",
-    "garsen amina maize 5 USD kg",
-    "hola amina maize 0.5 USD kg",
+test "an estimate shows that a filled price was one vendor's, and BASKETS doesn't" {
+  var desk = desk_with_mistyped_oil()
+  expect desk.lines("ESTIMATES {now}")[1] == "hola rank=1 estimate=115.00 {without_oil} lone=oil"
+  expect desk.lines("BASKETS {now}")[3] == "hola rank=none cost=none {without_oil}"
+}
+
+test "a price that was far last week is marked in an estimate and a rise, but not in BASKETS" {
+  var desk = desk_with_mistyped_oil()
+  _ = desk.send("REPORT hola baraka oil 20 USD litre {last_week}")
+  for market in ["garissa", "garsen"] { desk.quote(market, last_week, ["-", "-", "2"], vendors: 2) }
+  desk.quote("hola", "2026-12-21", ["-", "-", "2"], vendors: 2)
+  expect desk.lines("BASKETS {now}")[3] == "hola rank=none cost=none {without_oil}"
+  expect desk.lines("ESTIMATES {now}")[1]
+    == "hola rank=1 estimate=115.00 {without_oil} far=oil:high"
+  expect desk.lines("RISES 2026-12-21 {now}")[1]
+    == "hola rank=1 rise=+900.0% compared=1 driver=oil missing=maize,beans stale=oil:1 far=oil:high"
+}
+
+// ## README.md's examples
+
+fn readme_desk() -> Desk {
+  desk_after([
+    "hola amina maize 125 KES tin 2026-12-30",
+    "hola amina maize 156 KES tin 2027-01-05",
+    "hola baraka maize 30 USD sack 2027-01-05",
+    "hola chege maize 1560 KES tin 2027-01-05",
+    "hola amina beans 260 KES tin 2027-01-05",
+    "hola amina oil 130 KES bottle 2027-01-05",
+    "garsen dida maize 65 KES kg 2027-01-06",
   ])
-  expect desk.lines("BASKETS {now}") == [
-    "OK 3 week=2027-01-04 currency=USD {no_change}",
-    "garissa rank=none cost=none {no_change} partial=250.00 missing=beans,oil lone=maize",
-    "garsen rank=none cost=none {no_change} partial=250.00 missing=beans,oil lone=maize",
-    "hola rank=none cost=none {no_change} partial=0.00 missing=maize,beans,oil aside=maize:low",
+}
+
+test "BASKETS ranks the one complete basket, and shows what it has of the others" {
+  var desk = readme_desk()
+  expect desk.lines("BASKETS 2027-01-06") == [
+    "OK 3 week=2027-01-04 currency=USD change=+20.0% compared=1",
+    "hola rank=1 cost=48.00 change=+20.0% compared=1 lone=beans,oil",
+    "garissa rank=none cost=none {no_change} partial=0.00 missing=maize,beans,oil",
+    "garsen rank=none cost=none {no_change} partial=25.00 missing=beans,oil lone=maize",
   ]
 }
 
-test "a line that's sent again undoes a correction, and withdrawing it brings nothing back" {
-  var desk = desk_after([])
-  for price in [20, 2, 20] {
-    expect desk.send("REPORT hola amina oil {price} USD litre {now}").starts_with("OK counted ")
-  }
-
-  expect desk.lines("QUOTES hola oil {now}")[1..]
-    == ["amina counted price=20 asked=20 per=USD/litre date=2027-01-04"]
-  expect desk.send("WITHDRAW hola amina oil {now}") == "OK withdrawn week=2027-01-04"
-  expect desk.send("QUOTES hola oil {now}") == "OK 0 week=2027-01-04 unit=USD/litre"
+test "RISES and ITEM show what they have of each market, even one that they can't compare" {
+  var desk = readme_desk()
+  expect desk.lines("RISES 2026-12-30 2027-01-06") == [
+    "OK 3 since=2026-12-28 week=2027-01-04 rise=+20.0% compared=1",
+    "hola rank=1 rise=+20.0% compared=1 driver=maize missing=beans,oil",
+    "garissa rank=none rise=none compared=0 missing=maize,beans,oil",
+    "garsen rank=none rise=none compared=0 missing=maize,beans,oil",
+  ]
+  expect desk.lines("ITEM maize 2026-12-30 2027-01-06") == [
+    "OK 3 since=2026-12-28 week=2027-01-04 rise=+20.0% compared=1 unit=USD/kg",
+    "hola rank=1 rise=+20.0% baseline=0.5 price=0.6 week=2027-01-04 vendors=2",
+    "garissa rank=none rise=none baseline=none price=none week=none vendors=0",
+    "garsen rank=none rise=none baseline=none price=0.5 week=2027-01-04 vendors=1",
+  ]
 }
