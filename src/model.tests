@@ -303,39 +303,13 @@ fn Model.warnings(self, market: Market, monday_for: fn(Item) -> Int) -> Text {
   fields
 }
 
-fn Model.baskets(self, monday: Int) -> Text {
-  var complete = List<(Int, Text, Text)>(), unranked = ""
-  for market in @setup.markets {
-    cost = @setup.basket.sum(((item, quantity)) => (@price(monday, market, item) else 0) * quantity)
-    cents = (cost + 5_000) / 10_000
-    shown = decimal(cents)
-    change = @basket_change(monday, [market])
-    missing = @setup.basket.filter(row => @price(monday, market, row.0) is none)
-    warnings = @warnings(market, _ => monday)
-    if missing.is_empty() {
-      complete.push((cents, market.name, "cost={shown} {change}{warnings}"))
-    } else {
-      unranked.add("\n{market.name} rank=none cost=none {change} partial={shown}")
-      unranked.add(" missing={missing.map(row => row.0.name).join(",")}{warnings}")
-    }
-  }
-
-  var reply = "OK {@setup.markets.size} week={week_text(monday)} currency=USD"
-  reply.add(" {@basket_change(monday, @setup.markets)}")
-  for (cents, market, rest) in complete.sorted_by(entry => entry.0) {
-    reply.add("\n{market} rank={1 + complete.count(other => other.0 < cents)} {rest}")
-  }
-
-  reply + unranked
-}
-
-// ## Estimates
+// ## Baskets and estimates
 
 // A market's cost or estimate in cents, and its line after the rank.
 data Entry { market: Market, cents: Int?, is_estimate: Bool, rest: Text }
 
-fn Model.entry(self, monday: Int, market: Market) -> Entry {
-  var partial = 0, filled = 0, missing = List<Text>(), can_fill = true
+fn Model.entry(self, monday: Int, market: Market, may_fill: Bool) -> Entry {
+  var partial = 0, filled = 0, missing = List<Text>(), can_fill = may_fill
   for (item, quantity) in @setup.basket {
     if @price(monday, market, item) is some(price) {
       partial += price * quantity
@@ -343,7 +317,8 @@ fn Model.entry(self, monday: Int, market: Market) -> Entry {
     }
 
     missing.push(item.name)
-    if @latest(monday, market, item).is_empty()
+    if can_fill
+        and @latest(monday, market, item).is_empty()
         and @price(monday - 7, market, item) is some(price) {
       filled += price * quantity
     } else {
@@ -351,40 +326,34 @@ fn Model.entry(self, monday: Int, market: Market) -> Entry {
     }
   }
 
-  cents = (partial + filled + 5_000) / 10_000
-  change = @basket_change(monday, [market])
-  is_filled = can_fill and missing.size <= @setup.basket.size / 2
-  warnings = @warnings(market, item => if is_filled and missing.has(item.name) {
+  is_estimate = can_fill and 0 < missing.size <= @setup.basket.size / 2
+  cents = if missing.is_empty() or is_estimate { in_cents(partial + filled) } else { none }
+  shown = cents.map(decimal) else "none"
+  var rest = "{if is_estimate { "estimate" } else { "cost" }}={shown}"
+  rest.add(" {@basket_change(monday, [market])}")
+  if not missing.is_empty() {
+    rest.add(" partial={decimal(in_cents(partial))} missing={missing.join(",")}")
+  }
+
+  rest.add(@warnings(market, item => if is_estimate and missing.has(item.name) {
     monday - 7
   } else {
     monday
-  })
+  }))
 
-  if missing.is_empty() {
-    return Entry {
-      market,
-      cents,
-      is_estimate: false,
-      rest: "cost={decimal(cents)} {change}{warnings}",
-    }
-  }
-
-  end =
-    "{change} partial={decimal((partial + 5_000) / 10_000)} missing={missing.join(",")}{warnings}"
-  if is_filled {
-    Entry { market, cents, is_estimate: true, rest: "estimate={decimal(cents)} {end}" }
-  } else {
-    Entry { market, cents: none, is_estimate: false, rest: "cost=none {end}" }
-  }
+  Entry { market, cents, is_estimate, rest }
 }
+
+fn in_cents(millionths: Int) -> Int { (millionths + 5_000) / 10_000 }
 
 fn Entry.is_cheaper_than(self, other: Entry) -> Bool {
   @cents is some(own) and other.cents is some(others) and own < others
 }
 
-fn Model.estimates(self, monday: Int) -> Text {
-  all = @setup.markets.map(market => @entry(monday, market))
-  breaks_rule_2 = all.any(
+// The reply to ESTIMATES, or to BASKETS if no gap may be filled.
+fn Model.baskets(self, monday: Int, may_fill: Bool = false) -> Text {
+  all = @setup.markets.map(market => @entry(monday, market, may_fill))
+  estimates_go_last = all.any(
     one => one.is_estimate
       and all.any(other => not other.is_estimate and one.is_cheaper_than(other))
   )
@@ -394,7 +363,7 @@ fn Model.estimates(self, monday: Int) -> Text {
   ranked = all.filter(entry => entry.cents is not none)
   for rank in 1..=ranked.size {
     for own in ranked {
-      ahead = ranked.count(other => if breaks_rule_2 and other.is_estimate != own.is_estimate {
+      ahead = ranked.count(other => if estimates_go_last and other.is_estimate != own.is_estimate {
         own.is_estimate
       } else {
         other.is_cheaper_than(own)
@@ -628,7 +597,7 @@ test "ESTIMATES agrees with a plain model, as quotes come and go and the tables 
       }
 
       for monday in [4, 11, 18] {
-        expect server.reply("ESTIMATES {january(monday)}") == model.estimates(monday)
+        expect server.reply("ESTIMATES {january(monday)}") == model.baskets(monday, may_fill: true)
       }
     }
   })
@@ -656,7 +625,7 @@ test "every warning agrees with a plain model, when a market's vendors all ask t
       for monday in [4, 11, 18] {
         date = january(monday)
         expect server.reply("BASKETS {date}") == model.baskets(monday)
-        expect server.reply("ESTIMATES {date}") == model.estimates(monday)
+        expect server.reply("ESTIMATES {date}") == model.baskets(monday, may_fill: true)
         expect server.reply("PRICES {market.name} {date}") == model.prices(monday, market)
         expect server.reply("RISES 2026-12-28 {date}") == model.rises(-3, monday)
         expect server.reply("ITEM {item.name} 2026-12-28 {date}") == model.item(-3, monday, item)
