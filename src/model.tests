@@ -351,7 +351,7 @@ fn Entry.is_cheaper_than(self, other: Entry) -> Bool {
 }
 
 // The reply to ESTIMATES, or to BASKETS if no gap may be filled.
-fn Model.baskets(self, monday: Int, may_fill: Bool = false) -> Text {
+fn Model.baskets(self, monday: Int, may_fill: Bool) -> Text {
   all = @setup.markets.map(market => @entry(monday, market, may_fill))
   estimates_go_last = all.any(
     one => one.is_estimate
@@ -493,45 +493,73 @@ fn Model.item(self, since: Int, monday: Int, item: Item) -> Text {
 
 // ## The comparison
 
-fn new_server() -> Desk { Desk { tables: Setup {}.supplied(), today: date_of(70) } }
-
-fn Desk.reply(edit self, line: Str) -> Text {
-  @send(line) catch e { "ERR {e.name}" }
+// The server and the model, which are given the same requests and have to give the same replies.
+data Trial {
+  desk: Desk = Desk { tables: Setup {}.supplied(), today: date_of(70) },
+  model: Model = Model {},
 }
 
-// Sends the report to both, and they have to give the same reply.
-fn report_to_both(edit server: Desk, edit model: Model, report: Report) {
+fn Trial.reply(edit self, line: Str) -> Text {
+  @desk.send(line) catch e { "ERR {e.name}" }
+}
+
+fn Trial.report(edit self, report: Report) {
   asked = "{decimal(report.cents)} {report.currency()} {report.measure.name}"
-  expect server.reply("REPORT {report.stall()} {asked} {date_of(report.day)}")
-    == model.report(report)
+  expect @reply("REPORT {report.stall()} {asked} {date_of(report.day)}") == @model.report(report)
+}
+
+// Withdraws whatever quote that report would have replaced.
+fn Trial.withdraw(edit self, report: Report) {
+  expect @reply("WITHDRAW {report.stall()} {date_of(report.day)}")
+    == @model.withdraw(report.stall(), monday_of(report.day))
+}
+
+fn Trial.edit_tables(edit self) {
+  @model.setup = random_setup()
+  @desk.tables = @model.setup.supplied()
+}
+
+fn Trial.quotes(edit self, day: Int, market: Market, item: Item) {
+  expect @reply("QUOTES {market.name} {item.name} {date_of(day)}")
+    == @model.quotes(monday_of(day), market, item)
+}
+
+fn Trial.prices(edit self, day: Int, market: Market) {
+  expect @reply("PRICES {market.name} {date_of(day)}") == @model.prices(monday_of(day), market)
+}
+
+fn Trial.baskets(edit self, day: Int) {
+  expect @reply("BASKETS {date_of(day)}") == @model.baskets(monday_of(day), may_fill: false)
+}
+
+fn Trial.estimates(edit self, day: Int) {
+  expect @reply("ESTIMATES {date_of(day)}") == @model.baskets(monday_of(day), may_fill: true)
+}
+
+fn Trial.rises_and_item(edit self, first: Int, last: Int, item: Item) {
+  dates = "{date_of(first)} {date_of(last)}"
+  (since, monday) = (monday_of(first), monday_of(last))
+  expect @reply("RISES {dates}") == @model.rises(since, monday)
+  expect @reply("ITEM {item.name} {dates}") == @model.item(since, monday, item)
 }
 
 // With one or two vendors, most are alone in their market. With four, they judge each other.
 test "every reply agrees with a plain model, as quotes come and go and the tables are edited" {
   vendor_count = each(1, 2, 4)
   simulate(() => {
-    var model = Model {}, server = new_server()
+    var trial = Trial {}
     for _ in 0..100 {
       report = random_report(vendor_count, [1, 3, 4, 7, 10, 11])
-      (market, item) = (report.market, report.item)
-      (date, monday) = (january(report.day), monday_of(report.day))
       match Sim.below(12) {
-        0 => {
-          model.setup = random_setup()
-          server.tables = model.setup.supplied()
-        }
-        1 | 2 => expect server.reply("WITHDRAW {report.stall()} {date}")
-          == model.withdraw(report.stall(), monday)
-        else => report_to_both(edit server, edit model, report)
+        0 => trial.edit_tables()
+        1 | 2 => trial.withdraw(report)
+        else => trial.report(report)
       }
 
-      expect server.reply("QUOTES {market.name} {item.name} {date}")
-        == model.quotes(monday, market, item)
-      expect server.reply("PRICES {market.name} {date}") == model.prices(monday, market)
-      expect server.reply("BASKETS {date}") == model.baskets(monday)
-      if monday != 4 {
-        expect server.reply("BASKETS 2027-01-10") == model.baskets(4)
-      }
+      trial.quotes(report.day, report.market, report.item)
+      trial.prices(report.day, report.market)
+      trial.baskets(report.day)
+      if monday_of(report.day) != 4 { trial.baskets(10) }
     }
   })
 }
@@ -541,30 +569,17 @@ test "RISES and ITEM agree with a plain model, as quotes come and go and the tab
   vendor_count = each(1, 3)
   days = List.filled_by(59, n => n + 1)
   simulate(() => {
-    var model = Model {}, server = new_server()
+    var trial = Trial {}
     for _ in 0..12 {
       for _ in 0..12 {
         report = random_report(vendor_count, days)
-        (stall, date) = (report.stall(), date_of(report.day))
-        if Sim.below(6) == 0 {
-          expect server.reply("WITHDRAW {stall} {date}")
-            == model.withdraw(stall, monday_of(report.day))
-        } else {
-          report_to_both(edit server, edit model, report)
-        }
+        if Sim.below(6) == 0 { trial.withdraw(report) } else { trial.report(report) }
       }
 
-      if Sim.below(3) == 0 {
-        model.setup = random_setup()
-        server.tables = model.setup.supplied()
-      }
+      if Sim.below(3) == 0 { trial.edit_tables() }
 
       (first, item) = (1 + Sim.below(35), sim.one_of(Item.all))
-      last = max(first - 3 + Sim.below(39), 1)
-      dates = "{date_of(first)} {date_of(last)}"
-      (since, monday) = (monday_of(first), monday_of(last))
-      expect server.reply("RISES {dates}") == model.rises(since, monday)
-      expect server.reply("ITEM {item.name} {dates}") == model.item(since, monday, item)
+      trial.rises_and_item(first, max(first - 3 + Sim.below(39), 1), item)
     }
   })
 }
@@ -574,7 +589,7 @@ test "RISES and ITEM agree with a plain model, as quotes come and go and the tab
 test "ESTIMATES agrees with a plain model, as quotes come and go and the tables are edited" {
   vendor_count = each(1, 2)
   simulate(() => {
-    var model = Model {}, server = new_server()
+    var trial = Trial {}
     for _ in 0..8 {
       for _ in 0..10 {
         var report = random_report(vendor_count, [3, 4, 10, 11, 17, 18])
@@ -582,23 +597,11 @@ test "ESTIMATES agrees with a plain model, as quotes come and go and the tables 
           report = Report { ..report, cents: 100, is_in_shillings: false, measure: :kg }
         }
 
-        (stall, date) = (report.stall(), january(report.day))
-        if Sim.below(4) == 0 {
-          expect server.reply("WITHDRAW {stall} {date}")
-            == model.withdraw(stall, monday_of(report.day))
-        } else {
-          report_to_both(edit server, edit model, report)
-        }
+        if Sim.below(4) == 0 { trial.withdraw(report) } else { trial.report(report) }
       }
 
-      if Sim.below(4) == 0 {
-        model.setup = random_setup()
-        server.tables = model.setup.supplied()
-      }
-
-      for monday in [4, 11, 18] {
-        expect server.reply("ESTIMATES {january(monday)}") == model.baskets(monday, may_fill: true)
-      }
+      if Sim.below(4) == 0 { trial.edit_tables() }
+      for monday in [4, 11, 18] { trial.estimates(monday) }
     }
   })
 }
@@ -607,28 +610,21 @@ test "ESTIMATES agrees with a plain model, as quotes come and go and the tables 
 // three of them, as when a member of staff makes the same slip at each stall.
 test "every warning agrees with a plain model, when a market's vendors all ask the same" {
   simulate(() => {
-    var model = Model {}, server = new_server()
+    var trial = Trial {}
     for _ in 0..8 {
       for _ in 0..4 {
         report = random_report(1, [3, 4, 11, 18])
-        for vendor in 0..=Sim.below(3) {
-          report_to_both(edit server, edit model, Report { ..report, vendor })
-        }
+        for vendor in 0..=Sim.below(3) { trial.report(Report { ..report, vendor }) }
       }
 
-      if Sim.below(4) == 0 {
-        model.setup = random_setup()
-        server.tables = model.setup.supplied()
-      }
+      if Sim.below(4) == 0 { trial.edit_tables() }
 
       (market, item) = (sim.one_of(Market.all), sim.one_of(Item.all))
       for monday in [4, 11, 18] {
-        date = january(monday)
-        expect server.reply("BASKETS {date}") == model.baskets(monday)
-        expect server.reply("ESTIMATES {date}") == model.baskets(monday, may_fill: true)
-        expect server.reply("PRICES {market.name} {date}") == model.prices(monday, market)
-        expect server.reply("RISES 2026-12-28 {date}") == model.rises(-3, monday)
-        expect server.reply("ITEM {item.name} 2026-12-28 {date}") == model.item(-3, monday, item)
+        trial.baskets(monday)
+        trial.estimates(monday)
+        trial.prices(monday, market)
+        trial.rises_and_item(-3, monday, item)
       }
     }
   })
