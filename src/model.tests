@@ -130,13 +130,16 @@ fn price_text(price: Int?) -> Text {
 
 // ## Prices
 
-data Model { setup: Setup = Setup {}, log: List<Report> = [] }
+// The log has each report under its Monday, market and item, in the order that they arrived. One
+// long list would take so many steps to search that the simulations would lose most of their runs.
+data Model { setup: Setup = Setup {}, log: Map<(Int, Market, Item), List<Report>> = Map() }
+
+fn Report.log_key(self) -> (Int, Market, Item) { (monday_of(@day), @market, @item) }
 
 fn Model.latest(self, monday: Int, market: Market, item: Item) -> List<Report> {
+  reports = @log.get((monday, market, item)) else return []
   var latest = Map<Int, Report>()
-  for report in @log {
-    if report.market != market or report.item != item { continue }
-    if not (monday <= report.day < monday + 7) { continue }
+  for report in reports {
     if report.day >= (latest.get(report.vendor)?.day else 0) { latest[report.vendor] = report }
   }
 
@@ -225,7 +228,7 @@ fn Model.report(edit self, report: Report) -> Text {
   price = @setup.convert(report)
     else return if @setup.rates.is_empty() { "ERR currency" } else { "ERR rate" }
 
-  @log.push(report)
+  @log.get_or_insert(report.log_key(), []).push(report)
   monday = monday_of(report.day)
   is_latest = @latest(monday, report.market, report.item).has(report)
   status = if is_latest { @verdict(report) } else { "superseded" }
@@ -233,10 +236,12 @@ fn Model.report(edit self, report: Report) -> Text {
 }
 
 // Forgets all of that week's reports of the stall, so an earlier one doesn't come back.
-fn Model.withdraw(edit self, stall: Str, monday: Int) -> Text {
-  size_before = @log.size
-  @log.retain(report => report.stall() != stall or monday_of(report.day) != monday)
-  if @log.size == size_before { "ERR missing" } else { "OK withdrawn week={week_text(monday)}" }
+fn Model.withdraw(edit self, like: Report) -> Text {
+  edit reports = @log.get_or_insert(like.log_key(), [])
+  if not reports.any(report => report.vendor == like.vendor) { return "ERR missing" }
+
+  reports.retain(report => report.vendor != like.vendor)
+  "OK withdrawn week={week_text(monday_of(like.day))}"
 }
 
 fn Model.quotes(self, monday: Int, market: Market, item: Item) -> Text {
@@ -387,10 +392,8 @@ data Pair { item: Item, quantity: Int, baseline: Int?, newest: Int?, latest: Int
 
 fn Model.pair(self, since: Int, monday: Int, market: Market, item: Item, quantity: Int) -> Pair {
   baseline = median([0, 7, 14, 21].filter_map(days => @price(since - days, market, item)))
-  newest = @log
-    .filter(report => report.market == market and report.item == item)
-    .map(report => monday_of(report.day))
-    .filter(week => week > since and monday - 14 <= week <= monday)
+  newest = [monday, monday - 7, monday - 14]
+    .filter(week => week > since and not @latest(week, market, item).is_empty())
     .max()
   latest = if newest is some(week) { @price(week, market, item) } else { none }
   Pair { item, quantity, baseline, newest, latest }
@@ -510,8 +513,7 @@ fn Trial.report(edit self, report: Report) {
 
 // Withdraws whatever quote that report would have replaced.
 fn Trial.withdraw(edit self, report: Report) {
-  expect @reply("WITHDRAW {report.stall()} {date_of(report.day)}")
-    == @model.withdraw(report.stall(), monday_of(report.day))
+  expect @reply("WITHDRAW {report.stall()} {date_of(report.day)}") == @model.withdraw(report)
 }
 
 fn Trial.edit_tables(edit self) {
