@@ -4,14 +4,10 @@
 // It takes a few minutes. Run it in an empty folder, with the server's path in PROGRAM and a free
 // port in PORT.
 import exec
-import io
-import net
-import settings
 import tasks
-import unix
 import server/listener
+import ../test/built_server { Rows, login }
 
-const token = "a-token-for-the-tests"
 const market_count = 100
 const item_count = 10
 const vendor_count = 200
@@ -20,30 +16,11 @@ const later_weeks: List<Text> = [
   "2024-01-15", "2024-01-22", "2024-01-29", "2024-02-05", "2024-02-12", "2024-02-19",
 ]
 
-fn write_tables() {
-  markets = List.filled_by(market_count, n => "m{n}").join("\n")
-  items = List.filled_by(item_count, n => "i{n},100000,kg").join("\n")
-  io.save("markets.csv", "market\nlate\n{markets}")
-  io.save("basket.csv", "item,quantity,unit\n{items}")
-  io.save("measures.csv", "item,measure,market,size\n")
-  io.save("rates.csv", "currency,from,rate\nUSD,2020-01-01,1\n")
-}
-
-fn start_server(port: net.Port) -> exec.Child {
-  program = Env.get("PROGRAM") else panic("PROGRAM isn't set")
-  command = exec.any_program(program, ["--listen", "127.0.0.1:{port}", "--tables", "."])
-  tokens = exec.EnvVar { name: "STAFF_TOKENS", value: "ann:a-token-for-the-tests" }
-  start = exec.Start { output: :pipe, error: :inherit, settings: [tokens] }
-  :started(server) = exec.start(command, start) else panic("the server didn't start")
-  if Exec.stream(server, :output)?.next() is none { panic("the server didn't start") }
-  server
-}
-
 // Signs in, sends the requests, and returns that many lines of the replies.
-fn ask(port: net.Port, requests: [Text], line_count: Size) -> List<Text> {
-  socket = net.connect("127.0.0.1", port)
+fn ask(requests: [Text], line_count: Size) -> List<Text> {
+  socket = built_server.connect()
   var connection = listener.wrap_outgoing(socket.id(), 2m), lines = List<Text>()
-  connection.send("LOGIN {token}\n{requests.join("\n")}\n")
+  connection.send("{login}\n{requests.join("\n")}\n")
   check(connection.read_line(1_000).utf8_lossy(), "OK ann")
   for _ in 0..line_count { lines.push(connection.read_line(1_000).utf8_lossy()) }
   lines
@@ -55,7 +32,7 @@ fn check(line: Str, beginning: Str) {
 
 // Market n asks 100 + n dollars for everything, which is twice what one vendor did the week before.
 // In each later week it asks 100 more.
-fn fill_market(port: net.Port, market: Int) {
+fn fill_market(market: Int) {
   for item in 0..item_count {
     var reports = List.filled_by(
       vendor_count,
@@ -69,14 +46,14 @@ fn fill_market(port: net.Port, market: Int) {
       }
     }
 
-    for reply in ask(port, reports, reports.size) { check(reply, "OK counted ") }
+    for reply in ask(reports, reports.size) { check(reply, "OK counted ") }
   }
 }
 
 // Market n's baseline is 250 + n, and its latest price is 700 + n.
-fn check_rises(port: net.Port) {
-  rises = ask(port, ["RISES 2024-01-29 2024-02-19"], market_count + 2)
-  item = ask(port, ["ITEM i9 2024-01-29 2024-02-19"], market_count + 2)
+fn check_rises() {
+  rises = ask(["RISES 2024-01-29 2024-02-19"], market_count + 2)
+  item = ask(["ITEM i9 2024-01-29 2024-02-19"], market_count + 2)
   heading = "OK 101 since=2024-01-29 week=2024-02-19 rise=+150.3%"
   check(rises[0], "{heading} compared=1000")
   check(item[0], "{heading} compared=100 unit=USD/kg")
@@ -91,32 +68,32 @@ fn check_rises(port: net.Port) {
   check(item[market_count + 1], "late rank=none rise=none baseline=none price=none week=none ")
 }
 
-fn check_answers(port: net.Port) {
-  check_rises(port)
+fn check_answers() {
+  check_rises()
 
-  baskets = ask(port, ["BASKETS 2024-01-08"], market_count + 2)
+  baskets = ask(["BASKETS 2024-01-08"], market_count + 2)
   check(baskets[0], "OK 101 week=2024-01-08 currency=USD change=+100.0% compared=1000")
   for n in 0..market_count {
     check(baskets[n + 1], "m{n} rank={n + 1} cost={100 + n}000000.00 change=+100.0% compared=10")
   }
 
   check(baskets[market_count + 1], "late rank=none cost=none ")
-  check(ask(port, ["PRICES m0 2024-01-08"], 11)[10], "i9 price=100 unit=USD/kg vendors=200 aside=0")
-  check(ask(port, ["QUOTES m0 i0 2024-01-08"], 201)[200], "v99 counted price=100 ")
-  check(ask(port, ["REPORT late v0 i0 100 USD kg 2024-01-08"], 1)[0], "ERR quota ")
-  check(ask(port, ["REPORT m0 v0 i0 100 USD kg 2024-01-08"], 1)[0], "OK counted ")
+  check(ask(["PRICES m0 2024-01-08"], 11)[10], "i9 price=100 unit=USD/kg vendors=200 aside=0")
+  check(ask(["QUOTES m0 i0 2024-01-08"], 201)[200], "v99 counted price=100 ")
+  check(ask(["REPORT late v0 i0 100 USD kg 2024-01-08"], 1)[0], "ERR quota ")
+  check(ask(["REPORT m0 v0 i0 100 USD kg 2024-01-08"], 1)[0], "OK counted ")
 }
 
 // The first 20 markets lose i0 in the last week, when market n asks 700 + n. With the week before's
 // price for it they'd be the cheapest, so they have to come after the 80 complete baskets.
-fn check_estimates(port: net.Port) {
+fn check_estimates() {
   _ = tasks.map_index(20, market => {
     withdrawals =
       List.filled_by(vendor_count, vendor => "WITHDRAW m{market} v{vendor} i0 2024-02-19")
-    for reply in ask(port, withdrawals, vendor_count) { check(reply, "OK withdrawn ") }
+    for reply in ask(withdrawals, vendor_count) { check(reply, "OK withdrawn ") }
   })
 
-  estimates = ask(port, ["ESTIMATES 2024-02-19"], market_count + 2)
+  estimates = ask(["ESTIMATES 2024-02-19"], market_count + 2)
   check(estimates[0], "OK 101 week=2024-02-19 currency=USD change=+15.4% compared=980")
   for n in 0..20 {
     check(estimates[81 + n], "m{n} rank={81 + n} estimate={690 + n}000000.00 ")
@@ -130,20 +107,18 @@ fn check_estimates(port: net.Port) {
 }
 
 fn main() {
-  port = settings.port("PORT") else panic("PORT isn't set")
-  write_tables()
-  first = start_server(port)
-  _ = tasks.map_index(market_count, market => fill_market(port, market))
-  check_answers(port)
+  built_server.write_tables(Rows {
+    markets: ["late"] + List.filled_by(market_count, n => "m{n}"),
+    basket: List.filled_by(item_count, n => "i{n},100000,kg"),
+  })
+
+  first = built_server.start()
+  _ = tasks.map_index(market_count, market => fill_market(market))
+  check_answers()
   _ = exec.stop(first, :kill, 10s)
 
-  second = start_server(port)
-  check_answers(port)
-  check_estimates(port)
-
-  // On Windows, :term is a kill.
-  stopped = exec.stop(second, :term, 10s)
-  if stopped is not :exited(0) and Process.system() is not :windows {
-    panic("the server didn't stop cleanly")
-  }
+  second = built_server.start()
+  check_answers()
+  check_estimates()
+  built_server.stop(second)
 }
