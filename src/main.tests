@@ -45,6 +45,19 @@ fn send_as_staff(connection: Str, request: Str) -> Text {
   send(connection, request)
 }
 
+// The tables are only read at startup. Each comes with the name of its file.
+fn restart_with(edited: [(Str, Str)]) {
+  kill()
+  for (file, text) in edited { write_file("tables/{file}", text) }
+  start([])
+}
+
+// Restarts with no row for that measure of that item, as in "maize,sack".
+fn remove_measure(measure: Str) {
+  rows = sample_sources().measures.lines().filter(row => not row.starts_with("{measure},"))
+  restart_with([("measures.csv", rows.join("\n"))])
+}
+
 // Listens for a moment, without sending anything.
 fn is_closed(connection: Str) -> Bool { write_bytes(connection, "", 100ms).is_closed() }
 
@@ -304,9 +317,7 @@ test "after a measure is taken out of the tables, BASKETS shows what rested on i
       expect send_as_staff("before", "REPORT {report} 2027-01-05").starts_with("OK counted ")
     }
 
-    write_file("tables/measures.csv", sample_sources().measures.replace("beans,tin,,2\n", ""))
-    kill()
-    start([])
+    remove_measure("beans,tin")
     unranked = "rank=none cost=none change=none compared=0"
     expect send("buyer", "BASKETS 2027-01-05").lines()[2..] == [
       "garsen {unranked} partial=10.00 missing=maize,oil lone=beans",
@@ -329,10 +340,7 @@ test "another vendor and measure make no rise, and taking the measure out leaves
     expect send("buyer", request).lines()[1]
       == "hola rank=1 rise=0.0% baseline=0.5 price=0.5 week=2027-01-04 vendors=1"
 
-    rows = sample_sources().measures.lines().filter(row => not row.contains("sack")).join("\n")
-    write_file("tables/measures.csv", rows)
-    kill()
-    start([])
+    remove_measure("maize,sack")
     expect send("later-buyer", request).lines()[3]
       == "hola rank=none rise=none baseline=0.5 price=none week=2027-01-04 vendors=0 aside=unconverted"
   })
@@ -397,9 +405,7 @@ test "an item whose quote is unconverted isn't filled, until that quote is withd
       expect send_as_staff("before", "REPORT hola amina {report}").starts_with("OK counted ")
     }
 
-    write_file("tables/measures.csv", sample_sources().measures.replace("oil,bottle,,0.5\n", ""))
-    kill()
-    start([])
+    remove_measure("oil,bottle")
     rest = "change=none compared=0 partial=35.00 missing=oil"
     expect send("buyer", "ESTIMATES").lines()[3]
       == "hola rank=none cost=none {rest} lone=maize,beans aside=oil:unconverted"
@@ -534,10 +540,10 @@ test "a table whose extra column could take the end of a number stops the server
 
 test "columns may come in any order, and the markets table may have others" {
   with_server(() => {
-    kill()
-    write_file("tables/rates.csv", "rate,from,currency\n1,2026-01-01,USD\n3700,2026-01-01,UGX")
-    write_file("tables/markets.csv", "market,county\ngarissa,Garissa\nhola,Tana River")
-    start([])
+    restart_with([
+      ("rates.csv", "rate,from,currency\n1,2026-01-01,USD\n3700,2026-01-01,UGX"),
+      ("markets.csv", "market,county\ngarissa,Garissa\nhola,Tana River"),
+    ])
     expect send_as_staff("ann", "REPORT hola amina maize 1850 UGX kg 2027-01-04")
       == "OK counted week=2027-01-04 price=0.5 unit=USD/kg"
   })
@@ -546,9 +552,7 @@ test "columns may come in any order, and the markets table may have others" {
 // README.md gives this as the limit of the rule on commas.
 test "a unit may be all digits, so a row that has a comma and lacks a cell can pass" {
   with_server(() => {
-    kill()
-    write_file("tables/basket.csv", sample_sources().basket.replace("oil,4,litre", "oil,4,5"))
-    start([])
+    restart_with([("basket.csv", sample_sources().basket.replace("oil,4,litre", "oil,4,5"))])
     expect send_as_staff("ann", "REPORT hola amina oil 1 USD bottle 2027-01-04")
       == "OK counted week=2027-01-04 price=2 unit=USD/5"
   })
