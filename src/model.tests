@@ -150,13 +150,15 @@ fn Model.asked(self, monday: Int, market: Market, item: Item) -> List<Int> {
   @latest(monday, market, item).filter_map(report => @setup.convert(report))
 }
 
-fn far_side(price: Int, all: [Int], times: Int) -> Text? {
+fn outlier_side(price: Int, all: [Int], times: Int) -> Text? {
   if 2 * all.count(other => price - times * other > 3) >= all.size { return "high" }
   if 2 * all.count(other => other - times * price > 3) >= all.size { return "low" }
   none
 }
 
-fn is_far(price: Int, all: [Int], times: Int) -> Bool { far_side(price, all, times) is not none }
+fn is_outlier(price: Int, all: [Int], times: Int) -> Bool {
+  outlier_side(price, all, times) is not none
+}
 
 fn median(prices: [Int]) -> Int? {
   var left = prices.sorted()
@@ -164,12 +166,14 @@ fn median(prices: [Int]) -> Int? {
   if left.is_empty() { none } else { left.sum().ceil_div(left.size) }
 }
 
-fn without_slips(prices: [Int]) -> List<Int> { prices.filter(one => not is_far(one, prices, 3)) }
+fn without_slips(prices: [Int]) -> List<Int> {
+  prices.filter(one => not is_outlier(one, prices, 3))
+}
 
 fn Model.counted(self, monday: Int, market: Market, item: Item) -> List<Int> {
   prices = @asked(monday, market, item)
   if prices.size != 1 { return without_slips(prices) }
-  prices.filter(price => not is_far(price, @everywhere(monday, item), 5))
+  prices.filter(price => not is_outlier(price, @everywhere(monday, item), 5))
 }
 
 fn Model.everywhere(self, monday: Int, item: Item) -> List<Int> {
@@ -181,7 +185,7 @@ fn Model.price(self, monday: Int, market: Market, item: Item) -> Int? {
 }
 
 fn Model.far(self, monday: Int, market: Market, item: Item) -> Text? {
-  far_side(try @price(monday, market, item), @everywhere(monday, item), 5)
+  outlier_side(try @price(monday, market, item), @everywhere(monday, item), 5)
 }
 
 // The end of a line of PRICES or ITEM.

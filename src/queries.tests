@@ -131,7 +131,7 @@ test "a lone vendor who's just five times dearer than the other markets counts, 
   expect desk.send("REPORT hola baraka maize 250 KES kg {date}").starts_with("OK counted ")
 }
 
-test "a lone price far from the other markets' is set aside until a second vendor backs it" {
+test "a lone price ten times the other markets' is set aside until a second vendor backs it" {
   var desk = desk_after(["garissa amina maize 1 USD kg", "garsen amina maize 1.2 USD kg"])
   expect desk.send("REPORT hola amina maize 10 USD kg").starts_with("OK slip ")
   expect desk.lines("PRICES garsen")[1]

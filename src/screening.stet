@@ -1,6 +1,8 @@
 // Sets aside likely slips, and takes the median of the prices that are left.
 must not panic
 
+part proofs/screening
+
 import ./amounts { AskedPrice, Quantity, Rate, UnitPrice }
 
 // How many times dearer or cheaper than the rest a price may be. Both are well under the factor of
@@ -59,11 +61,15 @@ spec fn is_median_of(median: Int, prices: [UnitPrice]) -> Bool {
 // A price has to be near both middles. Being near their average wouldn't do, since of 100 and a
 // mistyped 1000, that would keep the slip and set aside the true price.
 fn Middle.is_near(self, price: UnitPrice, tolerance: Tolerance) -> Bool {
-  not @is_far_below(price, tolerance) and tolerance * price + leeway >= @high
+  not is_too_high(price, self, tolerance) and not is_too_low(price, self, tolerance)
 }
 
-fn Middle.is_far_below(self, price: UnitPrice, tolerance: Tolerance) -> Bool {
-  tolerance * @low + leeway < price
+fn is_too_high(price: UnitPrice, middle: Middle, tolerance: Tolerance) -> Bool {
+  price > tolerance * middle.low + leeway
+}
+
+fn is_too_low(price: UnitPrice, middle: Middle, tolerance: Tolerance) -> Bool {
+  tolerance * price + leeway < middle.high
 }
 
 // What came of the prices that a market's vendors ask for one item.
@@ -131,7 +137,7 @@ pub fn screen(asked: [UnitPrice], across_markets: Middle? = none) -> Screened {
   prove every price in asked {
     among_vendors.is_near(price, vendor_tolerance) == not is_slip(price, asked)
   } by {
-    slips_are_far(asked, among_vendors, price)
+    near_means_no_slip(asked, among_vendors, price)
   }
 
   prove every least: Int, most: Int {
@@ -158,24 +164,25 @@ pub fn screen(asked: [UnitPrice], across_markets: Middle? = none) -> Screened {
 pub spec fn counts(price: Int, asked: [UnitPrice], markets: [UnitPrice]) -> Bool {
   opaque
   if asked.size == 1 {
-    markets.size == 0 or not is_far(price, markets, 5)
+    markets.size == 0 or not is_outlier(price, markets, 5)
   } else {
     not is_slip(price, asked)
   }
 }
 
-spec fn is_slip(price: Int, asked: [UnitPrice]) -> Bool { is_far(price, asked, 3) }
+spec fn is_slip(price: Int, asked: [UnitPrice]) -> Bool { is_outlier(price, asked, 3) }
 
-// Over that many times what at least half of the prices are, or under that part of it.
-spec fn is_far(price: Int, prices: [UnitPrice], times: Int) -> Bool {
-  is_far_over(price, prices, times) or is_far_under(price, prices, times)
+// Over that many times what at least half of the prices are, or under that part of it. A quote
+// that's an outlier is a slip, and a market's price that's one is far.
+spec fn is_outlier(price: Int, prices: [UnitPrice], times: Int) -> Bool {
+  is_high_outlier(price, prices, times) or is_low_outlier(price, prices, times)
 }
 
-spec fn is_far_over(price: Int, prices: [UnitPrice], times: Int) -> Bool {
+spec fn is_high_outlier(price: Int, prices: [UnitPrice], times: Int) -> Bool {
   2 * prices.count(other => is_over(price, times, other)) >= prices.size
 }
 
-spec fn is_far_under(price: Int, prices: [UnitPrice], times: Int) -> Bool {
+spec fn is_low_outlier(price: Int, prices: [UnitPrice], times: Int) -> Bool {
   2 * prices.count(other => is_over(other, times, price)) >= prices.size
 }
 
@@ -210,14 +217,14 @@ pub fn reason_for_no_price(asked: [UnitPrice], across_markets: Middle?) -> Reaso
   if asked.is_empty() { return :unconverted }
   if asked.size > 1 { return :split }
 
-  is_dear = across_markets is some(middle) and middle.is_far_below(asked[0], market_tolerance)
+  is_dear = across_markets is some(middle) and is_too_high(asked[0], middle, market_tolerance)
   if is_dear { :high } else { :low }
 }
 
 pub spec fn reason_among(asked: [UnitPrice], markets: [UnitPrice]) -> Reason {
   match asked.size {
     0 => :unconverted
-    1 => if markets.size > 0 and is_far_over(asked[0], markets, 5) { :high } else { :low }
+    1 => if markets.size > 0 and is_high_outlier(asked[0], markets, 5) { :high } else { :low }
     else => :split
   }
 }
@@ -226,8 +233,8 @@ pub spec fn reason_among(asked: [UnitPrice], markets: [UnitPrice]) -> Reason {
 pub proof fn reason_is_true(asked: [UnitPrice], markets: [UnitPrice]) {
   require every price in asked { not counts(price, asked, markets) }
   claim match reason_among(asked, markets) {
-    :high => asked.size == 1 and is_far_over(asked[0], markets, 5)
-    :low => asked.size == 1 and is_far_under(asked[0], markets, 5)
+    :high => asked.size == 1 and is_high_outlier(asked[0], markets, 5)
+    :low => asked.size == 1 and is_low_outlier(asked[0], markets, 5)
     :split => asked.size > 1 and every price in asked { is_slip(price, asked) }
     :unconverted => asked.size == 0
   }
@@ -245,15 +252,15 @@ pub fn far(price: UnitPrice, across_markets: Middle?) -> Far? {
   }
 
   middle = try across_markets
-  if middle.is_near(price, market_tolerance) { return none }
-  if middle.is_far_below(price, market_tolerance) { :high } else { :low }
+  if is_too_high(price, middle, market_tolerance) { return :high }
+  if is_too_low(price, middle, market_tolerance) { :low } else { none }
 }
 
 pub spec fn far_among(price: Int, markets: [UnitPrice]) -> Far? {
   opaque
   if markets.size == 0 { return none }
-  if is_far_over(price, markets, 5) { return :high }
-  if is_far_under(price, markets, 5) { :low } else { none }
+  if is_high_outlier(price, markets, 5) { return :high }
+  if is_low_outlier(price, markets, 5) { :low } else { none }
 }
 
 // Whatever the other markets' prices are, one that's over five times outside what most have is
@@ -300,78 +307,4 @@ pub proof fn rounding_makes_no_slip(cheap: Offer, dear: Offer, asked: [UnitPrice
     rounding_is_within_leeway(cheap, dear, least, most)
     majority_has_no_slip(asked, least, most)
   }
-}
-
-// ## Lemmas
-
-proof fn rounding_is_within_leeway(cheap: Offer, dear: Offer, least: Int, most: Int) {
-  require dear.is_within(3, cheap), cheap.converted() == least, dear.converted() == most
-  claim not is_over(most, 3, least)
-
-  order_of_fractions(
-    2 * most - 1,
-    200_000_000_000_000 * dear.asked.units,
-    dear.rate.units * dear.size.units,
-    600_000_000_000_000 * cheap.asked.units,
-    cheap.rate.units * cheap.size.units,
-    3 * (2 * least + 1),
-  )
-}
-
-// If low <= a/b <= c/d <= high, then low <= high.
-proof fn order_of_fractions(low: Int, a: Int, b: Int, c: Int, d: Int, high: Int) {
-  require b > 0, d > 0, low * b <= a, a * d <= c * b, c <= high * d
-  claim low <= high
-}
-
-pub proof fn order_is_ignored(a: [UnitPrice], b: [UnitPrice], markets: [UnitPrice]) {
-  require is_permutation(a, b)
-
-  spec first = a.filter(price => counts(price, a, markets))
-  spec second = b.filter(price => counts(price, b, markets))
-  claim first.size == second.size and exact_median(first) == exact_median(second)
-
-  prove every price in b { counts(price, a, markets) == counts(price, b, markets) }
-  permutation_filter(a, b, price => counts(price, a, markets))
-  prove is_permutation(first, second)
-}
-
-proof fn slips_are_far(asked: [UnitPrice], middle: Middle, price: UnitPrice) {
-  require is_middle_of(middle, asked)
-  claim middle.is_near(price, vendor_tolerance) == not is_slip(price, asked)
-}
-
-proof fn majority_has_no_slip(asked: [UnitPrice], least: Int, most: Int) {
-  require asked.size <= Size.max_items(), not is_over(most, 3, least)
-  claim if most_ask(asked, least, most) {
-    every i, price in asked {
-      if least <= price <= most { screen(asked).is_counted[i] }
-    }
-  }
-}
-
-// Both middles are among the majority's prices, so none of those is set aside.
-proof fn majority_is_counted(asked: [UnitPrice], middle: Middle, least: Int, most: Int) {
-  require is_middle_of(middle, asked)
-  claim if most_agree(asked, least, most) {
-    most_agree(asked.filter(price => middle.is_near(price, vendor_tolerance)), least, most)
-  }
-
-  counts_overlap(asked, price => least <= price <= most, price => price <= middle.low)
-}
-
-proof fn majority_holds_median(prices: [UnitPrice], median: Int, least: Int, most: Int) {
-  require is_median_of(median, prices)
-  claim if most_agree(prices, least, most) { least <= median <= most }
-}
-
-proof fn majority_holds_middles(asked: [UnitPrice], middle: Middle, least: Int, most: Int) {
-  require is_middle_of(middle, asked)
-  claim if most_ask(asked, least, most) { least <= middle.low and middle.high <= most }
-}
-
-proof fn median_is_near(counted: [UnitPrice], median: UnitPrice, middle: Middle) {
-  require counted.size > 0, is_median_of(median, counted)
-  require every price in counted { middle.is_near(price, vendor_tolerance) }
-  claim middle.is_near(median, vendor_tolerance)
 }
