@@ -73,25 +73,25 @@ fn is_too_low(price: UnitPrice, middle: Middle, tolerance: Tolerance) -> Bool {
 }
 
 // What came of the prices that a market's vendors ask for one item.
-pub data Screened {
-  is_counted: List<Bool>,  // for each of those prices
-  median: UnitPrice?,      // of the counted ones
+pub type Screened {
+  middle: Middle?,  // what they were judged by, unless there were none
+  tolerance: Tolerance,
+  pub readonly median: UnitPrice?,  // of those that count
+}
+
+pub fn Screened.is_counted(self, price: UnitPrice) -> Bool {
+  @middle is some(middle) and middle.is_near(price, @tolerance)
 }
 
 // `asked` has one price for each vendor. A lone vendor has no neighbors to be compared with, and is
 // compared with the middle of all the markets' prices instead, if that's given.
 pub fn screen(asked: [UnitPrice], across_markets: Middle? = none) -> Screened {
-  claim result.is_counted.size == asked.size
-
-  // Among vendors, a slip is over three times what half of them ask, or under a third of it.
-  claim if asked.size > 1 {
-    every i, price in asked { result.is_counted[i] == not is_slip(price, asked) }
-  }
-
-  // The market's price is a median of the others, if there are any.
-  spec others = asked.filter(price => not is_slip(price, asked))
-  claim if asked.size > 1 {
-    if result.median is some(median) { is_median_of(median, others) } else { others.size == 0 }
+  // Each verdict and the price are exactly as README.md describes.
+  claim every markets: List<UnitPrice> {
+    if asked.size != 1 or stands_for(across_markets, markets) {
+      (every price in asked { result.is_counted(price) == counts(price, asked, markets) })
+        and result.median == exact_median(asked.filter(price => counts(price, asked, markets)))
+    }
   }
 
   // If most vendors roughly agree, the market has a price, and the rest can't drag it outside
@@ -109,54 +109,17 @@ pub fn screen(asked: [UnitPrice], across_markets: Middle? = none) -> Screened {
     }
   }
 
-  // A lone vendor's price is taken as it is or not at all, and none is made up without a vendor.
-  claim if asked.size == 1 and result.is_counted[0] {
-    result.median == asked[0]
-  } else if asked.size <= 1 {
-    result.median is none
-  }
-
-  // With any number of vendors, each verdict and the price are exactly as README.md describes.
-  claim every markets: List<UnitPrice> {
-    if asked.size != 1 or stands_for(across_markets, markets) {
-      result.is_counted == asked.map(price => counts(price, asked, markets))
-        and result.median == exact_median(asked.filter(price => counts(price, asked, markets)))
-    }
-  }
-
-  among_vendors = middle_of(asked) else return Screened { is_counted: [], median: none }
   if asked.size == 1 and across_markets is some(middle) {
-    is_counted = middle.is_near(asked[0], market_tolerance)
-    return Screened { is_counted: [is_counted], median: if is_counted { asked[0] } else { none } }
+    median = if middle.is_near(asked[0], market_tolerance) { asked[0] } else { none }
+    return Screened { middle, tolerance: market_tolerance, median }
   }
 
-  is_counted = asked.map(price => among_vendors.is_near(price, vendor_tolerance))
-  counted = asked.filter(price => among_vendors.is_near(price, vendor_tolerance))
-  median = median_of(counted)
-
-  prove every price in asked {
-    among_vendors.is_near(price, vendor_tolerance) == not is_slip(price, asked)
-  } by {
-    near_means_no_slip(asked, among_vendors, price)
-  }
-
-  prove every least: Int, most: Int {
-    if most_agree(asked, least, most) { median is some(found) and least <= found <= most }
-  } by {
-    majority_is_counted(asked, among_vendors, least, most)
-    if median is some(found) { majority_holds_median(counted, found, least, most) }
-  }
-
-  prove every least: Int, most: Int {
-    if median is some(found) and most_ask(asked, least, most) {
-      not is_over(least, 3, found) and not is_over(found, 3, most)
-    }
-  } by {
-    majority_holds_middles(asked, among_vendors, least, most)
-    if median is some(found) { median_is_near(counted, found, among_vendors) }
-  }
-
-  Screened { is_counted, median }
+  middle = middle_of(asked)
+    else return Screened { middle: none, tolerance: vendor_tolerance, median: none }
+  median = median_of(asked.filter(price => middle.is_near(price, vendor_tolerance)))
+  proof near_means_counted(asked, middle)
+  proof majority_holds_price(asked, middle, median)
+  Screened { middle, tolerance: vendor_tolerance, median }
 }
 
 // Whether one of the prices that are `asked` in a market counts. `markets` has all the markets'
@@ -298,8 +261,8 @@ pub proof fn rounding_makes_no_slip(cheap: Offer, dear: Offer, asked: [UnitPrice
   claim if cheap.converted() is some(least)
       and dear.converted() is some(most)
       and most_ask(asked, least, most) {
-    every i, price in asked {
-      if least <= price <= most { screen(asked).is_counted[i] }
+    every price in asked {
+      if least <= price <= most { screen(asked).is_counted(price) }
     }
   }
 

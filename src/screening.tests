@@ -1,3 +1,9 @@
+// Whether each price counts.
+fn verdicts(asked: [UnitPrice], across_markets: Middle? = none) -> List<Bool> {
+  screened = screen(asked, across_markets)
+  asked.map(price => screened.is_counted(price))
+}
+
 test "the price is the median, in any order" {
   expect screen([]).median is none
   expect screen([100]).median == 100
@@ -7,25 +13,26 @@ test "the price is the median, in any order" {
 }
 
 test "a misplaced digit is set aside, and doesn't move the median" {
-  expect screen([100, each(10, 1_000), 120])
-    == Screened { is_counted: [true, false, true], median: 110 }
+  asked: [UnitPrice] = [100, each(10, 1_000), 120]
+  expect verdicts(asked) == [true, false, true] and screen(asked).median == 110
 }
 
 test "three times the middle price counts, and no more than rounding could add" {
-  expect screen([100, 300, 900]).is_counted == [true, true, true]
-  expect screen([99, 300, 903]).is_counted == [true, true, true]
-  expect screen([98, 300, 904]).is_counted == [false, true, false]
+  expect verdicts([100, 300, 900]) == [true, true, true]
+  expect verdicts([99, 300, 903]) == [true, true, true]
+  expect verdicts([98, 300, 904]) == [false, true, false]
 }
 
 test "vendors who are evenly split give no price, since either side may be the slip" {
-  expect screen([100, 1_000]) == Screened { is_counted: [false, false], median: none }
+  expect verdicts([100, 1_000]) == [false, false] and screen([100, 1_000]).median is none
   expect screen([100, 1_000, 110, 1_100]).median is none
 }
 
 test "a lone vendor counts within five times the other markets" {
   elsewhere = Middle { low: 100, high: 100 }
-  expect screen([each(20, 500, 503)], elsewhere).is_counted == [true]
-  expect screen([each(19, 504)], elsewhere) == Screened { is_counted: [false], median: none }
+  expect verdicts([each(20, 500, 503)], elsewhere) == [true]
+  slip: UnitPrice = each(19, 504)
+  expect verdicts([slip], elsewhere) == [false] and screen([slip], elsewhere).median is none
 }
 
 test "two vendors who agree are believed, however dear their market is" {
@@ -34,7 +41,8 @@ test "two vendors who agree are believed, however dear their market is" {
 
 // README.md gives this as the limit of the screening.
 test "where most vendors don't agree, a slip can pass for the true price" {
-  expect screen([100, 400, 1_000]) == Screened { is_counted: [false, true, true], median: 700 }
+  expect verdicts([100, 400, 1_000]) == [false, true, true]
+  expect screen([100, 400, 1_000]).median == 700
 }
 
 // An offer of a measure that holds `kilograms`, at that many shillings for each.
@@ -55,7 +63,7 @@ test "at any rate and in any measure, the limits count and a shilling more is a 
   rate: PerDollar,
 ) {
   price = converted(shillings, 1, rate)
-  expect screen([price, converted(3 * shillings, kilograms, rate)]).is_counted == [true, true]
+  expect verdicts([price, converted(3 * shillings, kilograms, rate)]) == [true, true]
   expect screen([price, converted(3 * shillings + 1, kilograms, rate)]).median is none
 }
 
@@ -71,5 +79,5 @@ test "at any rate, a lone vendor counts at five times a market or a fifth, and n
   (shillings, is_counted) =
     each((5 * middle, true), (5 * middle + 1, false), (middle / 5, true), (middle / 5 - 1, false))
   lone = converted(shillings, 1, rate)
-  expect screen([lone], middle_of([market, lone])).is_counted == [is_counted]
+  expect verdicts([lone], middle_of([market, lone])) == [is_counted]
 }

@@ -88,12 +88,9 @@ pub fn Survey.price(edit self, market: Name, item: Name) -> MarketPrice {
 
   across_markets = if asked.size == 1 { @middle_across_markets(item) } else { none }
   screened = screening.screen(asked, across_markets)
-  prove screened.is_counted == asked.map(price => screening.counts(price, prices, markets))
-
-  var findings = List<Finding>(), converted_so_far = 0
+  var findings = List<Finding>()
   for at, (vendor, quote) in quotes {
     invariant findings.map(finding => (finding.vendor, finding.quote)) == quotes[..at]
-    invariant converted_so_far == convertible(tables, market, item, quotes[..at]).size
     invariant every finding in findings {
       finding.verdict == verdict_on(convert(tables, market, item, finding.quote), prices, markets)
     }
@@ -101,15 +98,10 @@ pub fn Survey.price(edit self, market: Name, item: Name) -> MarketPrice {
     invariant counted_prices(findings) == convertible(tables, market, item, quotes[..at])
       .filter(price => screening.counts(price, prices, markets))
 
-    var verdict = Verdict.unconverted
-    if converted[at] is some(price) {
-      prove converted_so_far < asked.size and asked[converted_so_far] == price by {
-        is_next_converted(quotes, at, ((_, each)) => convert(tables, market, item, each))
-      }
-
-      prove screened.is_counted[converted_so_far] == screening.counts(price, prices, markets)
-      verdict = if screened.is_counted[converted_so_far] { :counted(price) } else { :slip(price) }
-      converted_so_far += 1
+    verdict: Verdict = match converted[at] {
+      some(price) if screened.is_counted(price) => :counted(price)
+      some(price) => :slip(price)
+      none => :unconverted
     }
 
     prove verdict == verdict_on(convert(tables, market, item, quote), prices, markets)

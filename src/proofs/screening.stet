@@ -33,6 +33,25 @@ pub proof fn order_is_ignored(a: [UnitPrice], b: [UnitPrice], markets: [UnitPric
   prove is_permutation(first, second)
 }
 
+proof fn near_means_counted(asked: [UnitPrice], middle: Middle) {
+  require is_middle_of(middle, asked)
+  claim every markets: List<UnitPrice> {
+    if asked.size != 1 or markets.size == 0 {
+      (every price in asked {
+        middle.is_near(price, vendor_tolerance) == counts(price, asked, markets)
+      })
+        and asked.filter(price => middle.is_near(price, vendor_tolerance))
+          == asked.filter(price => counts(price, asked, markets))
+    }
+  }
+
+  prove every price in asked {
+    middle.is_near(price, vendor_tolerance) == not is_slip(price, asked)
+  } by {
+    near_means_no_slip(asked, middle, price)
+  }
+}
+
 proof fn near_means_no_slip(asked: [UnitPrice], middle: Middle, price: UnitPrice) {
   require is_middle_of(middle, asked)
   claim middle.is_near(price, vendor_tolerance) == not is_slip(price, asked)
@@ -41,9 +60,32 @@ proof fn near_means_no_slip(asked: [UnitPrice], middle: Middle, price: UnitPrice
 proof fn majority_has_no_slip(asked: [UnitPrice], least: Int, most: Int) {
   require asked.size <= Size.max_items(), not is_over(most, 3, least)
   claim if most_ask(asked, least, most) {
-    every i, price in asked {
-      if least <= price <= most { screen(asked).is_counted[i] }
+    every price in asked {
+      if least <= price <= most { screen(asked).is_counted(price) }
     }
+  }
+}
+
+proof fn majority_holds_price(asked: [UnitPrice], middle: Middle, median: UnitPrice?) {
+  spec counted = asked.filter(price => middle.is_near(price, vendor_tolerance))
+
+  require is_middle_of(middle, asked), (median is none) == (counted.size == 0)
+  require if median is some(found) { is_median_of(found, counted) }
+
+  claim every least: Int, most: Int {
+    if most_agree(asked, least, most) { median is some(found) and least <= found <= most }
+  } by {
+    majority_is_counted(asked, middle, least, most)
+    if median is some(found) { majority_holds_median(counted, found, least, most) }
+  }
+
+  claim every least: Int, most: Int {
+    if median is some(found) and most_ask(asked, least, most) {
+      not is_over(least, 3, found) and not is_over(found, 3, most)
+    }
+  } by {
+    majority_holds_middles(asked, middle, least, most)
+    if median is some(found) { median_is_near(counted, found, middle) }
   }
 }
 

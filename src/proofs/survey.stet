@@ -94,13 +94,6 @@ proof fn count_converted(
   if quotes.size > 0 { count_converted(quotes[..quotes.size - 1], price, wanted) }
 }
 
-proof fn is_next_converted<T: Exact>(quotes: [T], at: Int, price: fn(T) -> UnitPrice?) {
-  require 0 <= at < quotes.size, price(quotes[at]) is not none
-  claim quotes.filter_map(price).get(quotes[..at].filter_map(price).size) == price(quotes[at])
-
-  if at < quotes.size - 1 { is_next_converted(quotes[..quotes.size - 1], at, price) }
-}
-
 proof fn converted_once<T: Exact>(quotes: [T], price: fn(T) -> UnitPrice?) {
   claim quotes.map(price).filter_map(found => found) == quotes.filter_map(price)
 
