@@ -1,5 +1,6 @@
 // The cost of a household's basket, and the ranking of markets by it.
 import ./amounts { Quantity, UnitPrice }
+import ./changes { Change, Pair }
 import ./names { Name }
 import ./screening { Far, Reason }
 
@@ -12,15 +13,23 @@ pub data Warnings {
   far: Far? = none,       // beside the markets' prices in its week
 }
 
-// One item of the basket, with its price in one market and the earlier one that it's compared with.
+// One item of the basket, with its price in one market and its price there last week.
 pub data Line {
   item: Name,
   quantity: Quantity,
   price: UnitPrice?,
-  last_price: UnitPrice? = none,  // Last week's, or for a rise the baseline.
+  last_price: UnitPrice? = none,
   warnings: Warnings = Warnings {},
   gap_warnings: Warnings? = none,  // Last week's, if there's no price.
   aside: Reason? = none,           // Why the week's quotes gave no price.
+}
+
+pub fn Line.pair(self) -> Pair {
+  Pair { quantity: @quantity, before: @last_price, after: @price }
+}
+
+pub spec fn pairs_of(lines: [Line]) -> [Pair] {
+  lines.map(line => Pair { quantity: line.quantity, before: line.last_price, after: line.price })
 }
 
 fn Line.cost(self) -> i128 {
@@ -41,7 +50,9 @@ pub type Basket {
   pub readonly cost: i128,  // in hundredths, of the items that have a price
   pub readonly is_complete: Bool,
   pub readonly estimate: i128?,  // in hundredths, with last week's prices for the other items
+  pub readonly change: Change,
 }
+  claim changes.is_over(@change, pairs_of(@lines))
   claim @cost == shown_cost(@lines)
   claim @is_complete == every line in @lines { line.price is not none }
   claim (@estimate is not none) == (not @is_complete and can_be_filled(@lines))
@@ -67,7 +78,8 @@ pub fn Basket.new(market: Name, take lines: List<Line>) -> Basket {
   cost = in_hundredths(lines.sum(line => line.cost()))
   is_complete = lines.all(line => line.price is not none)
   estimate = if is_complete { none } else { estimate_of(lines) }
-  Basket { market, lines, cost, is_complete, estimate }
+  change = changes.over(lines.map(line => line.pair()))
+  Basket { market, lines, cost, is_complete, estimate, change }
 }
 
 fn estimate_of(lines: [Line]) -> i128? {
@@ -82,6 +94,12 @@ fn estimate_of(lines: [Line]) -> i128? {
 }
 
 fn in_hundredths(exact: i128) -> i128 { (exact + cost_per_hundredth / 2) / cost_per_hundredth }
+
+pub fn Basket.pairs(self) -> List<Pair> {
+  claim result == pairs_of(@lines)
+
+  @lines.map(line => line.pair())
+}
 
 pub fn Basket.cost_text(self) -> Text { money_text(@cost) }
 

@@ -1,48 +1,51 @@
 // The change in cost since last week, or since a baseline. It compares like with like, so an item
 // or a market that drops in or out isn't taken for a rise or a fall.
-import ./baskets { Line }
+import ./amounts { Quantity, UnitPrice }
 
-// What the lines that have both prices cost at each.
+// A quantity of one item in one market, with an earlier price and a later one.
+pub data Pair { quantity: Quantity, before: UnitPrice?, after: UnitPrice? }
+
+// What the pairs that have both prices cost at each.
 pub data Change { compared: Size, before: i128, after: i128 }
 
-// The lines may be of one market or of many.
-pub fn over(lines: [Line]) -> Change {
-  claim is_over(result, lines)
+// The pairs may be of one market or of many.
+pub fn over(pairs: [Pair]) -> Change {
+  claim is_over(result, pairs)
 
   // No rise is shown unless some price really rose, and no fall unless one fell.
   claim if result.after > result.before {
-    any line in lines { has_risen(line) }
+    any pair in pairs { has_risen(pair) }
   }
 
   claim if result.after < result.before {
-    any line in lines { has_fallen(line) }
+    any pair in pairs { has_fallen(pair) }
   }
 
   var change = Change { compared: 0, before: 0, after: 0 }
-  for line in lines {
-    price = line.price else continue
-    last_price = line.last_price else continue
+  for pair in pairs {
+    after = pair.after else continue
+    before = pair.before else continue
     change.compared += 1
-    change.before += i128(last_price) * line.quantity.units
-    change.after += i128(price) * line.quantity.units
+    change.before += i128(before) * pair.quantity.units
+    change.after += i128(after) * pair.quantity.units
   }
 
   change
 }
 
-pub spec fn is_over(change: Change, lines: [Line]) -> Bool {
-  matched = lines.filter(line => line.price is not none and line.last_price is not none)
+pub spec fn is_over(change: Change, pairs: [Pair]) -> Bool {
+  matched = pairs.filter(pair => pair.after is not none and pair.before is not none)
   change.compared == matched.size
-    and change.before == matched.sum(line => (line.last_price else 0) * line.quantity.units)
-    and change.after == matched.sum(line => (line.price else 0) * line.quantity.units)
+    and change.before == matched.sum(pair => (pair.before else 0) * pair.quantity.units)
+    and change.after == matched.sum(pair => (pair.after else 0) * pair.quantity.units)
 }
 
-spec fn has_risen(line: Line) -> Bool {
-  line.price is some(price) and line.last_price is some(last_price) and price > last_price
+spec fn has_risen(pair: Pair) -> Bool {
+  pair.after is some(after) and pair.before is some(before) and after > before
 }
 
-spec fn has_fallen(line: Line) -> Bool {
-  line.price is some(price) and line.last_price is some(last_price) and price < last_price
+spec fn has_fallen(pair: Pair) -> Bool {
+  pair.after is some(after) and pair.before is some(before) and after < before
 }
 
 // The change as it's shown, in tenths of a percent, with a half rounded away from zero.

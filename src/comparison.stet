@@ -14,7 +14,7 @@ import ./weeks { Week }
 // One item's line in one market, with how many vendors were quoted and how many of them count.
 pub data ItemPrice { item: Item, line: Line, quoted: Size, counted: Size }
 
-pub data Standing { basket: Basket, rank: Int?, change: Change }
+pub data Standing { basket: Basket, rank: Int? }
 
 pub fn Standing.lone_items(self) -> List<Name> {
   claim every item: Name {
@@ -65,13 +65,13 @@ pub fn ranking(state: State, tables: Tables, week: Week) -> Ranking fails Reject
   claim if succeeds { is_in_rank_order(result.standings) }
   claim if succeeds { lists_ties_as_in(result.standings, tables.markets.keys()) }
 
-  // Each market's change is over its own lines, and the overall one is over all of theirs.
+  // The overall change is over all of the markets' lines.
   claim if succeeds {
-    (every standing in result.standings { changes.is_over(standing.change, standing.basket.lines) })
-      and changes.is_over(
-        result.overall,
-        tables.markets.keys().flat_map(market => lines_of(state, tables, week, market)),
-      )
+    changes.is_over(
+      result.overall,
+      tables.markets.keys()
+        .flat_map(market => baskets.pairs_of(lines_of(state, tables, week, market))),
+    )
   }
 
   all = all_baskets(state, tables, week)
@@ -89,23 +89,18 @@ fn rank(all: [Basket]) -> Ranking {
   claim is_permutation(result.standings.map(standing => standing.basket), all)
   claim every standing in result.standings {
     (standing.rank is not none) == standing.basket.is_complete
-      and changes.is_over(standing.change, standing.basket.lines)
   }
 
   claim is_in_rank_order(result.standings)
   claim lists_ties_as_in(result.standings, all.map(basket => basket.market))
-  claim changes.is_over(result.overall, all.flat_map(basket => basket.lines))
+  claim changes.is_over(result.overall, all.flat_map(basket => baskets.pairs_of(basket.lines)))
 
   listed = baskets.in_order(all)
-  standings = listed.map(basket => Standing {
-    basket,
-    rank: basket.rank_among(listed),
-    change: changes.over(basket.lines),
-  })
+  standings = listed.map(basket => Standing { basket, rank: basket.rank_among(listed) })
 
   prove is_in_rank_order(standings)
   proof ties_keep_their_order(standings, listed, all)
-  Ranking { standings, overall: changes.over(all.flat_map(basket => basket.lines)) }
+  Ranking { standings, overall: changes.over(all.flat_map(basket => basket.pairs())) }
 }
 
 pub fn all_baskets(state: State, tables: Tables, week: Week) -> List<Basket> fails Rejection {

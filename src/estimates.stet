@@ -29,11 +29,11 @@ pub fn ranking(state: State, tables: Tables, week: Week) -> Ranking fails Reject
 
   // A price that's filled in is never compared with itself.
   claim if succeeds {
-    (every standing in result.standings { changes.is_over(standing.change, standing.basket.lines) })
-      and changes.is_over(
-        result.overall,
-        tables.markets.keys().flat_map(market => comparison.lines_of(state, tables, week, market)),
-      )
+    changes.is_over(
+      result.overall,
+      tables.markets.keys()
+        .flat_map(market => baskets.pairs_of(comparison.lines_of(state, tables, week, market))),
+    )
   }
 
   all = comparison.all_baskets(state, tables, week)
@@ -56,26 +56,19 @@ fn rank(all: [Basket]) -> Ranking {
   claim is_ranked(result.standings)
   claim is_listed_by_rank(result.standings, all.map(basket => basket.market))
   claim no_gap_ranks_as_cheaper(result.standings)
-  claim every standing in result.standings {
-    changes.is_over(standing.change, standing.basket.lines)
-  }
-
-  claim changes.is_over(result.overall, all.flat_map(basket => basket.lines))
+  claim changes.is_over(result.overall, all.flat_map(basket => baskets.pairs_of(basket.lines)))
 
   estimates_go_last = has_estimate_below_a_cost(all)
   listed = in_order(all, estimates_go_last)
-  standings = listed.map(basket => Standing {
-    basket,
-    rank: rank_among(basket, listed, estimates_go_last),
-    change: changes.over(basket.lines),
-  })
+  standings =
+    listed.map(basket => Standing { basket, rank: rank_among(basket, listed, estimates_go_last) })
 
   prove standings.map(standing => standing.basket) == listed
   prove would_undercut(listed) == estimates_go_last
   prove is_ranked(standings)
   proof order_follows_ranks(standings, all.map(basket => basket.market))
   proof ranks_keep_gaps_behind(standings)
-  Ranking { standings, overall: changes.over(all.flat_map(basket => basket.lines)) }
+  Ranking { standings, overall: changes.over(all.flat_map(basket => basket.pairs())) }
 }
 
 // An estimated basket still has a missing item, so it's never ranked as cheaper than a complete

@@ -41,7 +41,7 @@ fn ranking(tables: Tables, week: Week, ranked: Ranking) -> Text {
 fn basket_line(standing: Standing) -> Text {
   basket = standing.basket
   cost = basket.cost_text()
-  change = change_text(standing.change)
+  change = change_text(basket.change)
   gaps = "partial={cost} missing={basket.missing_items().join(",")}"
   figures = match (standing.rank, basket.estimate_text()) {
     (some(rank), some(estimate)) => "rank={rank} estimate={estimate} {change} {gaps}"
@@ -75,7 +75,7 @@ fn prices(tables: Tables, week: Week, all: [ItemPrice]) -> Text {
 fn price_line(tables: Tables, found: ItemPrice) -> Text {
   ItemPrice { item, line, quoted, counted } = found
   price = "price={price_text(line.price)} unit={tables.price_unit(item)}"
-  change = changes.over([line]).percent_text()
+  change = changes.over([line.pair()]).percent_text()
   "{item.name} {price} vendors={counted} aside={quoted - counted} change={change}"
     + field("far", line.warnings.far?.name else "")
 }

@@ -1,8 +1,7 @@
 // Ranks the markets by how far their prices have risen since a normal week.
 part proofs/rises
 
-import ./baskets { Line }
-import ./changes { Change }
+import ./changes { Change, Pair }
 import ./names { Name }
 import ./rejection { Rejection }
 import ./screening { Far, Reason }
@@ -18,11 +17,11 @@ pub type Rise {
   shown: i128?,  // in tenths of a percent
 }
   claim @shown == changes.in_tenths(@change)
-  claim changes.is_over(@change, lines_of(@trends))
+  claim changes.is_over(@change, pairs_of(@trends))
   claim has_a_cause(@change, @trends)
 
 fn Rise.new(market: Name, take all: List<Trend>) -> Rise {
-  change = changes.over(all.map(trend => trend.line()))
+  change = changes.over(all.map(trend => trend.pair()))
   Rise { market, trends: Frozen.of(all), change, shown: change.tenths() }
 }
 
@@ -127,7 +126,7 @@ pub fn ranking(state: State, tables: Tables, items: [Item], period: Period) -> R
     changes.is_over(
       result.overall,
       tables.markets.keys()
-        .flat_map(market => lines_of(trends.trends_of(state, tables, period, market, items))),
+        .flat_map(market => pairs_of(trends.trends_of(state, tables, period, market, items))),
     )
   }
 
@@ -178,7 +177,7 @@ fn rank(all: [Rise]) -> Ranking {
     result.standings.map(standing => standing.rise),
     all.map(rise => rise.market),
   )
-  claim changes.is_over(result.overall, all.flat_map(rise => lines_of(rise.trends)))
+  claim changes.is_over(result.overall, all.flat_map(rise => pairs_of(rise.trends)))
   claim has_a_cause(result.overall, all.flat_map(rise => rise.trends[..]))
 
   listed = in_order(all)
@@ -189,14 +188,14 @@ fn rank(all: [Rise]) -> Ranking {
       == listed.count(other => shows_more(other, rise))
   }
 
-  proof lines_of_all(all)
-  Ranking { standings, overall: changes.over(all.flat_map(rise => rise.lines())) }
+  proof pairs_of_all(all)
+  Ranking { standings, overall: changes.over(all.flat_map(rise => rise.pairs())) }
 }
 
-fn Rise.lines(self) -> List<Line> {
-  claim result == lines_of(@trends)
+fn Rise.pairs(self) -> List<Pair> {
+  claim result == pairs_of(@trends)
 
-  @trends.map(trend => trend.line())
+  @trends.map(trend => trend.pair())
 }
 
 fn in_order(all: [Rise]) -> List<Rise> {
@@ -248,12 +247,11 @@ spec fn is_rise_of(
   rise.trends[..] == trends.trends_of(state, tables, period, rise.market, items)
 }
 
-spec fn lines_of(all: [Trend]) -> [Line] {
-  all.map(trend => Line {
-    item: trend.item.name,
+spec fn pairs_of(all: [Trend]) -> [Pair] {
+  all.map(trend => Pair {
     quantity: trend.item.quantity,
-    price: trend.newest?.price,
-    last_price: trend.baseline,
+    before: trend.baseline,
+    after: trend.newest?.price,
   })
 }
 

@@ -3,7 +3,7 @@ part proofs/trends
 
 import time
 import ./amounts { UnitPrice }
-import ./baskets { Line }
+import ./changes { Pair }
 import ./names { Name }
 import ./rejection { Rejection }
 import ./screening { Far, Reason }
@@ -43,8 +43,8 @@ pub fn Trend.added_cost(self) -> i128 {
 }
 
 // The two prices, as a change is worked out from them.
-pub fn Trend.line(self) -> Line {
-  Line { item: @item.name, quantity: @item.quantity, price: @latest(), last_price: @baseline }
+pub fn Trend.pair(self) -> Pair {
+  Pair { quantity: @item.quantity, before: @baseline, after: @latest() }
 }
 
 // A survey of each week that a period reads, from the newest. They're kept from one market to the

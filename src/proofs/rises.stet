@@ -27,9 +27,9 @@ pub proof fn ranking_ignores_names(
   }
 }
 
-proof fn lines_of_all(all: [Rise]) {
-  claim all.flat_map(rise => lines_of(rise.trends))
-    == lines_of(all.flat_map(rise => rise.trends[..]))
+proof fn pairs_of_all(all: [Rise]) {
+  claim all.flat_map(rise => pairs_of(rise.trends))
+    == pairs_of(all.flat_map(rise => rise.trends[..]))
 
-  if all.size > 0 { lines_of_all(all[..all.size - 1]) }
+  if all.size > 0 { pairs_of_all(all[..all.size - 1]) }
 }
