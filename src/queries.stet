@@ -6,7 +6,8 @@ import ./comparison { ItemPrice, Ranking, Standing }
 import ./estimates
 import ./names { Name }
 import ./protocol { Query }
-import ./rises
+import ./ranks
+import ./rises { Rise }
 import ./screening { Far, Reason }
 import ./state { State }
 import ./survey { Finding, Survey }
@@ -80,12 +81,12 @@ fn price_line(tables: Tables, found: ItemPrice) -> Text {
     + field("far", line.warnings.far?.name else "")
 }
 
-fn basket_rises(period: Period, ranked: rises.Ranking) -> Text {
+fn basket_rises(period: Period, ranked: ranks.Ranking<Rise>) -> Text {
   listing(rise_heading(period, ranked.overall), ranked.standings.map(rise_line))
 }
 
-fn rise_line(standing: rises.Standing) -> Text {
-  rise = standing.rise
+fn rise_line(standing: ranks.Standing<Rise>) -> Text {
+  rise = standing.entry
   stale = rise.stale_items().map(((item, weeks_old)) => "{item}:{weeks_old}")
   "{rise_text(standing)} compared={rise.change.compared}"
     + field("driver", rise.driver() else "")
@@ -94,15 +95,15 @@ fn rise_line(standing: rises.Standing) -> Text {
     + warnings_text(rise.lone_items(), rise.items_set_aside(), rise.far_items())
 }
 
-fn item_rises(tables: Tables, item: Item, period: Period, ranked: rises.Ranking) -> Text {
+fn item_rises(tables: Tables, item: Item, period: Period, ranked: ranks.Ranking<Rise>) -> Text {
   listing(
     "{rise_heading(period, ranked.overall)} unit={tables.price_unit(item)}",
     ranked.standings.map(item_line),
   )
 }
 
-fn item_line(standing: rises.Standing) -> Text {
-  trend = standing.rise.trends[0]
+fn item_line(standing: ranks.Standing<Rise>) -> Text {
+  trend = standing.entry.trends[0]
   both_prices = "baseline={price_text(trend.baseline)} price={price_text(trend.latest())}"
   source = if trend.newest is some(newest) {
     "week={newest.week} vendors={newest.vendors}"
@@ -120,9 +121,9 @@ fn rise_heading(period: Period, overall: Change) -> Text {
   "{dates} rise={overall.percent_text()} compared={overall.compared}"
 }
 
-fn rise_text(standing: rises.Standing) -> Text {
+fn rise_text(standing: ranks.Standing<Rise>) -> Text {
   rank = standing.rank.map(known => "{known}") else "none"
-  "{standing.rise.market} rank={rank} rise={standing.rise.change.percent_text()}"
+  "{standing.entry.market} rank={rank} rise={standing.entry.change.percent_text()}"
 }
 
 fn quotes(state: State, tables: Tables, market: Name, item: Name, week: Week) -> Text {

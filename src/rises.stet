@@ -3,6 +3,7 @@ part proofs/rises
 
 import ./changes { Change, Pair }
 import ./names { Name }
+import ./ranks { Place, Ranking, Standing }
 import ./rejection { Rejection }
 import ./screening { Far, Reason }
 import ./state { State }
@@ -99,27 +100,19 @@ pub fn Rise.far_items(self) -> List<(Name, Far)> {
   })
 }
 
-pub data Standing { rise: Rise, rank: Int? }
-
-// The markets in the order that they're listed, and the rise over all of them.
-pub data Ranking { standings: List<Standing>, overall: Change }
-
-pub fn ranking(state: State, tables: Tables, items: [Item], period: Period) -> Ranking
+pub fn ranking(state: State, tables: Tables, items: [Item], period: Period) -> Ranking<Rise>
     fails Rejection {
   claim if period.since.value < period.week.value { succeeds } else { fails :since }
 
   // Every market is listed once, with its own two prices for each item.
   claim if succeeds {
-    is_permutation(result.standings.map(standing => standing.rise.market), tables.markets.keys())
+    is_permutation(result.standings.map(standing => standing.entry.market), tables.markets.keys())
       and every standing in result.standings {
-        is_rise_of(standing.rise, state, tables, items, period)
+        is_rise_of(standing.entry, state, tables, items, period)
       }
   }
 
-  claim if succeeds { is_ranked(result.standings) }
-  claim if succeeds {
-    lists_ties_as_in(result.standings.map(standing => standing.rise), tables.markets.keys())
-  }
+  claim if succeeds { is_in_rank_order(result.standings, tables.markets.keys()) }
 
   // The overall rise is over all of the markets' items, each set against its own baseline.
   claim if succeeds {
@@ -139,13 +132,13 @@ pub fn ranking(state: State, tables: Tables, items: [Item], period: Period) -> R
         .flat_map(market => trends.trends_of(state, tables, period, market, items)),
     )
       and every standing in result.standings {
-        has_a_cause(standing.rise.change, standing.rise.trends)
+        has_a_cause(standing.entry.change, standing.entry.trends)
       }
   }
 
   all = all_rises(state, tables, items, period)
   ranked = rank(all)
-  proof permutation_map(ranked.standings.map(standing => standing.rise), all, rise => rise.market)
+  proof permutation_map(ranked.standings.map(standing => standing.entry), all, rise => rise.market)
   ranked
 }
 
@@ -170,26 +163,17 @@ fn all_rises(state: State, tables: Tables, items: [Item], period: Period) -> Lis
   all
 }
 
-fn rank(all: [Rise]) -> Ranking {
-  claim is_permutation(result.standings.map(standing => standing.rise), all)
-  claim is_ranked(result.standings)
-  claim lists_ties_as_in(
-    result.standings.map(standing => standing.rise),
-    all.map(rise => rise.market),
-  )
+fn rank(all: [Rise]) -> Ranking<Rise> {
+  claim is_permutation(result.standings.map(standing => standing.entry), all)
+  claim is_in_rank_order(result.standings, all.map(rise => rise.market))
   claim changes.is_over(result.overall, all.flat_map(rise => pairs_of(rise.trends)))
   claim has_a_cause(result.overall, all.flat_map(rise => rise.trends[..]))
 
-  listed = in_order(all)
-  standings = listed.map(rise => Standing { rise, rank: rise.rank_among(listed) })
-  prove standings.map(standing => standing.rise) == listed
-  prove every rise in listed {
-    standings.count(other => shows_more(other.rise, rise))
-      == listed.count(other => shows_more(other, rise))
-  }
-
   proof pairs_of_all(all)
-  Ranking { standings, overall: changes.over(all.flat_map(rise => rise.pairs())) }
+  Ranking {
+    standings: ranks.rank(all, rise => rise.place()),
+    overall: changes.over(all.flat_map(rise => rise.pairs())),
+  }
 }
 
 fn Rise.pairs(self) -> List<Pair> {
@@ -198,42 +182,8 @@ fn Rise.pairs(self) -> List<Pair> {
   @trends.map(trend => trend.pair())
 }
 
-fn in_order(all: [Rise]) -> List<Rise> {
-  claim is_permutation(result, all) and is_in_order(result)
-  claim lists_ties_as_in(result, all.map(rise => rise.market))
-
-  listed = all.sorted_by(rise => rise.place())
-  prove every at, later in listed {
-    every earlier in 0..at {
-      if listed[earlier].shown == later.shown { appears_before(all, listed[earlier], later) }
-    }
-  }
-
-  listed
-}
-
-// The highest rise as it's shown comes first, and a market with nothing compared comes last.
-fn Rise.place(self) -> (Bool, i128) {
-  if @shown is some(tenths) { (false, -tenths) } else { (true, 0) }
-}
-
-// This is a binary search, since a full week may have 200,000 markets.
-fn Rise.rank_among(self, listed: [Rise]) -> Int? {
-  proved require is_in_order(listed)
-  claim (result is none) == (@change.compared == 0)
-  claim if result is some(own) { own == 1 + listed.count(other => shows_more(other, self)) }
-
-  if @shown is none { return none }
-
-  place = @place()
-  higher = listed.partition_point(other => other.place() < place)
-  prove every other in listed[..higher] { shows_more(other, self) }
-  prove every other in listed[higher..] { not shows_more(other, self) }
-  prove listed.count(other => shows_more(other, self))
-    == listed[..higher].count(other => shows_more(other, self))
-      + listed[higher..].count(other => shows_more(other, self))
-  1 + higher
-}
+// The highest rise as it's shown comes first, and a market with nothing compared has no rank.
+fn Rise.place(self) -> Place? { (0, -(try @shown)) }
 
 // ## What the claims mean by a rise
 
@@ -284,35 +234,21 @@ spec fn added_by(trend: Trend) -> Int {
   }
 }
 
-// A rank is one more than the number of markets that show a higher rise, and no market comes
-// before one of those. A market with no rise has no rank, and comes after all that do.
-spec fn is_ranked(standings: [Standing]) -> Bool {
-  every at, standing in standings {
-    (standing.rank is none) == (standing.rise.change.compared == 0)
-      and (every earlier in standings[..at] { not shows_more(standing.rise, earlier.rise) })
-      and if standing.rank is some(own) {
-        own == 1 + standings.count(other => shows_more(other.rise, standing.rise))
-      }
-  }
-}
-
-spec fn is_in_order(listed: [Rise]) -> Bool {
-  every at, later in listed {
-    every earlier in listed[..at] { not shows_more(later, earlier) }
-  }
+// A market with an item compared is ranked by the rise that it shows.
+spec fn is_in_rank_order(standings: [Standing<Rise>], markets: [Name]) -> Bool {
+  ranks.is_ranked(
+    standings,
+    rise => rise.change.compared > 0,
+    (one, other) => shows_more(one, other),
+  )
+    and ranks.is_listed_by_rank(
+      standings,
+      (one, other) => appears_before(markets, one.market, other.market),
+    )
 }
 
 spec fn shows_more(rise: Rise, other: Rise) -> Bool {
   own = rise.shown else return false
   others = other.shown else return true
   own > others
-}
-
-// That includes the markets with no rise.
-spec fn lists_ties_as_in(listed: [Rise], markets: [Name]) -> Bool {
-  every at, later in listed {
-    every earlier in listed[..at] {
-      if earlier.shown == later.shown { appears_before(markets, earlier.market, later.market) }
-    }
-  }
 }

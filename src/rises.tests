@@ -26,7 +26,7 @@ test "the highest rise comes first, those shown the same tie, and the uncompared
     rise("just-over", 10_000, 10_004),
     rise("rose", 10_000, 10_005),
   ])
-  expect ranked.standings.map(standing => standing.rise.market)
+  expect ranked.standings.map(standing => standing.entry.market)
     == ["rose", "just-under", "just-over", "fell", "new", "gone"]
   expect ranked.standings.map(standing => standing.rank) == [1, 2, 2, 4, none, none]
 }
