@@ -1,4 +1,4 @@
-// The cost of a household's basket, and the ranking of markets by it.
+// The cost of a household's basket in one market.
 import ./amounts { Quantity, UnitPrice }
 import ./changes { Change, Pair }
 import ./names { Name }
@@ -43,6 +43,10 @@ fn Line.filled_cost(self) -> i128? {
   i128(try @last_price) * @quantity.units
 }
 
+// Whether last week's prices may stand in for those that a basket lacks. That's all that tells
+// ESTIMATES from BASKETS.
+pub type Gaps = left_open | filled
+
 // A basket keeps only its rounded sums, so it can't be ranked by anything that buyers aren't shown.
 pub type Basket {
   pub readonly market: Name,
@@ -55,8 +59,7 @@ pub type Basket {
   claim changes.is_over(@change, pairs_of(@lines))
   claim @cost == shown_cost(@lines)
   claim @is_complete == every line in @lines { line.price is not none }
-  claim (@estimate is not none) == (not @is_complete and can_be_filled(@lines))
-  claim if @estimate is some(estimate) { estimate == shown_estimate(@lines) }
+  claim if @estimate is some(estimate) { not @is_complete and estimate == shown_estimate(@lines) }
 
 // The exact sum, rounded once to hundredths, with a half going up.
 spec fn shown_cost(lines: [Line]) -> Int {
@@ -74,10 +77,13 @@ spec fn shown_estimate(lines: [Line]) -> Int {
   (exact + 50_000_000) / 100_000_000
 }
 
-pub fn Basket.new(market: Name, take lines: List<Line>) -> Basket {
+pub fn Basket.new(market: Name, take lines: List<Line>, gaps: Gaps) -> Basket {
+  claim (result.estimate is not none)
+    == (gaps is :filled and not result.is_complete and can_be_filled(result.lines))
+
   cost = in_hundredths(lines.sum(line => line.cost()))
   is_complete = lines.all(line => line.price is not none)
-  estimate = if is_complete { none } else { estimate_of(lines) }
+  estimate = if is_complete or gaps is :left_open { none } else { estimate_of(lines) }
   change = changes.over(lines.map(line => line.pair()))
   Basket { market, lines, cost, is_complete, estimate, change }
 }
@@ -123,57 +129,24 @@ pub fn Basket.items_set_aside(self) -> List<(Name, Reason)> {
   @lines.filter_map(line => line.aside.map(reason => (line.item, reason)))
 }
 
-// Puts the complete baskets first, from the cheapest. The others aren't ordered by cost, since they
-// hold different things.
-pub fn in_order(baskets: [Basket]) -> List<Basket> {
-  claim is_permutation(result, baskets)
-  claim is_in_order(result)
-  claim lists_ties_as_in(result, baskets)
-
-  baskets.sorted_by(
-    basket => (not basket.is_complete, if basket.is_complete { basket.cost } else { 0 })
-  )
-}
-
-pub spec fn is_in_order(listed: [Basket]) -> Bool {
-  every later, basket in listed {
-    every earlier in 0..later {
-      if basket.is_complete {
-        listed[earlier].is_complete and listed[earlier].cost <= basket.cost
-      }
-    }
-  }
-}
-
-// Those that cost the same stay in the order that they came in.
-pub spec fn lists_ties_as_in(listed: [Basket], baskets: [Basket]) -> Bool {
-  every later, basket in listed {
-    every earlier in 0..later {
-      if basket.is_complete and listed[earlier].cost == basket.cost {
-        appears_before(baskets, listed[earlier], basket)
-      }
-    }
-  }
-}
-
-// The cheapest complete basket has rank 1, and those that cost the same share a rank. This is a
-// binary search, since a full week may have 200,000 markets.
-pub fn Basket.rank_among(self, listed: [Basket]) -> Int? {
-  proved require is_in_order(listed)
-  claim (result is none) == any line in @lines { line.price is none }
-  claim if result is some(own) {
-    own == 1 + listed.count(other => other.is_complete and other.cost < @cost)
+pub fn Basket.lone_items(self) -> List<Name> {
+  claim every item: Name {
+    result.has(item) == any line in @lines { line.item == item and @warnings_for(line).is_lone }
   }
 
-  if not @is_complete { return none }
-  1 + listed.partition_point(other => other.is_complete and other.cost < @cost)
+  @lines.filter(line => @warnings_for(line).is_lone).map(line => line.item)
 }
 
-// Two baskets share a rank just if they show the same cost, and the one that shows less ranks
-// higher.
-pub proof fn ranks_follow_shown_costs(cheap: Basket, dear: Basket, listed: [Basket]) {
-  require is_in_order(listed), listed.has(cheap), shown_cost(cheap.lines) <= shown_cost(dear.lines)
-  claim if cheap.rank_among(listed) is some(first) and dear.rank_among(listed) is some(second) {
-    if shown_cost(cheap.lines) < shown_cost(dear.lines) { first < second } else { first == second }
+pub fn Basket.far_items(self) -> List<(Name, Far)> {
+  claim every item: Name, side: Far {
+    result.has((item, side))
+      == any line in @lines { line.item == item and @warnings_for(line).far == side }
   }
+
+  @lines.filter_map(line => @warnings_for(line).far.map(side => (line.item, side)))
+}
+
+// An estimate carries the warnings of every price that's in it.
+fn Basket.warnings_for(self, line: Line) -> Warnings {
+  if @estimate is not none and line.gap_warnings is some(filled) { filled } else { line.warnings }
 }

@@ -1,9 +1,11 @@
 // What buyers are shown: each market's prices for the basket, beside those of the week before.
 part proofs/comparison
 
-import ./baskets { Basket, Line, Warnings }
-import ./changes { Change }
+import ./baskets { Basket, Gaps, Line, Warnings }
+import ./changes
+import ./estimates
 import ./names { Name }
+import ./ranks { Place, Ranking, Standing }
 import ./rejection { Rejection }
 import ./screening { Far }
 import ./state { State }
@@ -14,58 +16,31 @@ import ./weeks { Week }
 // One item's line in one market, with how many vendors were quoted and how many of them count.
 pub data ItemPrice { item: Item, line: Line, quoted: Size, counted: Size }
 
-pub data Standing { basket: Basket, rank: Int? }
-
-pub fn Standing.lone_items(self) -> List<Name> {
-  claim every item: Name {
-    result.has(item)
-      == any line in @basket.lines { line.item == item and @warnings_for(line).is_lone }
-  }
-
-  @basket.lines.filter(line => @warnings_for(line).is_lone).map(line => line.item)
-}
-
-pub fn Standing.far_items(self) -> List<(Name, Far)> {
-  claim every item: Name, side: Far {
-    result.has((item, side))
-      == any line in @basket.lines { line.item == item and @warnings_for(line).far == side }
-  }
-
-  @basket.lines.filter_map(line => @warnings_for(line).far.map(side => (line.item, side)))
-}
-
-// An estimate carries the warnings of every price that's in it. It's only shown with a rank, which
-// BASKETS doesn't give it.
-fn Standing.warnings_for(self, line: Line) -> Warnings {
-  shows_estimate = @rank is not none and @basket.estimate is not none
-  if shows_estimate and line.gap_warnings is some(filled) { filled } else { line.warnings }
-}
-
-// The markets in the order that they're listed, and the change over all of them.
-pub data Ranking { standings: List<Standing>, overall: Change }
-
-pub fn ranking(state: State, tables: Tables, week: Week) -> Ranking fails Rejection {
+pub fn ranking(state: State, tables: Tables, week: Week, gaps: Gaps) -> Ranking<Basket>
+    fails Rejection {
   claim if week.previous() is none { fails :date } else { succeeds }
 
-  // Every market is listed once, with its own basket.
+  // Every market is listed once, with its own basket, and in ESTIMATES its own estimate.
   claim if succeeds {
-    is_permutation(result.standings.map(standing => standing.basket.market), tables.markets.keys())
+    is_permutation(result.standings.map(standing => standing.entry.market), tables.markets.keys())
       and every standing in result.standings {
-        are_lines_of(standing.basket.lines, state, tables, week, standing.basket.market)
+        is_basket_of(standing.entry, state, tables, week, gaps)
       }
   }
 
-  // A market has a rank just if it has a price for all of basket.csv, and no other comes before it.
-  claim if succeeds {
+  claim if succeeds { is_in_rank_order(result.standings, tables.markets.keys()) }
+  claim if succeeds { no_gap_ranks_as_cheaper(result.standings) }
+  claim if succeeds { cheaper_ranks_higher(result.standings) }
+
+  // In BASKETS, a market has a rank just if it has a price for all of basket.csv.
+  claim if succeeds and gaps is :left_open {
     every standing in result.standings {
-      (standing.rank is not none) == has_every_price(state, tables, week, standing.basket.market)
+      (standing.rank is not none) == has_every_price(state, tables, week, standing.entry.market)
     }
   }
 
-  claim if succeeds { is_in_rank_order(result.standings) }
-  claim if succeeds { lists_ties_as_in(result.standings, tables.markets.keys()) }
-
-  // The overall change is over all of the markets' lines.
+  // The overall change is over all of the markets' lines. A price that's filled in isn't among
+  // those, so it's never compared with itself.
   claim if succeeds {
     changes.is_over(
       result.overall,
@@ -74,43 +49,53 @@ pub fn ranking(state: State, tables: Tables, week: Week) -> Ranking fails Reject
     )
   }
 
-  all = all_baskets(state, tables, week)
+  all = all_baskets(state, tables, week, gaps)
   prove all.map(basket => basket.market) == tables.markets.keys()
   ranked = rank(all)
   proof permutation_map(
-    ranked.standings.map(standing => standing.basket),
+    ranked.standings.map(standing => standing.entry),
     all,
     basket => basket.market,
   )
   ranked
 }
 
-fn rank(all: [Basket]) -> Ranking {
-  claim is_permutation(result.standings.map(standing => standing.basket), all)
-  claim every standing in result.standings {
-    (standing.rank is not none) == standing.basket.is_complete
-  }
-
-  claim is_in_rank_order(result.standings)
-  claim lists_ties_as_in(result.standings, all.map(basket => basket.market))
+pub fn rank(all: [Basket]) -> Ranking<Basket> {
+  claim is_permutation(result.standings.map(standing => standing.entry), all)
+  claim is_in_rank_order(result.standings, all.map(basket => basket.market))
+  claim no_gap_ranks_as_cheaper(result.standings) and cheaper_ranks_higher(result.standings)
   claim changes.is_over(result.overall, all.flat_map(basket => baskets.pairs_of(basket.lines)))
 
-  listed = baskets.in_order(all)
-  standings = listed.map(basket => Standing { basket, rank: basket.rank_among(listed) })
-
-  prove is_in_rank_order(standings)
-  proof ties_keep_their_order(standings, listed, all)
+  estimates_go_last = has_estimate_below_a_cost(all)
+  standings = ranks.rank(all, basket => place(basket, estimates_go_last))
   Ranking { standings, overall: changes.over(all.flat_map(basket => basket.pairs())) }
 }
 
-pub fn all_baskets(state: State, tables: Tables, week: Week) -> List<Basket> fails Rejection {
+// An estimated basket still has a missing item, so it's never ranked as cheaper than a complete
+// one. If the amounts alone would do that, all the estimates go after all the costs.
+fn has_estimate_below_a_cost(all: [Basket]) -> Bool {
+  claim result == would_undercut(all)
+
+  dearest = all.filter_map(basket => if basket.is_complete { basket.cost } else { none }).max()
+    else return false
+  all.any(basket => basket.estimate is some(estimate) and estimate < dearest)
+}
+
+// A basket is ranked by the amount that it shows. One with neither a cost nor an estimate isn't
+// ranked by its partial cost, since it holds different things from the others.
+fn place(basket: Basket, estimates_go_last: Bool) -> Place? {
+  if basket.is_complete { return (0, basket.cost) }
+  (if estimates_go_last { 1 } else { 0 }, try basket.estimate)
+}
+
+fn all_baskets(state: State, tables: Tables, week: Week, gaps: Gaps) -> List<Basket>
+    fails Rejection {
   claim if week.previous() is none { fails :date } else { succeeds }
 
   // Each market in markets.csv has a basket, with a line for every item in basket.csv.
   claim if succeeds {
     result.size == tables.markets.size and every at, basket in result {
-      basket.market == tables.markets.keys()[at]
-        and are_lines_of(basket.lines, state, tables, week, basket.market)
+      basket.market == tables.markets.keys()[at] and is_basket_of(basket, state, tables, week, gaps)
     }
   }
 
@@ -121,12 +106,11 @@ pub fn all_baskets(state: State, tables: Tables, week: Week) -> List<Basket> fai
   for done, market in markets {
     invariant this_week.is_of(state, tables, week) and last_week.is_of(state, tables, previous)
     invariant all.size == done and every at, basket in all {
-      basket.market == markets[at]
-        and are_lines_of(basket.lines, state, tables, week, basket.market)
+      basket.market == markets[at] and is_basket_of(basket, state, tables, week, gaps)
     }
 
     all.push(
-      Basket(market, compare(edit this_week, edit last_week, market).map(found => found.line))
+      Basket(market, compare(edit this_week, edit last_week, market).map(found => found.line), gaps)
     )
   }
 
@@ -190,6 +174,17 @@ fn compare(edit this_week: Survey, edit last_week: Survey, market: Name) -> List
 
 fn warnings_on(edit one_week: Survey, item: Name, found: MarketPrice) -> Warnings {
   Warnings { is_lone: found.counted_vendors() == 1, far: one_week.far(item, found.median) }
+}
+
+// ## What the claims mean by a basket
+
+spec fn is_basket_of(basket: Basket, state: State, tables: Tables, week: Week, gaps: Gaps) -> Bool {
+  are_lines_of(basket.lines, state, tables, week, basket.market)
+    and if gaps is :filled {
+      estimates.has_its_estimate(basket, state, tables, week)
+    } else {
+      basket.estimate is none
+    }
 }
 
 spec fn are_prices_of(
@@ -269,52 +264,88 @@ spec fn has_every_price(state: State, tables: Tables, week: Week, market: Name) 
   }
 }
 
-// Whatever comes before a ranked basket has a rank too, and is either cheaper and ranked higher,
-// or costs the same and shares its rank.
-spec fn is_in_rank_order(standings: [Standing]) -> Bool {
-  every at, later in standings {
-    every earlier in standings[..at] {
-      if later.rank is some(second) {
-        earlier.rank is some(first)
-          and earlier.basket.cost <= later.basket.cost
-          and if earlier.basket.cost < later.basket.cost { first < second } else { first == second }
-      }
-    }
-  }
-}
-
-spec fn lists_ties_as_in(standings: [Standing], markets: [Name]) -> Bool {
-  every at, later in standings {
-    every earlier in standings[..at] {
-      if later.rank is not none and earlier.rank == later.rank {
-        appears_before(markets, earlier.basket.market, later.basket.market)
-      }
-    }
-  }
-}
-
 // A line of BASKETS or ESTIMATES has the warnings of just the prices that are behind its figures,
 // each from its own week.
 pub proof fn warnings_follow_prices(
-  standing: Standing,
+  basket: Basket,
   state: State,
   tables: Tables,
   week: Week,
   name: Name,
 ) {
-  spec market = standing.basket.market
+  spec market = basket.market
 
-  require are_lines_of(standing.basket.lines, state, tables, week, market)
+  require are_lines_of(basket.lines, state, tables, week, market)
 
   spec is_in_basket = any item in tables.basket.values() { item.name == name }
-  spec is_filled = standing.rank is not none
-    and standing.basket.estimate is not none
-    and survey.price_of(state, tables, week, market, name) is none
+  spec is_filled =
+    basket.estimate is not none and survey.price_of(state, tables, week, market, name) is none
   spec own_week = if is_filled { week.week_before() } else { week }
-  claim standing.lone_items().has(name)
+  claim basket.lone_items().has(name)
     == (is_in_basket and survey.prices_that_count(state, tables, own_week, market, name).size == 1)
   claim every side: Far {
-    standing.far_items().has((name, side))
+    basket.far_items().has((name, side))
       == (is_in_basket and survey.far_of(state, tables, own_week, market, name) == side)
+  }
+}
+
+// ## What the claims mean by a rank
+
+// A basket with a cost or an estimate is ranked by that.
+spec fn is_in_rank_order(standings: [Standing<Basket>], markets: [Name]) -> Bool {
+  estimates_go_last = would_undercut(standings.map(standing => standing.entry))
+  ranks.is_ranked(
+    standings,
+    basket => amount_of(basket) is not none,
+    (one, other) => is_ahead(one, other, estimates_go_last),
+  )
+    and ranks.is_listed_by_rank(
+      standings,
+      (one, other) => appears_before(markets, one.market, other.market),
+    )
+}
+
+spec fn amount_of(basket: Basket) -> i128? {
+  if basket.is_complete { basket.cost } else { basket.estimate }
+}
+
+spec fn would_undercut(all: [Basket]) -> Bool {
+  any gap in all {
+    any whole in all {
+      whole.is_complete and gap.estimate is some(estimate) and estimate < whole.cost
+    }
+  }
+}
+
+spec fn is_ahead(basket: Basket, other: Basket, estimates_go_last: Bool) -> Bool {
+  own = amount_of(basket) else return false
+  others = amount_of(other) else return true
+  if estimates_go_last and basket.is_complete != other.is_complete { return basket.is_complete }
+  own < others
+}
+
+// Whatever its estimate, a basket that lacks a price never ranks above one that has them all, and
+// only ranks with it if they show the same.
+spec fn no_gap_ranks_as_cheaper(standings: [Standing<Basket>]) -> Bool {
+  every gap in standings {
+    every whole in standings {
+      if not gap.entry.is_complete and whole.entry.is_complete and gap.rank is some(second) {
+        whole.rank is some(first)
+          and (first < second or (first == second and gap.entry.estimate == whole.entry.cost))
+      }
+    }
+  }
+}
+
+// Of two complete baskets, the one that shows less ranks higher, and they only tie if neither does.
+spec fn cheaper_ranks_higher(standings: [Standing<Basket>]) -> Bool {
+  every one in standings {
+    every other in standings {
+      if one.entry.is_complete and other.entry.is_complete {
+        one.rank is some(first)
+          and other.rank is some(second)
+          and (first < second) == (one.entry.cost < other.entry.cost)
+      }
+    }
   }
 }

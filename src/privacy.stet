@@ -1,6 +1,5 @@
 // Proves that a buyer's replies give away nothing about vendors' names.
 import ./comparison
-import ./estimates
 import ./names { Name }
 import ./protocol { Query, Request }
 import ./queries
@@ -41,7 +40,7 @@ proof fn baskets_ignore_names(a: State, b: State, tables: Tables, week: Week) {
     first == second
   }
 
-  comparison.ranking_ignores_names(a, b, tables, week)
+  comparison.ranking_ignores_names(a, b, tables, week, :left_open)
 }
 
 proof fn estimates_ignore_names(a: State, b: State, tables: Tables, week: Week) {
@@ -51,7 +50,7 @@ proof fn estimates_ignore_names(a: State, b: State, tables: Tables, week: Week) 
     first == second
   }
 
-  estimates.ranking_ignores_names(a, b, tables, week)
+  comparison.ranking_ignores_names(a, b, tables, week, :filled)
 }
 
 proof fn prices_ignore_names(a: State, b: State, tables: Tables, market: Name, week: Week) {

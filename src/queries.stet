@@ -2,11 +2,10 @@
 import ./amounts { UnitPrice }
 import ./baskets { Basket, Line }
 import ./changes { Change }
-import ./comparison { ItemPrice, Ranking, Standing }
-import ./estimates
+import ./comparison { ItemPrice }
 import ./names { Name }
 import ./protocol { Query }
-import ./ranks
+import ./ranks { Ranking, Standing }
 import ./rises { Rise }
 import ./screening { Far, Reason }
 import ./state { State }
@@ -17,8 +16,8 @@ import ./weeks { Week }
 
 pub fn run(state: State, tables: Tables, query: Query) -> Text {
   match query {
-    :baskets(week) => ranking(tables, week, comparison.ranking(state, tables, week))
-    :estimates(week) => ranking(tables, week, estimates.ranking(state, tables, week))
+    :baskets(week) => ranking(tables, week, comparison.ranking(state, tables, week, :left_open))
+    :estimates(week) => ranking(tables, week, comparison.ranking(state, tables, week, :filled))
     :prices(market, week) =>
       prices(tables, week, comparison.item_prices(state, tables, market, week))
     :rises(period) =>
@@ -31,7 +30,7 @@ pub fn run(state: State, tables: Tables, query: Query) -> Text {
   }
 }
 
-fn ranking(tables: Tables, week: Week, ranked: Ranking) -> Text {
+fn ranking(tables: Tables, week: Week, ranked: Ranking<Basket>) -> Text {
   listing(
     "week={week} currency={tables.base_currency.upper_ascii()} {change_text(ranked.overall)}",
     ranked.standings.map(basket_line),
@@ -39,19 +38,18 @@ fn ranking(tables: Tables, week: Week, ranked: Ranking) -> Text {
 }
 
 // What an incomplete basket comes to is never called its cost, so that it can't be taken for one.
-fn basket_line(standing: Standing) -> Text {
-  basket = standing.basket
-  cost = basket.cost_text()
+fn basket_line(standing: Standing<Basket>) -> Text {
+  basket = standing.entry
   change = change_text(basket.change)
-  gaps = "partial={cost} missing={basket.missing_items().join(",")}"
-  figures = match (standing.rank, basket.estimate_text()) {
-    (some(rank), some(estimate)) => "rank={rank} estimate={estimate} {change} {gaps}"
-    (some(rank), none) => "rank={rank} cost={cost} {change}"
-    (none, _) => "rank=none cost=none {change} {gaps}"
+  figures = if basket.is_complete {
+    "cost={basket.cost_text()} {change}"
+  } else {
+    amount = basket.estimate_text().map(estimate => "estimate={estimate}") else "cost=none"
+    "{amount} {change} partial={basket.cost_text()} missing={basket.missing_items().join(",")}"
   }
 
-  "{basket.market} {figures}"
-    + warnings_text(standing.lone_items(), basket.items_set_aside(), standing.far_items())
+  "{basket.market} rank={rank_text(standing.rank)} {figures}"
+    + warnings_text(basket.lone_items(), basket.items_set_aside(), basket.far_items())
 }
 
 fn warnings_text(lone: [Name], aside: [(Name, Reason)], far: [(Name, Far)]) -> Text {
@@ -81,11 +79,11 @@ fn price_line(tables: Tables, found: ItemPrice) -> Text {
     + field("far", line.warnings.far?.name else "")
 }
 
-fn basket_rises(period: Period, ranked: ranks.Ranking<Rise>) -> Text {
+fn basket_rises(period: Period, ranked: Ranking<Rise>) -> Text {
   listing(rise_heading(period, ranked.overall), ranked.standings.map(rise_line))
 }
 
-fn rise_line(standing: ranks.Standing<Rise>) -> Text {
+fn rise_line(standing: Standing<Rise>) -> Text {
   rise = standing.entry
   stale = rise.stale_items().map(((item, weeks_old)) => "{item}:{weeks_old}")
   "{rise_text(standing)} compared={rise.change.compared}"
@@ -95,14 +93,14 @@ fn rise_line(standing: ranks.Standing<Rise>) -> Text {
     + warnings_text(rise.lone_items(), rise.items_set_aside(), rise.far_items())
 }
 
-fn item_rises(tables: Tables, item: Item, period: Period, ranked: ranks.Ranking<Rise>) -> Text {
+fn item_rises(tables: Tables, item: Item, period: Period, ranked: Ranking<Rise>) -> Text {
   listing(
     "{rise_heading(period, ranked.overall)} unit={tables.price_unit(item)}",
     ranked.standings.map(item_line),
   )
 }
 
-fn item_line(standing: ranks.Standing<Rise>) -> Text {
+fn item_line(standing: Standing<Rise>) -> Text {
   trend = standing.entry.trends[0]
   both_prices = "baseline={price_text(trend.baseline)} price={price_text(trend.latest())}"
   source = if trend.newest is some(newest) {
@@ -121,9 +119,8 @@ fn rise_heading(period: Period, overall: Change) -> Text {
   "{dates} rise={overall.percent_text()} compared={overall.compared}"
 }
 
-fn rise_text(standing: ranks.Standing<Rise>) -> Text {
-  rank = standing.rank.map(known => "{known}") else "none"
-  "{standing.entry.market} rank={rank} rise={standing.entry.change.percent_text()}"
+fn rise_text(standing: Standing<Rise>) -> Text {
+  "{standing.entry.market} rank={rank_text(standing.rank)} rise={standing.entry.change.percent_text()}"
 }
 
 fn quotes(state: State, tables: Tables, market: Name, item: Name, week: Week) -> Text {
@@ -144,6 +141,8 @@ fn quote_line(finding: Finding) -> Text {
   asked = "asked={amount} per={quote.currency.upper_ascii()}/{quote.measure}"
   "{vendor} {verdict.word()} price={price_text(price)} {asked} date={quote.day}"
 }
+
+fn rank_text(rank: Int?) -> Text { rank.map(known => "{known}") else "none" }
 
 fn price_text(price: UnitPrice?) -> Text { price.map(amounts.unit_price_text) else "none" }
 

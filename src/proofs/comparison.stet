@@ -1,19 +1,20 @@
 // The lemmas of comparison.stet. Most are steps toward the claim in privacy.stet.
 part of comparison
 
-pub proof fn ranking_ignores_names(a: State, b: State, tables: Tables, week: Week) {
+pub proof fn ranking_ignores_names(a: State, b: State, tables: Tables, week: Week, gaps: Gaps) {
   require a.differs_only_in_names(b)
-  claim if ranking(a, tables, week) returns first and ranking(b, tables, week) returns second {
+  claim if ranking(a, tables, week, gaps) returns first
+      and ranking(b, tables, week, gaps) returns second {
     first == second
   }
 
-  all_baskets_ignore_names(a, b, tables, week)
+  all_baskets_ignore_names(a, b, tables, week, gaps)
 }
 
-pub proof fn all_baskets_ignore_names(a: State, b: State, tables: Tables, week: Week) {
+proof fn all_baskets_ignore_names(a: State, b: State, tables: Tables, week: Week, gaps: Gaps) {
   require a.differs_only_in_names(b)
-  claim if all_baskets(a, tables, week) returns first
-      and all_baskets(b, tables, week) returns second {
+  claim if all_baskets(a, tables, week, gaps) returns first
+      and all_baskets(b, tables, week, gaps) returns second {
     identical(first, second)
   }
 
@@ -57,11 +58,4 @@ proof fn lines_ignore_names(a: State, b: State, tables: Tables, week: Week, mark
     survey.prices_ignore_names(a, b, tables, week, market, item.name)
     survey.prices_ignore_names(a, b, tables, week.week_before(), market, item.name)
   }
-}
-
-proof fn ties_keep_their_order(standings: [Standing], listed: [Basket], all: [Basket]) {
-  require standings.map(standing => standing.basket) == listed, is_in_rank_order(standings)
-  require every standing in standings { (standing.rank is not none) == standing.basket.is_complete }
-  require baskets.lists_ties_as_in(listed, all)
-  claim lists_ties_as_in(standings, all.map(basket => basket.market))
 }
