@@ -56,7 +56,7 @@ fn report(edit state: State, tables: Tables, stall: Stall, quote: Quote) -> Text
 
 fn standing(state: State, tables: Tables, stall: Stall, week: weeks.Week) -> Str {
   var this_week = Survey(state, tables, week)
-  findings = this_week.price(stall.market, stall.item).findings
+  findings = this_week.findings(stall.market, stall.item)
   own = findings.first_where(finding => finding.vendor == stall.vendor)
     else panic("the quote has just been recorded")
   own.verdict.word()

@@ -1,20 +1,21 @@
 // What buyers are shown: each market's prices for the basket, beside those of the week before.
 part proofs/comparison
 
-import ./baskets { Basket, Gaps, Line, Warnings }
+import ./baskets { Basket, Line }
 import ./changes
 import ./estimates
 import ./names { Name }
 import ./ranks { Place, Ranking, Standing }
 import ./rejection { Rejection }
-import ./screening { Far }
+import ./screening { Far, Reason }
 import ./state { State }
-import ./survey { MarketPrice, Survey }
+import ./survey { Survey }
 import ./tables { Item, Tables }
 import ./weeks { Week }
 
-// One item's line in one market, with how many vendors were quoted and how many of them count.
-pub data ItemPrice { item: Item, line: Line, quoted: Size, counted: Size }
+// Whether last week's prices may stand in for those that a basket lacks. That's all that tells
+// ESTIMATES from BASKETS.
+pub type Gaps = left_open | filled
 
 pub fn ranking(state: State, tables: Tables, week: Week, gaps: Gaps) -> Ranking<Basket>
     fails Rejection {
@@ -25,6 +26,9 @@ pub fn ranking(state: State, tables: Tables, week: Week, gaps: Gaps) -> Ranking<
     is_permutation(result.standings.map(standing => standing.entry.market), tables.markets.keys())
       and every standing in result.standings {
         is_basket_of(standing.entry, state, tables, week, gaps)
+          and if gaps is :filled {
+            estimates.has_its_estimate(standing.entry, state, tables, week)
+          }
       }
   }
 
@@ -51,6 +55,12 @@ pub fn ranking(state: State, tables: Tables, week: Week, gaps: Gaps) -> Ranking<
 
   all = all_baskets(state, tables, week, gaps)
   prove all.map(basket => basket.market) == tables.markets.keys()
+  prove every basket in all {
+    if gaps is :filled { estimates.has_its_estimate(basket, state, tables, week) }
+  } by {
+    estimates.estimate_is_own(basket, state, tables, week)
+  }
+
   ranked = rank(all)
   proof permutation_map(
     ranked.standings.map(standing => standing.entry),
@@ -78,14 +88,14 @@ fn has_estimate_below_a_cost(all: [Basket]) -> Bool {
 
   dearest = all.filter_map(basket => if basket.is_complete { basket.cost } else { none }).max()
     else return false
-  all.any(basket => basket.estimate is some(estimate) and estimate < dearest)
+  all.any(basket => basket.estimate is some(estimate) and estimate.amount < dearest)
 }
 
 // A basket is ranked by the amount that it shows. One with neither a cost nor an estimate isn't
 // ranked by its partial cost, since it holds different things from the others.
 fn place(basket: Basket, estimates_go_last: Bool) -> Place? {
   if basket.is_complete { return (0, basket.cost) }
-  (if estimates_go_last { 1 } else { 0 }, try basket.estimate)
+  (if estimates_go_last { 1 } else { 0 }, try basket.estimate?.amount)
 }
 
 fn all_baskets(state: State, tables: Tables, week: Week, gaps: Gaps) -> List<Basket>
@@ -109,15 +119,15 @@ fn all_baskets(state: State, tables: Tables, week: Week, gaps: Gaps) -> List<Bas
       basket.market == markets[at] and is_basket_of(basket, state, tables, week, gaps)
     }
 
-    all.push(
-      Basket(market, compare(edit this_week, edit last_week, market).map(found => found.line), gaps)
-    )
+    lines = lines_in(edit this_week, edit last_week, market)
+    estimate = if gaps is :filled { estimates.of(lines, market, edit last_week) } else { none }
+    all.push(Basket(market, lines, estimate))
   }
 
   all
 }
 
-pub fn item_prices(state: State, tables: Tables, market: Name, week: Week) -> List<ItemPrice>
+pub fn item_prices(state: State, tables: Tables, market: Name, week: Week) -> List<Line>
     fails Rejection {
   claim if not tables.markets.has(market) {
     fails :market
@@ -127,134 +137,64 @@ pub fn item_prices(state: State, tables: Tables, market: Name, week: Week) -> Li
     succeeds
   }
 
-  claim if succeeds { are_prices_of(result, state, tables, week, market) }
+  claim if succeeds { result == lines_of(state, tables, week, market) }
 
   tables.check_market(market)
   previous = week.previous() else fail Rejection.date
   var this_week = Survey(state, tables, week), last_week = Survey(state, tables, previous)
-  compare(edit this_week, edit last_week, market)
+  lines_in(edit this_week, edit last_week, market)
 }
 
-fn compare(edit this_week: Survey, edit last_week: Survey, market: Name) -> List<ItemPrice> {
+fn lines_in(edit this_week: Survey, edit last_week: Survey, market: Name) -> List<Line> {
   spec state = old this_week.state
   spec tables = old this_week.tables
   spec week = old this_week.week
   proved require last_week.is_of(this_week.state, this_week.tables, this_week.week.week_before())
   claim this_week.is_of(state, tables, week) and last_week.is_of(state, tables, week.week_before())
-  claim are_prices_of(result, state, tables, week, market)
+  claim result == lines_of(state, tables, week, market)
 
-  var all = List<ItemPrice>()
+  var lines = List<Line>()
   items = this_week.tables.basket.values()
   for done, item in items {
-    invariant all.size == done
-      and every at, found in all { is_price_of(found, state, tables, week, market, items[at]) }
+    invariant lines == items[..done].map(earlier => line_of(state, tables, week, market, earlier))
 
-    current = this_week.price(market, item.name)
-    earlier = last_week.price(market, item.name)
-    line = Line {
-      item: item.name,
-      quantity: item.quantity,
-      price: current.median,
-      last_price: earlier.median,
-      warnings: warnings_on(edit this_week, item.name, current),
-      gap_warnings: if current.median is none {
-        warnings_on(edit last_week, item.name, earlier)
-      } else {
-        none
-      },
-      aside: current.aside,
-    }
-
-    counted = current.counted_vendors()
-    all.push(ItemPrice { item, line, quoted: current.findings.size, counted })
+    summary = this_week.summary(market, item.name)
+    last_price = last_week.price(market, item.name)
+    lines.push(Line { item: item.name, quantity: item.quantity, summary, last_price })
   }
 
-  all
-}
-
-fn warnings_on(edit one_week: Survey, item: Name, found: MarketPrice) -> Warnings {
-  Warnings { is_lone: found.counted_vendors() == 1, far: one_week.far(item, found.median) }
+  lines
 }
 
 // ## What the claims mean by a basket
 
-spec fn is_basket_of(basket: Basket, state: State, tables: Tables, week: Week, gaps: Gaps) -> Bool {
-  are_lines_of(basket.lines, state, tables, week, basket.market)
+pub spec fn is_basket_of(
+  basket: Basket,
+  state: State,
+  tables: Tables,
+  week: Week,
+  gaps: Gaps,
+) -> Bool {
+  Basket { market, lines, estimate, .. } = basket
+  lines == lines_of(state, tables, week, market)
     and if gaps is :filled {
-      estimates.has_its_estimate(basket, state, tables, week)
+      estimates.is_made_from(estimate, lines, state, tables, week.week_before(), market)
     } else {
-      basket.estimate is none
+      estimate is none
     }
 }
 
-spec fn are_prices_of(
-  all: [ItemPrice],
-  state: State,
-  tables: Tables,
-  week: Week,
-  market: Name,
-) -> Bool {
-  items = tables.basket.values()
-  all.size == items.size
-    and every at, found in all { is_price_of(found, state, tables, week, market, items[at]) }
-}
-
-spec fn is_price_of(
-  found: ItemPrice,
-  state: State,
-  tables: Tables,
-  week: Week,
-  market: Name,
-  item: Item,
-) -> Bool {
-  found.item == item
-    and found.line == line_of(state, tables, week, market, item)
-    and found.quoted == state.quotes_for(week, market, item.name).size
-    and found.counted == survey.prices_that_count(state, tables, week, market, item.name).size
-}
-
-pub spec fn are_lines_of(
-  lines: [Line],
-  state: State,
-  tables: Tables,
-  week: Week,
-  market: Name,
-) -> Bool {
-  lines == lines_of(state, tables, week, market)
-}
-
-pub spec fn lines_of(state: State, tables: Tables, week: Week, market: Name) -> [Line] {
+spec fn lines_of(state: State, tables: Tables, week: Week, market: Name) -> [Line] {
   tables.basket.values().map(item => line_of(state, tables, week, market, item))
 }
 
 // Last week's price is the same market's and the same item's, from the calendar week before.
 spec fn line_of(state: State, tables: Tables, week: Week, market: Name, item: Item) -> Line {
-  price = survey.price_of(state, tables, week, market, item.name)
   Line {
     item: item.name,
     quantity: item.quantity,
-    price,
+    summary: survey.summary_of(state, tables, week, market, item.name),
     last_price: survey.price_of(state, tables, week.week_before(), market, item.name),
-    warnings: warnings_of(state, tables, week, market, item.name),
-    gap_warnings: if price is none {
-      warnings_of(state, tables, week.week_before(), market, item.name)
-    } else {
-      none
-    },
-    aside: survey.reason_of(state, tables, week, market, item.name),
-  }
-}
-
-spec fn warnings_of(
-  state: State,
-  tables: Tables,
-  week: Week,
-  market: Name,
-  item: Name,
-) -> Warnings {
-  Warnings {
-    is_lone: survey.prices_that_count(state, tables, week, market, item).size == 1,
-    far: survey.far_of(state, tables, week, market, item),
   }
 }
 
@@ -271,21 +211,30 @@ pub proof fn warnings_follow_prices(
   state: State,
   tables: Tables,
   week: Week,
+  gaps: Gaps,
   name: Name,
 ) {
   spec market = basket.market
 
-  require are_lines_of(basket.lines, state, tables, week, market)
+  require is_basket_of(basket, state, tables, week, gaps)
 
   spec is_in_basket = any item in tables.basket.values() { item.name == name }
   spec is_filled =
     basket.estimate is not none and survey.price_of(state, tables, week, market, name) is none
   spec own_week = if is_filled { week.week_before() } else { week }
-  claim basket.lone_items().has(name)
+  claim basket.warnings().lone.has(name)
     == (is_in_basket and survey.prices_that_count(state, tables, own_week, market, name).size == 1)
   claim every side: Far {
-    basket.far_items().has((name, side))
+    basket.warnings().far.has((name, side))
       == (is_in_basket and survey.far_of(state, tables, own_week, market, name) == side)
+  }
+
+  // What's missing or set aside is always the asked week's.
+  claim basket.warnings().missing.has(name)
+    == (is_in_basket and survey.price_of(state, tables, week, market, name) is none)
+  claim every reason: Reason {
+    basket.warnings().aside.has((name, reason))
+      == (is_in_basket and survey.reason_of(state, tables, week, market, name) == reason)
   }
 }
 
@@ -306,13 +255,13 @@ spec fn is_in_rank_order(standings: [Standing<Basket>], markets: [Name]) -> Bool
 }
 
 spec fn amount_of(basket: Basket) -> i128? {
-  if basket.is_complete { basket.cost } else { basket.estimate }
+  if basket.is_complete { basket.cost } else { basket.estimate?.amount }
 }
 
 spec fn would_undercut(all: [Basket]) -> Bool {
   any gap in all {
     any whole in all {
-      whole.is_complete and gap.estimate is some(estimate) and estimate < whole.cost
+      whole.is_complete and gap.estimate is some(estimate) and estimate.amount < whole.cost
     }
   }
 }
@@ -331,7 +280,8 @@ spec fn no_gap_ranks_as_cheaper(standings: [Standing<Basket>]) -> Bool {
     every whole in standings {
       if not gap.entry.is_complete and whole.entry.is_complete and gap.rank is some(second) {
         whole.rank is some(first)
-          and (first < second or (first == second and gap.entry.estimate == whole.entry.cost))
+          and (first < second
+            or (first == second and gap.entry.estimate?.amount == whole.entry.cost))
       }
     }
   }

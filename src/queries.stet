@@ -2,16 +2,16 @@
 import ./amounts { UnitPrice }
 import ./baskets { Basket, Line }
 import ./changes { Change }
-import ./comparison { ItemPrice }
+import ./comparison
 import ./names { Name }
 import ./protocol { Query }
 import ./ranks { Ranking, Standing }
 import ./rises { Rise }
-import ./screening { Far, Reason }
 import ./state { State }
-import ./survey { Finding, Survey }
+import ./survey { Finding, Summary, Survey }
 import ./tables { Item, Tables }
 import ./trends { Period }
+import ./warnings { Warnings }
 import ./weeks { Week }
 
 pub fn run(state: State, tables: Tables, query: Query) -> Text {
@@ -41,21 +41,26 @@ fn ranking(tables: Tables, week: Week, ranked: Ranking<Basket>) -> Text {
 fn basket_line(standing: Standing<Basket>) -> Text {
   basket = standing.entry
   change = change_text(basket.change)
+  warned = basket.warnings()
   figures = if basket.is_complete {
     "cost={basket.cost_text()} {change}"
   } else {
-    amount = basket.estimate_text().map(estimate => "estimate={estimate}") else "cost=none"
-    "{amount} {change} partial={basket.cost_text()} missing={basket.missing_items().join(",")}"
+    amount =
+      basket.estimate.map(found => "estimate={baskets.money_text(found.amount)}") else "cost=none"
+    "{amount} {change} partial={basket.cost_text()}"
   }
 
   "{basket.market} rank={rank_text(standing.rank)} {figures}"
-    + warnings_text(basket.lone_items(), basket.items_set_aside(), basket.far_items())
+    + field("missing", warned.missing.join(","))
+    + warnings_text(warned)
 }
 
-fn warnings_text(lone: [Name], aside: [(Name, Reason)], far: [(Name, Far)]) -> Text {
-  reasons = aside.map(((item, reason)) => "{item}:{reason.name}")
-  sides = far.map(((item, side)) => "{item}:{side.name}")
-  field("lone", lone.join(",")) + field("aside", reasons.join(",")) + field("far", sides.join(","))
+fn warnings_text(warned: Warnings) -> Text {
+  reasons = warned.aside.map(((item, reason)) => "{item}:{reason.name}")
+  sides = warned.far.map(((item, side)) => "{item}:{side.name}")
+  field("lone", warned.lone.join(","))
+    + field("aside", reasons.join(","))
+    + field("far", sides.join(","))
 }
 
 // A field at the end of a line, which is left out if it's empty.
@@ -67,16 +72,16 @@ fn change_text(change: Change) -> Text {
   "change={change.percent_text()} compared={change.compared}"
 }
 
-fn prices(tables: Tables, week: Week, all: [ItemPrice]) -> Text {
-  listing("week={week}", all.map(found => price_line(tables, found)))
+fn prices(tables: Tables, week: Week, lines: [Line]) -> Text {
+  listing("week={week}", lines.map(line => price_line(tables, line)))
 }
 
-fn price_line(tables: Tables, found: ItemPrice) -> Text {
-  ItemPrice { item, line, quoted, counted } = found
-  price = "price={price_text(line.price)} unit={tables.price_unit(item)}"
+fn price_line(tables: Tables, line: Line) -> Text {
+  Summary { price, quoted, counted, far, .. } = line.summary
+  figure = "price={price_text(price)} unit={tables.price_unit(tables.item(line.item))}"
   change = changes.over([line.pair()]).percent_text()
-  "{item.name} {price} vendors={counted} aside={quoted - counted} change={change}"
-    + field("far", line.warnings.far?.name else "")
+  "{line.item} {figure} vendors={counted} aside={quoted - counted} change={change}"
+    + field("far", far?.name else "")
 }
 
 fn basket_rises(period: Period, ranked: Ranking<Rise>) -> Text {
@@ -85,12 +90,13 @@ fn basket_rises(period: Period, ranked: Ranking<Rise>) -> Text {
 
 fn rise_line(standing: Standing<Rise>) -> Text {
   rise = standing.entry
+  warned = rise.warnings()
   stale = rise.stale_items().map(((item, weeks_old)) => "{item}:{weeks_old}")
   "{rise_text(standing)} compared={rise.change.compared}"
     + field("driver", rise.driver() else "")
-    + field("missing", rise.missing_items().join(","))
+    + field("missing", warned.missing.join(","))
     + field("stale", stale.join(","))
-    + warnings_text(rise.lone_items(), rise.items_set_aside(), rise.far_items())
+    + warnings_text(warned)
 }
 
 fn item_rises(tables: Tables, item: Item, period: Period, ranked: Ranking<Rise>) -> Text {
@@ -102,16 +108,12 @@ fn item_rises(tables: Tables, item: Item, period: Period, ranked: Ranking<Rise>)
 
 fn item_line(standing: Standing<Rise>) -> Text {
   trend = standing.entry.trends[0]
-  both_prices = "baseline={price_text(trend.baseline)} price={price_text(trend.latest())}"
-  source = if trend.newest is some(newest) {
-    "week={newest.week} vendors={newest.vendors}"
-      + field("aside", newest.aside?.name else "")
-      + field("far", newest.far?.name else "")
-  } else {
-    "week=none vendors=0"
-  }
-
-  "{rise_text(standing)} {both_prices} {source}"
+  Summary { price, counted, aside, far, .. } = trend.summary()
+  week = trend.newest.map(newest => "{newest.week}") else "none"
+  both_prices = "baseline={price_text(trend.baseline)} price={price_text(price)}"
+  "{rise_text(standing)} {both_prices} week={week} vendors={counted}"
+    + field("aside", aside?.name else "")
+    + field("far", far?.name else "")
 }
 
 fn rise_heading(period: Period, overall: Change) -> Text {
@@ -127,7 +129,7 @@ fn quotes(state: State, tables: Tables, market: Name, item: Name, week: Week) ->
   tables.check_market(market)
   unit = tables.price_unit(tables.item(item))
   var this_week = Survey(state, tables, week)
-  listing("week={week} unit={unit}", this_week.price(market, item).findings.map(quote_line))
+  listing("week={week} unit={unit}", this_week.findings(market, item).map(quote_line))
 }
 
 fn quote_line(finding: Finding) -> Text {

@@ -9,6 +9,7 @@ import ./screening { Far, Reason }
 import ./state { State }
 import ./tables { Item, Tables }
 import ./trends { History, Period, Trend }
+import ./warnings { Warnings }
 
 // One market's rise, over the whole basket or over one item.
 pub type Rise {
@@ -43,14 +44,6 @@ pub fn Rise.driver(self) -> Name? {
   if top.added_cost() > 0 { top.item.name } else { none }
 }
 
-pub fn Rise.missing_items(self) -> List<Name> {
-  claim every item: Name {
-    result.has(item) == any trend in @trends { trend.item.name == item and not has_both(trend) }
-  }
-
-  @trends.filter(trend => not trend.is_compared()).map(trend => trend.item.name)
-}
-
 // Each comes with how many weeks old its latest price is.
 pub fn Rise.stale_items(self) -> List<(Name, Size)> {
   claim every item: Name, age: Size {
@@ -66,38 +59,31 @@ pub fn Rise.stale_items(self) -> List<(Name, Size)> {
   })
 }
 
-pub fn Rise.lone_items(self) -> List<Name> {
+pub fn Rise.warnings(self) -> Warnings {
   claim every item: Name {
-    result.has(item) == any trend in @trends {
-      trend.item.name == item and has_both(trend) and trend.newest?.vendors == 1
+    result.missing.has(item)
+      == any trend in @trends { trend.item.name == item and not has_both(trend) }
+  }
+
+  claim every item: Name {
+    result.lone.has(item) == any trend in @trends {
+      trend.item.name == item and has_both(trend) and trend.newest?.summary.counted == 1
     }
   }
 
-  @trends
-    .filter(trend => trend.is_compared() and trend.newest?.vendors == 1)
-    .map(trend => trend.item.name)
-}
-
-pub fn Rise.items_set_aside(self) -> List<(Name, Reason)> {
   claim every item: Name, reason: Reason {
-    result.has((item, reason))
-      == any trend in @trends { trend.item.name == item and trend.newest?.aside == reason }
-  }
-
-  @trends.filter_map(trend => (trend.newest?.aside).map(reason => (trend.item.name, reason)))
-}
-
-pub fn Rise.far_items(self) -> List<(Name, Far)> {
-  claim every item: Name, side: Far {
-    result.has((item, side)) == any trend in @trends {
-      trend.item.name == item and has_both(trend) and trend.newest?.far == side
+    result.aside.has((item, reason)) == any trend in @trends {
+      trend.item.name == item and trend.newest?.summary.aside == reason
     }
   }
 
-  @trends.filter_map(trend => {
-    side = try trend.newest?.far
-    if trend.is_compared() { (trend.item.name, side) } else { none }
-  })
+  claim every item: Name, side: Far {
+    result.far.has((item, side)) == any trend in @trends {
+      trend.item.name == item and has_both(trend) and trend.newest?.summary.far == side
+    }
+  }
+
+  warnings.of(@trends.map(trend => trend.source()))
 }
 
 pub fn ranking(state: State, tables: Tables, items: [Item], period: Period) -> Ranking<Rise>
@@ -201,20 +187,24 @@ spec fn pairs_of(all: [Trend]) -> [Pair] {
   all.map(trend => Pair {
     quantity: trend.item.quantity,
     before: trend.baseline,
-    after: trend.newest?.price,
+    after: trend.newest?.summary.price,
   })
 }
 
 spec fn has_both(trend: Trend) -> Bool {
-  trend.baseline is not none and trend.newest?.price is not none
+  trend.baseline is not none and trend.newest?.summary.price is not none
 }
 
 spec fn has_risen(trend: Trend) -> Bool {
-  trend.baseline is some(baseline) and trend.newest?.price is some(latest) and latest > baseline
+  trend.baseline is some(baseline)
+    and trend.newest?.summary.price is some(latest)
+    and latest > baseline
 }
 
 spec fn has_fallen(trend: Trend) -> Bool {
-  trend.baseline is some(baseline) and trend.newest?.price is some(latest) and latest < baseline
+  trend.baseline is some(baseline)
+    and trend.newest?.summary.price is some(latest)
+    and latest < baseline
 }
 
 spec fn has_a_cause(change: Change, all: [Trend]) -> Bool {
@@ -227,7 +217,7 @@ spec fn has_a_cause(change: Change, all: [Trend]) -> Bool {
 }
 
 spec fn added_by(trend: Trend) -> Int {
-  if trend.baseline is some(baseline) and trend.newest?.price is some(latest) {
+  if trend.baseline is some(baseline) and trend.newest?.summary.price is some(latest) {
     latest * trend.item.quantity.units - baseline * trend.item.quantity.units
   } else {
     0

@@ -1,19 +1,13 @@
 import ./amounts { UnitPrice }
 import ./fixtures { january }
+import ./survey { Summary }
 import ./trends { Newest }
 import ./weeks
 
 // A market whose only item had the first price, and now has the second.
 fn rise(market: Name, baseline: UnitPrice?, price: UnitPrice?) -> Rise {
-  newest = Newest {
-    week: weeks.of(january(4)),
-    weeks_old: 0,
-    price,
-    vendors: 2,
-    aside: none,
-    far: none,
-  }
-
+  summary = Summary { price, quoted: 2, counted: 2 }
+  newest = Newest { week: weeks.of(january(4)), weeks_old: 0, summary }
   Rise(market, [Trend { item: Item { name: "maize", quantity: 1, unit: "kg" }, baseline, newest }])
 }
 

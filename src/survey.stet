@@ -4,7 +4,7 @@ part proofs/survey
 
 import ./amounts { UnitPrice }
 import ./names { Name }
-import ./screening { Far, Middle, Reason }
+import ./screening { Far, Middle, Reason, Screened }
 import ./state { Quote, State }
 import ./tables { Tables }
 import ./weeks { Week }
@@ -22,18 +22,16 @@ pub fn Verdict.word(self) -> Str {
 
 pub data Finding { vendor: Name, quote: Quote, verdict: Verdict }
 
-// What's known of one item in one market.
-pub data MarketPrice {
-  findings: List<Finding>,
-  median: UnitPrice?,
-  aside: Reason?,  // if there are findings, but no median
+// What one week says of one item in one market. The defaults are for an item that nobody quoted.
+pub data Summary {
+  price: UnitPrice? = none,
+  quoted: Size = 0,       // how many vendors there were
+  counted: Size = 0,      // and how many of them count
+  aside: Reason? = none,  // if there are quotes, but no price
+  far: Far? = none,       // beside the markets' prices in that week
 }
 
-pub fn MarketPrice.counted_vendors(self) -> Size {
-  claim result == counted_prices(@findings).size
-
-  @findings.count(finding => finding.verdict is :counted(_))
-}
+pub fn Summary.is_lone(self) -> Bool { @counted == 1 }
 
 pub type Survey {
   pub readonly state: read State,
@@ -51,7 +49,42 @@ pub fn Survey.new(state: State, tables: Tables, week: Week) -> Survey {
   Survey { state, tables, week }
 }
 
-pub fn Survey.price(edit self, market: Name, item: Name) -> MarketPrice {
+// To tell whether a price is far, this reads every market's quotes of the item. `price` and
+// `findings` only do that for a lone vendor, so use those where they're enough.
+pub fn Survey.summary(edit self, market: Name, item: Name) -> Summary {
+  spec state = old @state
+  spec tables = old @tables
+  spec week = old @week
+  claim @is_of(state, tables, week)
+  claim result == summary_of(state, tables, week, market, item)
+
+  quotes = @state.quotes_for(@week, market, item)
+  if quotes.is_empty() { return Summary {} }
+
+  asked = converted_prices(@tables, market, item, quotes)
+  screened = @screen(item, asked)
+  price = screened.median else {
+    aside = screening.reason_for_no_price(asked, @middle_for(item, asked))
+    return Summary { quoted: quotes.size, aside }
+  }
+
+  Summary {
+    price,
+    quoted: quotes.size,
+    counted: asked.count(each_price => screened.is_counted(each_price)),
+    far: screening.far(price, @middle_across_markets(item)),
+  }
+}
+
+pub fn Survey.price(edit self, market: Name, item: Name) -> UnitPrice? {
+  claim @is_of(old @state, old @tables, old @week)
+  claim result == price_of(@state, @tables, @week, market, item)
+
+  quotes = @state.quotes_for(@week, market, item)
+  @screen(item, converted_prices(@tables, market, item, quotes)).median
+}
+
+pub fn Survey.findings(edit self, market: Name, item: Name) -> List<Finding> {
   spec state = old @state
   spec tables = old @tables
   spec week = old @week
@@ -59,25 +92,24 @@ pub fn Survey.price(edit self, market: Name, item: Name) -> MarketPrice {
   spec markets = market_prices(state, tables, week, item)
   claim @is_of(state, tables, week)
 
-  // There's one finding for each vendor who was quoted here that week, and the price is the median
-  // of just those that are shown as counted.
+  // There's one finding for each vendor who was quoted here that week, and the market's price is
+  // the median of just those that are shown as counted.
   claim state.are_its_quotes(
-    result.findings.map(finding => (finding.vendor, finding.quote)),
+    result.map(finding => (finding.vendor, finding.quote)),
     week,
     market,
     item,
   )
-  claim result.median == screening.exact_median(counted_prices(result.findings))
+  claim price_of(state, tables, week, market, item)
+    == screening.exact_median(counted_prices(result))
 
   // Those are the quotes that can be converted, and aren't slips.
-  claim every finding in result.findings {
+  claim every finding in result {
     finding.verdict == verdict_on(convert(tables, market, item, finding.quote), prices, markets)
   }
 
-  claim counted_prices(result.findings) == prices_that_count(state, tables, week, market, item)
-  claim result.findings.size == state.quotes_for(week, market, item).size
-  claim result.median == price_of(state, tables, week, market, item)
-  claim result.aside == reason_of(state, tables, week, market, item)
+  claim counted_prices(result) == prices_that_count(state, tables, week, market, item)
+  claim result.size == state.quotes_for(week, market, item).size
 
   quotes = @state.quotes_for(@week, market, item)
   converted = quotes.map(((_, quote)) => convert(@tables, market, item, quote))
@@ -86,8 +118,7 @@ pub fn Survey.price(edit self, market: Name, item: Name) -> MarketPrice {
     converted_once(quotes, ((_, each)) => convert(tables, market, item, each))
   }
 
-  across_markets = if asked.size == 1 { @middle_across_markets(item) } else { none }
-  screened = screening.screen(asked, across_markets)
+  screened = @screen(item, asked)
   var findings = List<Finding>()
   for at, (vendor, quote) in quotes {
     invariant findings.map(finding => (finding.vendor, finding.quote)) == quotes[..at]
@@ -108,19 +139,33 @@ pub fn Survey.price(edit self, market: Name, item: Name) -> MarketPrice {
     findings.push(Finding { vendor, quote, verdict })
   }
 
-  is_aside = screened.median is none and not findings.is_empty()
-  aside = if is_aside { screening.reason_for_no_price(asked, across_markets) } else { none }
-  MarketPrice { findings, median: screened.median, aside }
+  findings
 }
 
-// Whether a market's price is far from all the markets' prices. That reads every market's quotes,
-// so it's kept out of `price`, where REPORT and QUOTES would have to wait for it.
-pub fn Survey.far(edit self, item: Name, median: UnitPrice?) -> Far? {
+fn Survey.screen(edit self, item: Name, asked: [UnitPrice]) -> Screened {
+  spec markets = market_prices(old @state, old @tables, old @week, item)
   claim @is_of(old @state, old @tables, old @week)
-  claim result == far_in_week(@state, @tables, @week, item, median)
+  claim every price in asked {
+    result.is_counted(price) == screening.counts(price, asked, markets)
+  }
 
-  price = try median
-  screening.far(price, @middle_across_markets(item))
+  claim result.median == screening.exact_median(without_slips(asked, markets))
+
+  screening.screen(asked, @middle_for(item, asked))
+}
+
+// Only a lone vendor is judged by the markets' prices.
+fn Survey.middle_for(edit self, item: Name, asked: [UnitPrice]) -> Middle? {
+  if asked.size == 1 { @middle_across_markets(item) } else { none }
+}
+
+fn converted_prices(
+  tables: Tables,
+  market: Name,
+  item: Name,
+  quotes: [(Name, Quote)],
+) -> List<UnitPrice> {
+  quotes.filter_map(((_, quote)) => convert(tables, market, item, quote))
 }
 
 fn convert(tables: Tables, market: Name, item: Name, quote: Quote) -> UnitPrice? {
@@ -149,13 +194,29 @@ fn own_median(state: State, tables: Tables, week: Week, market: Name, item: Name
   claim result == own_price(state, tables, week, market, item)
 
   quotes = state.quotes_for(week, market, item)
-  screening.screen(quotes.filter_map(((_, quote)) => convert(tables, market, item, quote))).median
+  screening.screen(converted_prices(tables, market, item, quotes)).median
 }
 
 // ## What the claims mean by a price
 
 pub spec fn Survey.is_of(self, state: State, tables: Tables, week: Week) -> Bool {
   identical(@state, state) and identical(@tables, tables) and @week == week
+}
+
+pub spec fn summary_of(
+  state: State,
+  tables: Tables,
+  week: Week,
+  market: Name,
+  item: Name,
+) -> Summary {
+  Summary {
+    price: price_of(state, tables, week, market, item),
+    quoted: state.quotes_for(week, market, item).size,
+    counted: prices_that_count(state, tables, week, market, item).size,
+    aside: reason_of(state, tables, week, market, item),
+    far: far_of(state, tables, week, market, item),
+  }
 }
 
 pub spec fn price_of(
@@ -184,17 +245,8 @@ pub spec fn reason_of(
 }
 
 pub spec fn far_of(state: State, tables: Tables, week: Week, market: Name, item: Name) -> Far? {
-  far_in_week(state, tables, week, item, price_of(state, tables, week, market, item))
-}
-
-spec fn far_in_week(
-  state: State,
-  tables: Tables,
-  week: Week,
-  item: Name,
-  price: UnitPrice?,
-) -> Far? {
-  screening.far_among(try price, market_prices(state, tables, week, item))
+  price = try price_of(state, tables, week, market, item)
+  screening.far_among(price, market_prices(state, tables, week, item))
 }
 
 pub spec fn prices_that_count(

@@ -6,10 +6,11 @@ import ./amounts { UnitPrice }
 import ./changes { Pair }
 import ./names { Name }
 import ./rejection { Rejection }
-import ./screening { Far, Reason }
+import ./screening
 import ./state { State }
-import ./survey { Survey }
+import ./survey { Summary, Survey }
 import ./tables { Item, Tables }
+import ./warnings { Source }
 import ./weeks { Week }
 
 const baseline_weeks = 4  // the last normal week and the three before
@@ -18,20 +19,20 @@ const recent_weeks = 3    // the asked week and the two before
 // From the last normal week to the one that's asked for.
 pub data Period { since: Week, week: Week }
 
-// What came of the newest week in which a market has a quote for an item.
+// The newest week in which a market has a quote for an item.
 pub data Newest {
   week: Week,
   weeks_old: Size,  // before the asked week
-  price: UnitPrice?,
-  vendors: Size,   // who counted
-  aside: Reason?,  // if there's no price
-  far: Far?,       // beside the markets' prices in that week
+  summary: Summary,
 }
 
 // One item in one market.
 pub data Trend { item: Item, baseline: UnitPrice?, newest: Newest? }
 
-pub fn Trend.latest(self) -> UnitPrice? { @newest?.price }
+// What the newest week says, or that nobody was quoted.
+pub fn Trend.summary(self) -> Summary { @newest?.summary else Summary {} }
+
+pub fn Trend.latest(self) -> UnitPrice? { @summary().price }
 
 pub fn Trend.is_compared(self) -> Bool { @baseline is not none and @latest() is not none }
 
@@ -45,6 +46,14 @@ pub fn Trend.added_cost(self) -> i128 {
 // The two prices, as a change is worked out from them.
 pub fn Trend.pair(self) -> Pair {
   Pair { quantity: @item.quantity, before: @baseline, after: @latest() }
+}
+
+pub fn Trend.source(self) -> Source {
+  Source {
+    item: @item.name,
+    role: if @is_compared() { :used } else { :left_out },
+    summary: @summary(),
+  }
 }
 
 // A survey of each week that a period reads, from the newest. They're kept from one market to the
@@ -111,7 +120,7 @@ fn History.baseline(edit self, market: Name, item: Name) -> UnitPrice? {
     invariant prices
       == normal[..done].filter_map(week => survey.price_of(state, tables, week, market, item))
 
-    if one_week.price(market, item).median is some(price) { prices.push(price) }
+    if one_week.price(market, item) is some(price) { prices.push(price) }
   }
 
   screening.median_of(prices)
@@ -131,17 +140,8 @@ fn History.newest(edit self, market: Name, item: Name) -> Newest? {
     invariant are_surveys_of(@recent, state, tables, recent)
     invariant every week in recent[..weeks_old] { not is_quoted(state, week, market, item) }
 
-    found = one_week.price(market, item)
-    if found.findings.is_empty() { continue }
-
-    return Newest {
-      week: one_week.week,
-      weeks_old,
-      price: found.median,
-      vendors: found.counted_vendors(),
-      aside: found.aside,
-      far: one_week.far(item, found.median),
-    }
+    summary = one_week.summary(market, item)
+    if summary.quoted > 0 { return Newest { week: one_week.week, weeks_old, summary } }
   }
 
   none
@@ -202,14 +202,7 @@ spec fn newest_of(
   recent = weeks_of_latest(period)
   weeks_old = try recent.find_where(week => is_quoted(state, week, market, item))
   found = recent[weeks_old]
-  Newest {
-    week: found,
-    weeks_old,
-    price: survey.price_of(state, tables, found, market, item),
-    vendors: survey.prices_that_count(state, tables, found, market, item).size,
-    aside: survey.reason_of(state, tables, found, market, item),
-    far: survey.far_of(state, tables, found, market, item),
-  }
+  Newest { week: found, weeks_old, summary: survey.summary_of(state, tables, found, market, item) }
 }
 
 spec fn is_quoted(state: State, week: Week, market: Name, item: Name) -> Bool {

@@ -63,10 +63,7 @@ test "a newer week's quotes hide an older price, even if they give none" {
   expect trend.newest == Newest {
     week: week_of("2026-12-28"),
     weeks_old: 1,
-    price: none,
-    vendors: 0,
-    aside: :split,
-    far: none,
+    summary: Summary { price: none, quoted: 2, counted: 0, aside: :split, far: none },
   }
 }
 

@@ -23,6 +23,13 @@ proof fn all_baskets_ignore_names(a: State, b: State, tables: Tables, week: Week
   } by {
     lines_ignore_names(a, b, tables, week, market)
   }
+
+  prove every market: Name, item: Name {
+    survey.summary_of(a, tables, week.week_before(), market, item)
+      == survey.summary_of(b, tables, week.week_before(), market, item)
+  } by {
+    survey.summary_ignores_names(a, b, tables, week.week_before(), market, item)
+  }
 }
 
 pub proof fn item_prices_ignore_names(
@@ -39,13 +46,6 @@ pub proof fn item_prices_ignore_names(
   }
 
   lines_ignore_names(a, b, tables, week, market)
-  prove every item in tables.basket.values() {
-    a.quotes_for(week, market, item.name).size == b.quotes_for(week, market, item.name).size
-      and survey.prices_that_count(a, tables, week, market, item.name).size
-        == survey.prices_that_count(b, tables, week, market, item.name).size
-  } by {
-    survey.prices_ignore_names(a, b, tables, week, market, item.name)
-  }
 }
 
 proof fn lines_ignore_names(a: State, b: State, tables: Tables, week: Week, market: Name) {
@@ -55,7 +55,7 @@ proof fn lines_ignore_names(a: State, b: State, tables: Tables, week: Week, mark
   prove every item in tables.basket.values() {
     line_of(a, tables, week, market, item) == line_of(b, tables, week, market, item)
   } by {
-    survey.prices_ignore_names(a, b, tables, week, market, item.name)
-    survey.prices_ignore_names(a, b, tables, week.week_before(), market, item.name)
+    survey.summary_ignores_names(a, b, tables, week, market, item.name)
+    survey.summary_ignores_names(a, b, tables, week.week_before(), market, item.name)
   }
 }

@@ -1,7 +1,7 @@
 // The lemmas of survey.stet. Most are steps toward the claim in privacy.stet.
 part of survey
 
-pub proof fn prices_ignore_names(
+pub proof fn summary_ignores_names(
   a: State,
   b: State,
   tables: Tables,
@@ -10,11 +10,7 @@ pub proof fn prices_ignore_names(
   item: Name,
 ) {
   require a.differs_only_in_names(b)
-  claim price_of(a, tables, week, market, item) == price_of(b, tables, week, market, item)
-  claim prices_that_count(a, tables, week, market, item).size
-    == prices_that_count(b, tables, week, market, item).size
-  claim reason_of(a, tables, week, market, item) == reason_of(b, tables, week, market, item)
-  claim far_of(a, tables, week, market, item) == far_of(b, tables, week, market, item)
+  claim summary_of(a, tables, week, market, item) == summary_of(b, tables, week, market, item)
 
   prove every other in tables.markets.keys() {
     own_price(a, tables, week, other, item) == own_price(b, tables, week, other, item)

@@ -35,16 +35,10 @@ proof fn both_prices_ignore_names(
   claim newest_of(a, tables, period, market, item) == newest_of(b, tables, period, market, item)
 
   prove every week: Week {
-    survey.price_of(a, tables, week, market, item) == survey.price_of(b, tables, week, market, item)
-      and survey.prices_that_count(a, tables, week, market, item).size
-        == survey.prices_that_count(b, tables, week, market, item).size
-      and survey.reason_of(a, tables, week, market, item)
-        == survey.reason_of(b, tables, week, market, item)
-      and survey.far_of(a, tables, week, market, item)
-        == survey.far_of(b, tables, week, market, item)
-      and is_quoted(a, week, market, item) == is_quoted(b, week, market, item)
+    survey.summary_of(a, tables, week, market, item)
+      == survey.summary_of(b, tables, week, market, item)
   } by {
-    survey.prices_ignore_names(a, b, tables, week, market, item)
+    survey.summary_ignores_names(a, b, tables, week, market, item)
   }
 
   same_first(
