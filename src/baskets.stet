@@ -9,12 +9,17 @@ import ./warnings { Source, Warnings }
 // A line's cost is exact, so it has the ten decimal places of a unit price times a quantity.
 const cost_per_hundredth = 100_000_000
 
-// One item of the basket in one market, with the asked week's summary and last week's price.
-pub data Line { item: Name, quantity: Quantity, summary: Summary, last_price: UnitPrice? = none }
+// One item of the basket in one market.
+pub data Line {
+  item: Name,
+  quantity: Quantity,
+  summary: Summary,               // of the asked week
+  last_price: UnitPrice? = none,  // Last week's, if there's a price to compare it with.
+}
 
 pub fn Line.price(self) -> UnitPrice? { @summary.price }
 
-pub fn Line.cost(self) -> i128 {
+fn Line.cost(self) -> i128 {
   if @price() is some(price) { i128(price) * @quantity.units } else { 0 }
 }
 

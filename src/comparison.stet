@@ -155,11 +155,12 @@ fn lines_in(edit this_week: Survey, edit last_week: Survey, market: Name) -> Lis
 
   var lines = List<Line>()
   items = this_week.tables.basket.values()
+  lines.reserve(items.size)
   for done, item in items {
     invariant lines == items[..done].map(earlier => line_of(state, tables, week, market, earlier))
 
     summary = this_week.summary(market, item.name)
-    last_price = last_week.price(market, item.name)
+    last_price = if summary.price is none { none } else { last_week.price(market, item.name) }
     lines.push(Line { item: item.name, quantity: item.quantity, summary, last_price })
   }
 
@@ -190,11 +191,13 @@ spec fn lines_of(state: State, tables: Tables, week: Week, market: Name) -> [Lin
 
 // Last week's price is the same market's and the same item's, from the calendar week before.
 spec fn line_of(state: State, tables: Tables, week: Week, market: Name, item: Item) -> Line {
+  summary = survey.summary_of(state, tables, week, market, item.name)
+  last_price = survey.price_of(state, tables, week.week_before(), market, item.name)
   Line {
     item: item.name,
     quantity: item.quantity,
-    summary: survey.summary_of(state, tables, week, market, item.name),
-    last_price: survey.price_of(state, tables, week.week_before(), market, item.name),
+    summary,
+    last_price: if summary.price is none { none } else { last_price },
   }
 }
 

@@ -22,40 +22,31 @@ pub fn of(lines: [Line], market: Name, edit last_week: Survey) -> Estimate? {
   claim last_week.is_of(state, tables, week)
   claim is_made_from(result, lines, state, tables, week, market)
 
-  amount = try amount_for(lines)
-  var sources = List<Source>()
+  if not may_be_filled(lines) { return none }
+
+  var sources = List<Source>(), exact: i128 = 0
   for done, line in lines {
     invariant sources == sources_of(lines[..done], state, tables, week, market)
+    invariant exact == exact_sum(lines[..done], state, tables, week, market)
+    invariant has_prices_for(lines[..done], state, tables, week, market)
 
-    sources.push(
-      if line.price() is none {
-        Source { item: line.item, role: :filled, summary: last_week.summary(market, line.item) }
-      } else {
-        line.source()
-      }
-    )
+    source = if line.price() is none {
+      Source { item: line.item, role: :filled, summary: last_week.summary(market, line.item) }
+    } else {
+      line.source()
+    }
+
+    exact += i128(try source.summary.price) * line.quantity.units
+    sources.push(source)
   }
 
-  Estimate { amount, sources }
-}
-
-fn amount_for(lines: [Line]) -> i128? {
-  claim (result is not none) == can_be_filled(lines)
-  claim if result is some(amount) { amount == shown_estimate(lines) }
-
-  priced = lines.count(line => line.price() is not none)
-  if priced == lines.size or 2 * priced < lines.size { return none }
-
-  var exact: i128 = 0
-  for line in lines { exact += try filled_cost(line) }
-  baskets.in_hundredths(exact)
+  Estimate { amount: baskets.in_hundredths(exact), sources }
 }
 
 // An item that was quoted and set aside is never filled, since an older price could hide a jump.
-fn filled_cost(line: Line) -> i128? {
-  if line.price() is not none { return line.cost() }
-  if line.summary.aside is not none { return none }
-  i128(try line.last_price) * line.quantity.units
+fn may_be_filled(lines: [Line]) -> Bool {
+  priced = lines.count(line => line.price() is not none)
+  priced < lines.size <= 2 * priced and lines.all(line => line.summary.aside is none)
 }
 
 // ## What the claims mean by an estimate of some lines
@@ -68,23 +59,42 @@ pub spec fn is_made_from(
   last_week: Week,
   market: Name,
 ) -> Bool {
-  (estimate is not none) == can_be_filled(lines)
+  priced = lines.count(line => line.summary.price is not none)
+  is_due = priced < lines.size <= 2 * priced
+    and (every line in lines { line.summary.aside is none })
+    and has_prices_for(lines, state, tables, last_week, market)
+  (estimate is not none) == is_due
     and if estimate is some(found) {
-      found.amount == shown_estimate(lines)
+      found.amount
+          == (exact_sum(lines, state, tables, last_week, market) + 50_000_000) / 100_000_000
         and found.sources == sources_of(lines, state, tables, last_week, market)
     }
 }
 
-spec fn can_be_filled(lines: [Line]) -> Bool {
-  priced = lines.count(line => line.summary.price is not none)
-  priced < lines.size <= 2 * priced and every line in lines {
-    if line.summary.price is none { line.summary.aside is none and line.last_price is not none }
+spec fn has_prices_for(
+  lines: [Line],
+  state: State,
+  tables: Tables,
+  last_week: Week,
+  market: Name,
+) -> Bool {
+  every line in lines {
+    line.summary.price is not none
+      or survey.price_of(state, tables, last_week, market, line.item) is not none
   }
 }
 
-spec fn shown_estimate(lines: [Line]) -> Int {
-  exact = lines.sum(line => (line.summary.price else line.last_price else 0) * line.quantity.units)
-  (exact + 50_000_000) / 100_000_000
+spec fn exact_sum(
+  lines: [Line],
+  state: State,
+  tables: Tables,
+  last_week: Week,
+  market: Name,
+) -> Int {
+  lines.sum(line => {
+    price = line.summary.price else survey.price_of(state, tables, last_week, market, line.item)
+    (price else 0) * line.quantity.units
+  })
 }
 
 spec fn sources_of(
