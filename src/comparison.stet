@@ -61,24 +61,28 @@ pub fn ranking(state: State, tables: Tables, week: Week, gaps: Gaps) -> Ranking<
     estimates.estimate_is_own(basket, state, tables, week)
   }
 
+  spec unranked = all
   ranked = rank(all)
   proof permutation_map(
     ranked.standings.map(standing => standing.entry),
-    all,
+    unranked,
     basket => basket.market,
   )
   ranked
 }
 
-pub fn rank(all: [Basket]) -> Ranking<Basket> {
-  claim is_permutation(result.standings.map(standing => standing.entry), all)
-  claim is_in_rank_order(result.standings, all.map(basket => basket.market))
+pub fn rank(take all: List<Basket>) -> Ranking<Basket> {
+  claim is_permutation(result.standings.map(standing => standing.entry), old all)
+  claim is_in_rank_order(result.standings, (old all).map(basket => basket.market))
   claim no_gap_ranks_as_cheaper(result.standings) and cheaper_ranks_higher(result.standings)
-  claim changes.is_over(result.overall, all.flat_map(basket => baskets.pairs_of(basket.lines)))
+  claim changes.is_over(
+    result.overall,
+    (old all).flat_map(basket => baskets.pairs_of(basket.lines)),
+  )
 
   estimates_go_last = has_estimate_below_a_cost(all)
-  standings = ranks.rank(all, basket => place(basket, estimates_go_last))
-  Ranking { standings, overall: changes.over(all.flat_map(basket => basket.pairs())) }
+  overall = changes.over(all.flat_map(basket => basket.pairs()))
+  Ranking { standings: ranks.rank(all, basket => place(basket, estimates_go_last)), overall }
 }
 
 // An estimated basket still has a missing item, so it's never ranked as cheaper than a complete

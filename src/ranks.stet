@@ -11,20 +11,31 @@ pub data Standing<T> { entry: T, rank: Int? }
 // The markets in the order that they're listed, and the change over all of them.
 pub data Ranking<T> { standings: List<Standing<T>>, overall: Change }
 
-// An entry with no place has no rank.
-pub fn rank<T: Copy + Owned>(all: [T], place: fn(T) -> Place?) -> List<Standing<T>> {
-  claim is_permutation(result.map(standing => standing.entry), all)
+// An entry with no place has no rank. The entries are moved, since a copy of them all is large.
+pub fn rank<T: Owned>(take all: List<T>, place: fn(T) -> Place?) -> List<Standing<T>> {
+  claim is_permutation(result.map(standing => standing.entry), old all)
   claim is_ranked(
     result,
     entry => place(entry) is not none,
     (one, other) => is_before(place(one), place(other)),
   )
-  claim is_listed_by_rank(result, (one, other) => appears_before(all, one, other))
+  claim is_listed_by_rank(result, (one, other) => appears_before(old all, one, other))
 
-  listed = all.sorted_by(entry => sort_key(place(entry)))
-  places = listed.map(entry => place(entry))
-  standings = listed.map(entry => Standing { entry, rank: rank_among(place(entry), places) })
-  prove standings.map(standing => standing.entry) == listed
+  all.sort_by(entry => sort_key(place(entry)))
+  places = all.map(entry => place(entry))
+
+  spec listed = all
+  var standings = List<Standing<T>>()
+  standings.reserve(places.size)
+  for at, entry in take all {
+    invariant standings.map(standing => standing.entry) == listed[..at]
+    invariant every done, standing in standings {
+      is_rank_among(standing.rank, places[done], places)
+    }
+
+    standings.push(Standing { entry, rank: rank_among(places[at], places) })
+  }
+
   standings
 }
 
@@ -33,8 +44,7 @@ fn sort_key(place: Place?) -> (Bool, Place) { (place is none, place else (0, 0))
 // This is a binary search, since a full week may have 200,000 markets.
 fn rank_among(own: Place?, places: [Place?]) -> Int? {
   proved require is_in_order(places)
-  claim (result is none) == (own is none)
-  claim if result is some(found) { found == 1 + places.count(other => is_before(other, own)) }
+  claim is_rank_among(result, own, places)
 
   if own is none { return none }
   1 + places.partition_point(other => sort_key(other) < sort_key(own))
@@ -73,6 +83,11 @@ pub spec fn is_before(place: Place?, other: Place?) -> Bool {
   own = place else return false
   others = other else return true
   own.0 < others.0 or (own.0 == others.0 and own.1 < others.1)
+}
+
+spec fn is_rank_among(rank: Int?, own: Place?, places: [Place?]) -> Bool {
+  (rank is none) == (own is none)
+    and if rank is some(found) { found == 1 + places.count(other => is_before(other, own)) }
 }
 
 spec fn is_in_order(places: [Place?]) -> Bool {

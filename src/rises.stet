@@ -14,7 +14,7 @@ import ./warnings { Warnings }
 // One market's rise, over the whole basket or over one item.
 pub type Rise {
   pub readonly market: Name,
-  pub readonly trends: Frozen<List<Trend>>,  // so that ranking the markets doesn't copy them
+  pub readonly trends: List<Trend>,
   pub readonly change: Change,
   shown: i128?,  // in tenths of a percent
 }
@@ -24,7 +24,7 @@ pub type Rise {
 
 fn Rise.new(market: Name, take all: List<Trend>) -> Rise {
   change = changes.over(all.map(trend => trend.pair()))
-  Rise { market, trends: Frozen.of(all), change, shown: change.tenths() }
+  Rise { market, trends: all, change, shown: change.tenths() }
 }
 
 // The item that added the most money to the basket, if any rose. The first wins a tie.
@@ -123,8 +123,13 @@ pub fn ranking(state: State, tables: Tables, items: [Item], period: Period) -> R
   }
 
   all = all_rises(state, tables, items, period)
+  spec unranked = all
   ranked = rank(all)
-  proof permutation_map(ranked.standings.map(standing => standing.entry), all, rise => rise.market)
+  proof permutation_map(
+    ranked.standings.map(standing => standing.entry),
+    unranked,
+    rise => rise.market,
+  )
   ranked
 }
 
@@ -149,17 +154,15 @@ fn all_rises(state: State, tables: Tables, items: [Item], period: Period) -> Lis
   all
 }
 
-fn rank(all: [Rise]) -> Ranking<Rise> {
-  claim is_permutation(result.standings.map(standing => standing.entry), all)
-  claim is_in_rank_order(result.standings, all.map(rise => rise.market))
-  claim changes.is_over(result.overall, all.flat_map(rise => pairs_of(rise.trends)))
-  claim has_a_cause(result.overall, all.flat_map(rise => rise.trends[..]))
+fn rank(take all: List<Rise>) -> Ranking<Rise> {
+  claim is_permutation(result.standings.map(standing => standing.entry), old all)
+  claim is_in_rank_order(result.standings, (old all).map(rise => rise.market))
+  claim changes.is_over(result.overall, (old all).flat_map(rise => pairs_of(rise.trends)))
+  claim has_a_cause(result.overall, (old all).flat_map(rise => rise.trends[..]))
 
   proof pairs_of_all(all)
-  Ranking {
-    standings: ranks.rank(all, rise => rise.place()),
-    overall: changes.over(all.flat_map(rise => rise.pairs())),
-  }
+  overall = changes.over(all.flat_map(rise => rise.pairs()))
+  Ranking { standings: ranks.rank(all, rise => rise.place()), overall }
 }
 
 fn Rise.pairs(self) -> List<Pair> {
