@@ -11,6 +11,7 @@ import ./screening { Far, Reason }
 import ./state { State }
 import ./survey { Survey }
 import ./tables { Item, Tables }
+import ./warnings { Source }
 import ./weeks { Week }
 
 // Whether last week's prices may stand in for those that a basket lacks. That's all that tells
@@ -82,7 +83,11 @@ pub fn rank(take all: List<Basket>) -> Ranking<Basket> {
 
   estimates_go_last = has_estimate_below_a_cost(all)
   overall = changes.over(all.flat_map(basket => basket.pairs()))
-  Ranking { standings: ranks.rank(all, basket => place(basket, estimates_go_last)), overall }
+  standings = ranks.rank(all, basket => place(basket, estimates_go_last))
+  prove would_undercut(standings.map(standing => standing.entry)) == estimates_go_last
+  prove is_in_rank_order(standings, (old all).map(basket => basket.market))
+  proof ranks_do_no_harm(standings, (old all).map(basket => basket.market))
+  Ranking { standings, overall }
 }
 
 // An estimated basket still has a missing item, so it's never ranked as cheaper than a complete
@@ -243,6 +248,8 @@ pub proof fn warnings_follow_prices(
     basket.warnings().aside.has((name, reason))
       == (is_in_basket and survey.reason_of(state, tables, week, market, name) == reason)
   }
+
+  sources_are_own(basket, state, tables, week, gaps, name)
 }
 
 // ## What the claims mean by a rank

@@ -1,5 +1,32 @@
-// The lemmas of estimates.stet.
+// The lemmas of estimates.stet. The first is a step toward the claim in privacy.stet.
 part of estimates
+
+pub proof fn estimate_ignores_names(
+  one: Estimate?,
+  other: Estimate?,
+  lines: [Line],
+  a: State,
+  b: State,
+  tables: Tables,
+  last_week: Week,
+  market: Name,
+) {
+  require a.differs_only_in_names(b), is_made_from(one, lines, a, tables, last_week, market)
+  require is_made_from(other, lines, b, tables, last_week, market)
+  claim identical(one, other)
+
+  prove every line in lines {
+    survey.summary_of(a, tables, last_week, market, line.item)
+      == survey.summary_of(b, tables, last_week, market, line.item)
+  } by {
+    survey.summary_ignores_names(a, b, tables, last_week, market, line.item)
+  }
+
+  prove sources_of(lines, a, tables, last_week, market)
+    == sources_of(lines, b, tables, last_week, market)
+  prove exact_sum(lines, a, tables, last_week, market)
+    == exact_sum(lines, b, tables, last_week, market)
+}
 
 pub proof fn estimate_is_own(basket: Basket, state: State, tables: Tables, week: Week) {
   require comparison.is_basket_of(basket, state, tables, week, :filled)
