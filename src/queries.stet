@@ -122,7 +122,8 @@ fn rise_heading(period: Period, overall: Change) -> Text {
 }
 
 fn rise_text(standing: Standing<Rise>) -> Text {
-  "{standing.entry.market} rank={rank_text(standing.rank)} rise={standing.entry.change.percent_text()}"
+  rise = standing.entry
+  "{rise.market} rank={rank_text(standing.rank)} rise={rise.change.percent_text()}"
 }
 
 fn quotes(state: State, tables: Tables, market: Name, item: Name, week: Week) -> Text {

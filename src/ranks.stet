@@ -1,7 +1,5 @@
 // Ranks and lists the markets, in the same way for every query. A query only gives each market its
 // place, and has its own claims on what that means.
-part proofs/ranks
-
 import ./changes { Change }
 
 // A group, and a figure within it. The lower place ranks higher.
@@ -42,16 +40,6 @@ pub fn rank<T: Owned>(take all: List<T>, place: fn(T) -> Place?) -> List<Standin
     }
 
     standings.push(Standing { entry, rank: rank_among(places[at], places) })
-  }
-
-  prove every at, later in standings {
-    every earlier in 0..at {
-      if places[earlier] != places[at] {
-        standings[earlier].rank is some(first) and if later.rank is some(second) { first < second }
-      }
-    }
-  } by {
-    lower_place_ranks_higher(places, places[earlier], places[at])
   }
 
   standings

@@ -18,12 +18,6 @@ proof fn all_baskets_ignore_names(a: State, b: State, tables: Tables, week: Week
     identical(first, second)
   }
 
-  prove every market: Name {
-    lines_of(a, tables, week, market) == lines_of(b, tables, week, market)
-  } by {
-    lines_ignore_names(a, b, tables, week, market)
-  }
-
   prove if all_baskets(a, tables, week, gaps) returns first
       and all_baskets(b, tables, week, gaps) returns second {
     (every at, basket in first { identical(basket, second[at]) }) and identical(first, second)

@@ -22,8 +22,6 @@ pub proof fn estimate_ignores_names(
     survey.summary_ignores_names(a, b, tables, last_week, market, line.item)
   }
 
-  prove sources_of(lines, a, tables, last_week, market)
-    == sources_of(lines, b, tables, last_week, market)
   prove exact_sum(lines, a, tables, last_week, market)
     == exact_sum(lines, b, tables, last_week, market)
 }

@@ -47,14 +47,7 @@ proof fn near_means_counted(asked: [UnitPrice], middle: Middle) {
 
   prove every price in asked {
     middle.is_near(price, vendor_tolerance) == not is_slip(price, asked)
-  } by {
-    near_means_no_slip(asked, middle, price)
   }
-}
-
-proof fn near_means_no_slip(asked: [UnitPrice], middle: Middle, price: UnitPrice) {
-  require is_middle_of(middle, asked)
-  claim middle.is_near(price, vendor_tolerance) == not is_slip(price, asked)
 }
 
 proof fn majority_has_no_slip(asked: [UnitPrice], least: Int, most: Int) {
@@ -75,6 +68,7 @@ proof fn majority_holds_price(asked: [UnitPrice], middle: Middle, median: UnitPr
   claim every least: Int, most: Int {
     if most_agree(asked, least, most) { median is some(found) and least <= found <= most }
   } by {
+    // The majority survives the screening, and is then still a majority.
     majority_is_counted(asked, middle, least, most)
     if median is some(found) { majority_holds_median(counted, found, least, most) }
   }

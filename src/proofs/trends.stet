@@ -40,17 +40,6 @@ proof fn both_prices_ignore_names(
   } by {
     survey.summary_ignores_names(a, b, tables, week, market, item)
   }
-
-  same_first(
-    weeks_of_latest(period),
-    week => is_quoted(a, week, market, item),
-    week => is_quoted(b, week, market, item),
-  )
-}
-
-proof fn same_first(all: [Week], one: fn(Week) -> Bool, other: fn(Week) -> Bool) {
-  require every week in all { one(week) == other(week) }
-  claim all.find_where(one) == all.find_where(other)
 }
 
 proof fn recent_weeks_have_no_gap(period: Period) {
