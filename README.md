@@ -1,21 +1,27 @@
 # Market Price Watch
 
-A TCP server for relief buyers. Field staff send it prices in local measures and currencies. It
-converts them with your tables, sets aside likely slips and takes the median across vendors. Buyers
-read each market's cost for a household basket, the change since last week, and where prices have
-risen most since before the flood.
+Market Price Watch shows relief buyers where essentials are becoming expensive after a flood. It's a
+server that takes plain lines of text over TCP.
 
-## Running it
+Field staff send it the prices that vendors ask, in local measures and currencies. It converts them
+with your tables, sets aside likely slips such as an extra zero, and takes the median across
+vendors. Buyers then read what a household's basket costs in each market, how that has changed since
+last week, and where prices have risen most since before the flood.
+
+The rules behind those figures are proved by the compiler. Reading requests, printing replies and
+saving to the disk are only tested. The last two sections say exactly which is which.
+
+## Pricing a basket
+
+Build the server, and start it with the made-up tables in sample/. Their basket has 50 kg of maize,
+10 kg of beans and 4 litres of oil.
 
     stet build
     STAFF_TOKENS=ann:replace-with-a-random-token tmp/main --listen 127.0.0.1:7000 --tables sample
 
-STAFF_TOKENS has `name:token` pairs, with commas between. Quotes are saved in ./data, or in the
-folder that `--data` names. Nothing is encrypted, so on an open network put a tunnel in front.
-A tunnel that strangers can reach must limit their connections. Staff and buyers share the one port,
-so anyone who keeps enough connections open leaves staff with `ERR busy`.
-
-Send these lines, with `nc 127.0.0.1 7000` for example:
+Connect from another terminal, with `nc 127.0.0.1 7000` for example. Sign in as a member of staff,
+and send some reports. Each gives a market, a vendor, an item, a price, its currency, the measure
+that it buys, and the day.
 
     LOGIN replace-with-a-random-token
     REPORT hola amina maize 125 KES tin 2026-12-30
@@ -25,14 +31,48 @@ Send these lines, with `nc 127.0.0.1 7000` for example:
     REPORT hola amina beans 260 KES tin 2027-01-05
     REPORT hola amina oil 130 KES bottle 2027-01-05
     REPORT garsen dida maize 65 KES kg 2027-01-06
-    BASKETS 2027-01-06
 
-Chege's extra zero gets `OK slip week=2027-01-04 price=6 unit=USD/kg`, and the last reply is:
+Each reply shows the converted price. Chege's has an extra zero, so it gets
+`OK slip week=2027-01-04 price=6 unit=USD/kg`, and doesn't count.
+
+A buyer doesn't have to sign in. Sending `BASKETS 2027-01-06` gives that week's ranking:
 
     OK 3 week=2027-01-04 currency=USD change=+20.0% compared=1
     hola rank=1 cost=48.00 change=+20.0% compared=1 lone=beans,oil
     garissa rank=none cost=none change=none compared=0 partial=0.00 missing=maize,beans,oil
     garsen rank=none cost=none change=none compared=0 partial=25.00 missing=beans,oil lone=maize
+
+So a basket costs 48 dollars in hola, where the prices of beans and oil each rest on a lone vendor.
+Only maize has a price there in both weeks, and it has risen by 20%. The other markets lack some
+prices, so they have no cost and no rank, and `partial=` is what the rest of the basket comes to.
+
+## Running it for real
+
+Give `--tables` a folder with your own tables. STAFF_TOKENS has a `name:token` pair for each member
+of staff, with commas between. Quotes are saved in ./data, or in the folder that `--data` names.
+
+Nothing is encrypted, so on an open network put a tunnel in front. A tunnel that strangers can reach
+must limit their connections. Staff and buyers share the one port, so anyone who keeps enough
+connections open leaves staff with `ERR busy`.
+
+## The tables
+
+These four CSV files are read at startup, so restart after you edit one. sample/ has made-up ones.
+
+| File | Columns | |
+|-|-|-|
+| markets.csv | market | The markets that may be reported |
+| basket.csv | item, quantity, unit | What a household needs. The unit can be used as a measure too |
+| measures.csv | item, measure, market, size | How many units a measure holds. A blank market means any without its own row |
+| rates.csv | currency, from, rate | How much of a currency buys one of the base currency, from that date on. The first row is the base currency, at 1 |
+
+Columns may come in any order, and markets.csv may have others. The other three tables may have only
+their own, since an extra one could take the end of a number such as `3,700` or `2,5`. Write those
+as `3700` and `2.5`. If one of the three has another column, even with a blank heading, the server
+names the table and the heading, and exits with 2.
+
+Quotes are saved as they were sent, and converted at each query. One that the tables no longer cover
+is shown as `unconverted`, and is set aside.
 
 ## Commands
 
@@ -57,8 +97,11 @@ saved after all then gets `ERR missing`. A client that the server has no room fo
 and is closed, and should try again later. If very many are turned away at the same moment, some may
 just be reset.
 
-In BASKETS, a basket that lacks a price has no rank, and no price is made up for it. Such baskets
-come after the complete ones, in the order of markets.csv.
+## Baskets
+
+BASKETS lists the complete baskets from the cheapest. A basket that lacks a price has no rank, and
+no price is made up for it. Such baskets come last, in the order of markets.csv, and `missing=`
+names what they lack.
 
 A market's line in BASKETS, ranked or not, ends with up to three warnings about the week that's
 asked for. They list items in the order of basket.csv, and alter no price, cost, rank or change.
@@ -88,10 +131,19 @@ The estimate is the basket's exact cost with last week's prices for those items,
 decimals. The market gets a rank, and its line has `estimate=` in place of `cost=none`. Its
 `lone=` and `far=` also name each filled item that they named for that market in last week's
 BASKETS. A line with no estimate gets no warning from last week. Every other field is as in BASKETS,
-so `missing=` names the items that have last week's price:
+so `missing=` names the items that have last week's price.
 
-    garissa rank=1 cost=43.00 change=none compared=0 lone=maize,beans,oil
-    garsen rank=2 estimate=53.00 change=+28.6% compared=2 partial=45.00 missing=oil lone=maize,beans,oil
+After the reports above, send garsen's beans for this week and its oil for last week:
+
+    REPORT garsen dida beans 260 KES kg 2027-01-06
+    REPORT garsen dida oil 250 KES litre 2026-12-30
+
+Then `ESTIMATES 2027-01-06` gives:
+
+    OK 3 week=2027-01-04 currency=USD change=+20.0% compared=1
+    hola rank=1 cost=48.00 change=+20.0% compared=1 lone=beans,oil
+    garsen rank=2 estimate=53.00 change=none compared=0 partial=45.00 missing=oil lone=maize,beans,oil
+    garissa rank=none cost=none change=none compared=0 partial=0.00 missing=maize,beans,oil
 
 Costs and estimates are ranked by the amounts that they show, but **an estimate never ranks above a
 complete basket.** If any estimate is below a complete basket's cost, all the estimates are ranked
@@ -102,8 +154,9 @@ last. Those that share a rank, or have none, are in the order of markets.csv.
 
 ## Rises
 
-`since` is a date in the last normal week. That has to be before the asked week, or the reply is
-`ERR since`. After the reports above, `RISES 2026-12-30 2027-01-06` gives:
+RISES ranks the markets by how far their prices have risen since a normal week. `since` is a date in
+the last such week. That has to be before the asked week, or the reply is `ERR since`. After the
+reports above, `RISES 2026-12-30 2027-01-06` gives:
 
     OK 3 since=2026-12-28 week=2027-01-04 rise=+20.0% compared=1
     hola rank=1 rise=+20.0% compared=1 driver=maize missing=beans,oil
@@ -144,25 +197,6 @@ A line ends with those of these fields that aren't empty. Items are in the order
 `price` is the latest, `week` is that newest week, and `vendors` is how many counted in it. If that
 week gave no price, the line ends with the reason, as in `aside=high`. If the price was far in that
 week, it ends with `far=high` or `far=low`, even with no baseline.
-
-## The tables
-
-These four CSV files are read at startup, so restart after you edit one. sample/ has made-up ones.
-
-| File | Columns | |
-|-|-|-|
-| markets.csv | market | The markets that may be reported |
-| basket.csv | item, quantity, unit | What a household needs. The unit can be used as a measure too |
-| measures.csv | item, measure, market, size | How many units a measure holds. A blank market means any without its own row |
-| rates.csv | currency, from, rate | How much of a currency buys one of the base currency, from that date on. The first row is the base currency, at 1 |
-
-Columns may come in any order, and markets.csv may have others. The other three tables may have only
-their own, since an extra one could take the end of a number such as `3,700` or `2,5`. Write those
-as `3700` and `2.5`. If one of the three has another column, even with a blank heading, the server
-names the table and the heading, and exits with 2.
-
-Quotes are saved as they were sent, and converted at each query. One that the tables no longer cover
-is shown as `unconverted`, and is set aside.
 
 ## How prices are worked out
 
@@ -211,10 +245,11 @@ is shown as `unconverted`, and is set aside.
 
 ## What's proved
 
-These rules are proved from a command that has been read to the figures of its reply. Reading the
-commands and the tables, writing to the disk and printing are only tested. The proofs assume that
-the store library works as documented, and don't rule out a panic. The rules leave out `ERR busy`
-and `ERR down`. After `ERR down`, a report or a withdrawal may or may not have been saved.
+`stet prove` checks that the rules below hold for every input. The proofs begin once a command has
+been read, and end at the figures of its reply. Reading the commands and the tables, writing to the
+disk and printing are only tested. The proofs assume that the store library works as documented, and
+don't rule out a crash. They leave out `ERR busy` and `ERR down`. After `ERR down`, a report or a
+withdrawal may or may not have been saved.
 
 - **Reports.** A report is taken if the tables can convert it to a price that's in range, and
   there's room. A week has room for 200,000 quotes, and 200 for one item in one market. Replacing a
@@ -238,9 +273,9 @@ and `ERR down`. After `ERR down`, a report or a withdrawal may or may not have b
   are within three times of each other, whatever their currencies and measures.
 - **Baskets.** BASKETS lists each market in markets.csv once. Its cost, or its partial cost, is the
   exact sum of its prices times their quantities, rounded once. A market with a price for all of
-  basket.csv has a rank, and the others have none and come last. Of two ranked baskets, the one that
-  shows less comes first and ranks higher. If they show the same, they share a rank and come in the
-  order of markets.csv.
+  basket.csv has a rank, and the others have none and come last. A rank is one more than the number
+  of complete baskets that show less, and markets are listed by rank. Those that share a rank, or
+  have none, come in the order of markets.csv.
 - **Estimates.** ESTIMATES lists each market once, with the same prices, items set aside and totals
   for the change as in BASKETS. An incomplete basket has an estimate just when it meets the three
   conditions under Estimates. That's the exact cost at the market's own prices, rounded once, with
@@ -275,26 +310,28 @@ and `ERR down`. After `ERR down`, a report or a withdrawal may or may not have b
 
 ## What's only tested
 
+`stet test --scripts` runs the tests.
+
 - Every reply to REPORT, WITHDRAW, QUOTES, PRICES, BASKETS, ESTIMATES, RISES and ITEM is compared
   with a plain model, over random reports, withdrawals and edits to the tables. Only that and some
-  examples check that a command reaches the right code and its figures are printed correctly. That
-  includes:
-  - that an estimate is printed as `estimate=` and never as `cost=`;
-  - that ranks in BASKETS start at 1 and skip no number except after a tie, and the order of its
-    unranked markets;
-  - the percentages, the change in PRICES, and the order of the items in a field;
-  - the verdicts in REPORT and QUOTES;
-  - that RISES is given the whole basket, and ITEM the item that was named.
-- That rounding doesn't set aside a lone vendor.
+  examples check that a command reaches the right code, and that its figures are printed correctly.
+  So these are only tested:
+  - BASKETS asks for no gap to be filled, and ESTIMATES does.
+  - An estimate is printed as `estimate=` and never as `cost=`.
+  - The percentages, the change in PRICES, and the order of the items in a field are right.
+  - REPORT and QUOTES print each quote's own verdict.
+  - RISES is given the whole basket, and ITEM the item that was named.
+- Rounding doesn't set aside a lone vendor.
 - A confirmed report or withdrawal survives a crash, a power failure, a full disk or a failed write.
   It may not survive later damage to the data folder, so keep a backup.
 - Staff who write at the same time don't disturb each other's quotes.
-- Parsing, reading the CSV files, checking a token, and what closes a connection. That includes
-  refusing an extra column, and a number that has a comma.
-- That the queries which are open to anyone stay quick with tens of thousands of markets.
+- Lines, tokens and the CSV files are read as described, and a connection is closed when it should
+  be. That includes refusing an extra column, and a number that has a comma.
+- The queries that are open to anyone stay quick with tens of thousands of markets.
 - A full server tells a new client `ERR busy` and closes the connection, goes on serving those that
   it has, and lets clients in again once others have left.
-- Seven full weeks on the built server, by slow/largest.stet, which you have to run by hand.
+- The built server gives the right answers with seven full weeks. That's checked by
+  slow/largest.stet, which you have to run by hand.
 
 Nothing tests the `ERR busy` that answers too many queries at once or too many wrong tokens, or what
 happens when the memory is full.

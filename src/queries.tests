@@ -746,6 +746,21 @@ test "BASKETS ranks the one complete basket, and shows what it has of the others
   ]
 }
 
+test "ESTIMATES fills a gap, and the reports for that don't alter the examples after it" {
+  var desk = readme_desk(), before = readme_desk()
+  _ = desk.send("REPORT garsen dida beans 260 KES kg 2027-01-06")
+  _ = desk.send("REPORT garsen dida oil 250 KES litre 2026-12-30")
+  expect desk.lines("ESTIMATES 2027-01-06") == [
+    "OK 3 week=2027-01-04 currency=USD change=+20.0% compared=1",
+    "hola rank=1 cost=48.00 change=+20.0% compared=1 lone=beans,oil",
+    "garsen rank=2 estimate=53.00 {no_change} partial=45.00 missing=oil lone=maize,beans,oil",
+    "garissa rank=none cost=none {no_change} partial=0.00 missing=maize,beans,oil",
+  ]
+
+  query = "{each("RISES", "ITEM maize")} 2026-12-30 2027-01-06"
+  expect desk.send(query) == before.send(query)
+}
+
 test "RISES and ITEM show what they have of each market, even one that they can't compare" {
   var desk = readme_desk()
   expect desk.lines("RISES 2026-12-30 2027-01-06") == [
