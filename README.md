@@ -304,9 +304,9 @@ withdrawal may or may not have been saved.
   the order is as described under Rises. `ERR since` is given just if the `since` week isn't before
   the asked one.
 - **Vendors' names.** Until a connection's LOGIN has been accepted, it can't change the quotes, and
-  can only use the queries that are open to anyone. Their replies are the same, to the byte, whatever
-  the vendors are called. That doesn't cover how long a reply takes. Nor does it hide a price: where
-  a market has one vendor, its price is that vendor's.
+  can only use the queries that are open to anyone. Their replies are the same, to the byte,
+  whatever the vendors are called. That doesn't cover how long a reply takes. Nor does it hide a
+  price: where a market has one vendor, its price is that vendor's.
 
 ## What's only tested
 
@@ -316,7 +316,8 @@ withdrawal may or may not have been saved.
   with a plain model, over random reports, withdrawals and edits to the tables. Only that and some
   examples check that a command reaches the right code, and that its figures are printed correctly.
   So these are only tested:
-  - BASKETS asks for no gap to be filled, and ESTIMATES does.
+  - Of the two rankings that are proved, BASKETS gets the one that fills no gap, and ESTIMATES the
+    one that does.
   - An estimate is printed as `estimate=` and never as `cost=`.
   - The percentages, the change in PRICES, and the order of the items in a field are right.
   - REPORT and QUOTES print each quote's own verdict.
